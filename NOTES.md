@@ -1,0 +1,21 @@
+# Notes
+
+## Open questions
+- **May a range span the number of an exception?** We assume that the routing system looks for an
+  exception first, and uses a range only if there's none. So one misplaced house doesn't break up
+  its block's range.
+- **How does the routing system place a number?** We assume the first number at the start of the
+  segment, the last at its end, the others evenly between, and a lone number halfway.
+- **How does it know odd from even?** It stores only two numbers, so we assume that it goes by
+  them: two odd ends mean odd numbers, two even ends mean even numbers, and one of each means every
+  number. So a side numbered 1, 2, 3, 4, 5 takes one more row, since 1 to 5 would mean 1, 3, 5.
+- **What is the allowed distance?** The spec gives none. It's 50 m unless the user says otherwise,
+  and is measured to the house itself, so the way from the street to the house counts.
+
+## Rules that must always hold
+1. Every real address resolves to exactly one range or exception.
+2. A range never sends me to the wrong side of the street, or farther from the house than allowed.
+3. Two ranges on the same street never claim the same number.
+4. A corner house stays with its named street, even when another street is closer.
+5. The reported errors and counts of nonexistent numbers are those of the ranges that were written.
+6. I never get one run's ranges with another run's exceptions, or half of a file.
