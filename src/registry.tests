@@ -1,0 +1,74 @@
+const high_street = "id,street,geometry\nh1,High Street,\"LINESTRING (0 0, 100 0)\"\n"
+const no_addresses = "street,number,x,y\n"
+
+fn problems(streets: Str, addresses: Str) -> List<Text> {
+  _ = read_registry(streets, addresses) catch e {
+    return e.problems.map(problem => "{problem.source.name} {problem.line}: {problem.message}")
+  }
+
+  []
+}
+
+test "rows are gathered by street, whatever the case, spacing and order of columns" {
+  registry = read_registry(
+    high_street,
+    "Y, X ,Number,Street,note\n9,5,007, high  STREET ,a\n9,6,7A,High Street,\n1,1,3,Low Road,\n",
+  )
+  expect registry.streets.map(street => street.name) == ["High Street", "Low Road"]
+  expect registry.streets[0].addresses == [
+    Address { label: "007", number: 7, position: Point { x: 5000, y: 9000 } },
+    Address { label: "7A", number: none, position: Point { x: 6000, y: 9000 } },
+  ]
+  expect registry.streets[1].segments.is_empty()
+}
+
+test "a name in two localities is two streets" {
+  registry = read_registry(
+    "id,locality,street,geometry\nh1,Ash,High Street,\"LINESTRING (0 0, 100 0)\"\n",
+    "locality,street,number,x,y\nash,High Street,1,5,9\nBirch,High Street,1,9000,9\n",
+  )
+  expect registry.streets.map(street => (street.segments.size, street.addresses.size))
+    == [(1, 1), (0, 1)]
+}
+
+test "only digits make a plain number" {
+  expect read_number("0") == 0 and read_number("999999999") == 999_999_999
+  expect read_number(each("-3", "+3", "3.0", "12-14", "12 1/2", "1000000000")) is none
+}
+
+test "a repeated address counts once, unless it's in another place" {
+  rows = no_addresses + "High Street,7,5,9\nHigh Street,7a,6,9\n"
+  registry = read_registry(high_street, rows + "High Street,07,5.0,9\nHigh Street,7A,6,9\n")
+  expect registry.repeats == 2 and registry.streets[0].addresses.size == 2
+  expect problems(high_street, rows + "High Street,07,50,9\n")
+    == ["addresses 4: 07 High Street is in another place on line 2"]
+}
+
+test "every bad row is reported" {
+  expect problems(
+    high_street + "h1,A,x\nh2,A,POINT (0 0)\nh3,A,\"LINESTRING (1 1, 1 1)\"\n",
+    no_addresses + ",1,0,0\nA, ,0,0\nA,1,east,0\nA,2\n",
+  )
+    == [
+      "streets 3: the id h1 is also on line 2",
+      "streets 4: geometry isn't like LINESTRING (0 0, 100 0), in metres",
+      "streets 5: geometry has no length (coordinates are in metres)",
+      "addresses 2: street is blank",
+      "addresses 3: number is blank",
+      "addresses 4: x and y have to be metres, between -1e9 and 1e9",
+      "addresses 5: {csv.ErrorKind.wrong_cell_count.message()}",
+    ]
+}
+
+test "a missing column is refused" {
+  expect problems("", no_addresses) == ["streets 1: there's no id column"]
+  expect problems(high_street, "street,number,x\n") == ["addresses 1: there's no y column"]
+  expect problems(high_street, "locality," + no_addresses)
+    == ["streets 1: there's no locality column, but the other file has one"]
+}
+
+test "longitudes and latitudes are refused" {
+  expect problems("id,street,geometry\n1,A,\"LINESTRING (4.89 52.37, 4.9 52.38)\"\n", no_addresses)
+    == ["streets 1: the coordinates look like degrees, but have to be metres on a map grid"]
+  expect problems("id,street,geometry\n", no_addresses) == []
+}
