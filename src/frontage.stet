@@ -1,0 +1,74 @@
+// Attaches a house to its street.
+import ./geometry { Leg, Point, Side }
+import ./registry { Segment }
+
+// Where a street comes closest to a house. Lengths are millimetres.
+pub data Frontage {
+  segment: Size,  // an index into the street's segments
+  along: F64,
+  side: Side?,  // none for a house on the centre line, or straight ahead of its end
+  setback: F64,
+}
+
+data Nearest { segment: Size, leg_index: Size, leg: Leg, squared_distance: i128 }
+
+// `segments` are those of the house's named street. Returns none if there are none.
+pub fn frontage_of(house: Point, segments: [Segment]) -> Frontage? {
+  nearest = try nearest_leg(house, segments)
+  Frontage {
+    segment: nearest.segment,
+    along: segments[nearest.segment].line.along_to(nearest.leg_index, house),
+    side: nearest.leg.side_of(house),
+    setback: F64(nearest.squared_distance).sqrt(),
+  }
+}
+
+fn nearest_leg(house: Point, segments: [Segment]) -> Nearest? {
+  claim (result is none) == segments.is_empty()
+  claim if result is some(found) { is_leg_of(found, house, segments) }
+  claim every segment in segments { is_no_farther(result, house, segment.line.legs) }
+
+  var nearest: Nearest? = none
+  for index, segment in segments {
+    invariant every done in segments[..index] { is_no_farther(nearest, house, done.line.legs) }
+
+    for leg_index, leg in segment.line.legs {
+      invariant every done in segments[..index] { is_no_farther(nearest, house, done.line.legs) }
+      invariant is_no_farther(nearest, house, segment.line.legs[..leg_index])
+
+      candidate = Nearest {
+        segment: index,
+        leg_index,
+        leg,
+        squared_distance: leg.squared_distance(house),
+      }
+
+      if nearest is some(best) and not is_better(house, candidate, best) { continue }
+      nearest = candidate
+    }
+  }
+
+  nearest
+}
+
+// A house outside a corner is equally far from both legs. If the corner is sharp, the two disagree
+// about its side, and the one to believe is the one that it's more squarely beside.
+fn is_better(house: Point, one: Nearest, other: Nearest) -> Bool {
+  if one.squared_distance != other.squared_distance {
+    return one.squared_distance < other.squared_distance
+  }
+
+  one.leg.squared_offset(house) > other.leg.squared_offset(house)
+}
+
+spec fn is_leg_of(found: Nearest, house: Point, segments: [Segment]) -> Bool {
+  found.segment < segments.size
+    and segments[found.segment].line.legs.get(found.leg_index) == found.leg
+    and found.squared_distance == found.leg.squared_distance(house)
+}
+
+spec fn is_no_farther(nearest: Nearest?, house: Point, legs: [Leg]) -> Bool {
+  every leg in legs {
+    nearest is some(found) and found.squared_distance <= leg.squared_distance(house)
+  }
+}
