@@ -1,0 +1,90 @@
+// The customer's routing system: what it stores for one street, and where it sends a number.
+import ./geometry { Line, Point, Side }
+import ./numbering { Number, Range }
+
+// A segment, or a part of one that was divided. It runs the same way as its segment.
+pub data Piece {
+  segment: Size,  // an index into the street's segments
+  start: F64,     // millimetres along the segment
+  end: F64,
+  line: Line,
+  left: Range?,
+  right: Range?,
+}
+
+pub fn Piece.range(self, side: Side) -> Range? {
+  match side {
+    :left => @left
+    :right => @right
+  }
+}
+
+pub fn Piece.claims(self, side: Side, number: Number) -> Bool {
+  @range(side) is some(range) and range.has(number)
+}
+
+// Where the routing system sends someone. `along` is measured on the piece's segment.
+pub data Stop { piece: Size, segment: Size, side: Side, along: F64, point: Point }
+
+pub type RangeTable { pub readonly pieces: List<Piece> = [] }
+  // No number is claimed by both sides of a piece, or by two pieces.
+  claim every piece in @pieces {
+    every number: Number {
+      not (piece.claims(:left, number) and piece.claims(:right, number))
+    }
+  }
+  claim every later in 0..@pieces.size {
+    every earlier in 0..later { share_no_number(@pieces[earlier], @pieces[later]) }
+  }
+
+spec fn share_no_number(one: Piece, other: Piece) -> Bool {
+  every number: Number { not (has_number(one, number) and has_number(other, number)) }
+}
+
+pub spec fn has_number(piece: Piece, number: Number) -> Bool {
+  piece.claims(:left, number) or piece.claims(:right, number)
+}
+
+pub fn RangeTable.new() -> RangeTable { RangeTable {} }
+
+// Returns false, and adds nothing, if that would claim a number twice.
+pub fn RangeTable.add(edit self, take piece: Piece) -> Bool {
+  if overlap(piece.left, piece.right) or @pieces.any(other => clash(other, piece)) { return false }
+  @pieces.push(piece)
+  true
+}
+
+fn overlap(one: Range?, other: Range?) -> Bool {
+  one is some(first) and other is some(second) and first.overlaps(second)
+}
+
+fn clash(one: Piece, other: Piece) -> Bool {
+  claim result or share_no_number(one, other)
+
+  overlap(one.left, other.left)
+    or overlap(one.left, other.right)
+    or overlap(one.right, other.left)
+    or overlap(one.right, other.right)
+}
+
+pub fn RangeTable.look_up(self, number: Number) -> Stop? {
+  claim (result is none) == every piece in @pieces { not has_number(piece, number) }
+  claim if result is some(stop) {
+    stop.piece < @pieces.size
+      and @pieces[stop.piece].claims(stop.side, number)
+      and @pieces[stop.piece].segment == stop.segment
+  }
+
+  index =
+    try @pieces.find_where(piece => { piece.claims(:left, number) or piece.claims(:right, number) })
+  piece = @pieces[index]
+  side: Side = if piece.claims(:left, number) { :left } else { :right }
+  fraction = (piece.range(side) else panic("that side claims the number")).fraction(number)
+  Stop {
+    piece: index,
+    segment: piece.segment,
+    side,
+    along: piece.start + (piece.end - piece.start) * fraction,
+    point: piece.line.point_at(piece.line.length() * fraction),
+  }
+}
