@@ -1,0 +1,70 @@
+// Decides whether the ranges serve an address, or it has to be kept as an exception.
+import ./frontage { Frontage }
+import ./geometry { Coordinate, Point }
+import ./registry { Address }
+import ./routing { RangeTable, Stop }
+
+// The allowed distance, in millimetres.
+pub type Allowed = Coordinate where it >= 0
+
+pub type Reason =
+  | unknown_street
+  | not_a_plain_number
+  | no_side
+  | far_from_street
+  | no_range
+  | wrong_side
+  | wrong_place
+
+pub type Outcome = in_range(Stop) | exception(Reason)
+
+// A stop has to be close both in a straight line and along the street. The other arm of a hairpin
+// bend can be near the house, and still be a long way round.
+pub fn is_close(point: Point, along: F64, house: Point, front: Frontage, allowed: Allowed) -> Bool {
+  (along - front.along).abs() <= F64(allowed)
+    and point.squared_distance(house) <= i128(allowed) * allowed
+}
+
+// The promise to the customer, in its own terms.
+pub spec fn is_right_place(stop: Stop, house: Point, front: Frontage?, allowed: Allowed) -> Bool {
+  (dx, dy) = (stop.point.x - house.x, stop.point.y - house.y)
+  front is some(own)
+    and stop.segment == own.segment
+    and own.side == stop.side
+    and dx * dx + dy * dy <= allowed * allowed
+    and (stop.along - own.along).abs() <= F64(allowed)
+}
+
+pub fn outcome_of(
+  address: Address,
+  front: Frontage?,
+  ranges: RangeTable,
+  allowed: Allowed,
+) -> Outcome {
+  // An address is left to a range only if the routing system then finds the right place.
+  claim if result is :in_range(stop) {
+    address.number is some(number)
+      and identical(ranges.look_up(number), some(stop))
+      and is_right_place(stop, address.position, front, allowed)
+  }
+
+  // No exception is kept for an address that the ranges already serve.
+  claim if address.number is some(number) and ranges.look_up(number) is some(stop) {
+    if is_right_place(stop, address.position, front, allowed) { result is :in_range(_) }
+  }
+
+  own = front else return :exception(:unknown_street)
+  number = address.number else return :exception(:not_a_plain_number)
+  side = own.side else return :exception(:no_side)
+  is_far = own.setback > F64(allowed)
+  stop =
+    ranges.look_up(number) else return :exception(if is_far { :far_from_street } else { :no_range })
+
+  is_on_segment = stop.segment == own.segment
+  if is_on_segment and stop.side != side { return :exception(:wrong_side) }
+  if is_on_segment and is_close(stop.point, stop.along, address.position, own, allowed) {
+    return :in_range(stop)
+  }
+
+  :exception(if is_far { :far_from_street } else { :wrong_place })
+}
