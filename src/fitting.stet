@@ -1,0 +1,76 @@
+// Chooses the range for one side of one stretch of a segment.
+import ./geometry { Line }
+import ./houses { House, NumberSet }
+import ./numbering { Number, Range }
+import ./outcome { Allowed, is_close }
+
+// The houses at a stretch's very ends may be out of order, so this many are tried at each.
+const end_choices = 3
+
+// Smaller is better, and an earlier field matters more than all the later ones.
+pub data Cost {
+  rows: Int = 0,  // pieces and exceptions, which the customer has to store
+  exceptions: Int = 0,
+  nonexistent: Int = 0,
+  error: Int = 0,  // summed along the street, in whole millimetres so that ties are exact
+}
+
+pub Cost is Ordered
+
+pub data Fit { range: Range?, cost: Cost }
+
+// What stays the same for every stretch of one segment.
+pub data Fitter {
+  line: read Line,
+  street_numbers: read NumberSet,
+  allowed: Allowed,
+}
+
+// `houses` are those on one side between `start` and `end`, in order along the street. The range's
+// direction and pattern follow from which two of them are its ends.
+pub fn Fitter.fit(self, houses: [House], start: F64, end: F64) -> Fit {
+  var best = Fit { range: none, cost: Cost { rows: houses.size, exceptions: houses.size } }
+  for_each_candidate(houses, range => {
+    if @cost_of(range, houses, start, end) is some(cost) and cost < best.cost {
+      best = Fit { range, cost }
+    }
+  })
+
+  best
+}
+
+fn for_each_candidate(houses: [House], visit: fn(Range)) {
+  if houses.is_empty() { return }
+  for first in houses.first_items(end_choices) {
+    for last in reverse houses.last_items(end_choices) {
+      visit(Range { first: first.number, last: last.number })
+    }
+  }
+
+  // These suit houses that are huddled together in no clear order.
+  var low: Number = houses[0].number, high: Number = houses[0].number
+  for house in houses { (low, high) = (min(low, house.number), max(high, house.number)) }
+  visit(Range { first: low, last: high })
+  visit(Range { first: high, last: low })
+}
+
+// Returns none if the range claims a house that's somewhere else. That's what keeps a street's
+// ranges apart: each ends at its own houses, and of two that overlap, one has an end of the other.
+fn Fitter.cost_of(self, range: Range, houses: [House], start: F64, end: F64) -> Cost? {
+  var claimed = 0, exceptions = 0, error = 0
+  for house in houses {
+    if range.has(house.number) {
+      claimed += 1
+      along = start + (end - start) * range.fraction(house.number)
+      if is_close(@line.point_at(along), along, house.position, house.front, @allowed) {
+        error += (along - house.front.along).abs().round().to_int() else panic("it's close")
+        continue
+      }
+    }
+
+    exceptions += 1
+  }
+
+  if @street_numbers.count_in(range) > claimed { return none }
+  Cost { rows: exceptions, exceptions, nonexistent: range.size() - claimed, error }
+}

@@ -1,0 +1,72 @@
+// Condenses one street.
+import ./fitting { Fitter }
+import ./frontage { Frontage, frontage_of }
+import ./houses { House, NumberSet, houses_among }
+import ./outcome { Allowed, Outcome, is_right_place, outcome_of }
+import ./registry { Address, Segment, Street }
+import ./routing { Piece, RangeTable }
+
+pub data Entry { address: Address, front: Frontage?, outcome: Outcome }
+
+// `entries` has the street's addresses, in the order they were read.
+pub data Plan { ranges: RangeTable, entries: List<Entry> }
+
+// The search for ranges only proposes. The table refuses an overlap, and each address is then
+// looked up as the routing system would, so a poor search can only cost extra rows.
+pub fn condense(street: Street, allowed: Allowed) -> Plan {
+  // Each address has exactly one outcome.
+  claim result.entries.size == street.addresses.size
+  claim every index, entry in result.entries { entry.address == street.addresses[index] }
+
+  // If it isn't an exception, the routing system finds its place on its own street.
+  claim every entry in result.entries {
+    if entry.outcome is :in_range(stop) {
+      entry.address.number is some(number)
+        and identical(result.ranges.look_up(number), some(stop))
+        and identical(entry.front, frontage_of(entry.address.position, street.segments))
+        and is_right_place(stop, entry.address.position, entry.front, allowed)
+    }
+  }
+
+  fronts = street.addresses.map(address => frontage_of(address.position, street.segments))
+  houses = houses_among(street.addresses, fronts, allowed)
+
+  var ranges = RangeTable.new()
+  for piece in take propose_pieces(street.segments, houses, allowed) {
+    if not ranges.add(piece) { panic("no range claims an end of another") }
+  }
+
+  var entries = List<Entry>()
+  for index, address in street.addresses {
+    front = fronts[index]
+    entries.push(Entry { address, front, outcome: outcome_of(address, front, ranges, allowed) })
+  }
+
+  Plan { ranges, entries }
+}
+
+fn propose_pieces(segments: [Segment], houses: [House], allowed: Allowed) -> List<Piece> {
+  street_numbers = NumberSet(houses.map(house => house.number))
+  var by_segment = List.filled(segments.size, List<House>())
+  for house in houses.sorted_by(house => house.front.along) {
+    by_segment[house.front.segment].push(house)
+  }
+
+  var pieces = List<Piece>()
+  for index, segment in segments {
+    fitter = Fitter { line: segment.line, street_numbers, allowed }
+    end = segment.line.length()
+    left = fitter.fit(by_segment[index].filter(house => house.front.side == :left), 0.0, end)
+    right = fitter.fit(by_segment[index].filter(house => house.front.side == :right), 0.0, end)
+    pieces.push(Piece {
+      segment: index,
+      start: 0.0,
+      end,
+      line: segment.line,
+      left: left.range,
+      right: right.range,
+    })
+  }
+
+  pieces
+}

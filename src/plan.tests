@@ -1,0 +1,78 @@
+import ./numbering { Number, Range }
+import ./samples { at, segment }
+
+// A house's number, x and y.
+type Sample = (Number, Int, Int)
+
+// `count` houses, with `step` from one number to the next and `spacing` metres between them.
+fn row(first: Int, step: Int, count: Int, x: Int, spacing: Int, y: Int) -> List<Sample> {
+  List.filled_by(count, index => (Number(first + step * index), x + spacing * index, y))
+}
+
+fn shown(range: Range?) -> Text {
+  if range is some(ends) { "{ends.first}-{ends.last}" } else { "none" }
+}
+
+// The street runs east from 0, with a segment ending at each of `junctions`, and 20 m is allowed.
+// Returns each piece's left and right ranges, and then the exceptions.
+fn condensed(junctions: [Int], samples: [Sample]) -> List<Text> {
+  var street = Street { locality: "", name: "High Street" }, start = 0
+  for end in junctions {
+    street.segments.push(segment([(start, 0), (end, 0)]))
+    start = end
+  }
+
+  for (number, x, y) in samples {
+    street.addresses.push(Address { label: "{number}", number, position: at(x, y) })
+  }
+
+  plan = condense(street, 20_000)
+  var lines = plan.ranges.pieces.map(piece => "{shown(piece.left)} | {shown(piece.right)}")
+  for entry in plan.entries {
+    if entry.outcome is :exception(reason) { lines.push("{entry.address.label} {reason.name}") }
+  }
+
+  lines
+}
+
+test "each side has its own direction and pattern" {
+  odd_up = row(1, 2, 10, 5, 10, 8)
+  expect condensed([100], odd_up + row(2, 2, 10, 5, 10, -8)) == ["1-19 | 2-20"]
+  expect condensed([100], odd_up + row(20, -2, 10, 5, 10, -8)) == ["1-19 | 20-2"]
+}
+
+test "numbers may run up one side and back down the other" {
+  expect condensed([100], row(1, 1, 10, 5, 10, 8) + row(20, -1, 10, 5, 10, -8)) == ["1-10 | 20-11"]
+}
+
+test "each segment has its own ranges, and an empty one has none" {
+  expect condensed([100, 200, 300], row(1, 2, 20, 5, 10, 8))
+    == ["1-19 | none", "21-39 | none", "none | none"]
+}
+
+test "a range may skip numbers that don't exist" {
+  expect condensed([100], [(100, 5, 8), (124, 25, 8), (170, 70, 8), (198, 95, 8)])
+    == ["100-198 | none"]
+}
+
+test "neighbours that are slightly out of order share a range" {
+  expect condensed([100], [(3, 4, 8), (1, 6, 8)] + row(5, 2, 8, 25, 10, 8)) == ["1-19 | none"]
+}
+
+test "flats at one point share a range" {
+  expect condensed([20], row(1, 1, 12, 10, 0, 8)) == ["1-12 | none"]
+}
+
+test "a house far from the street is an exception, inside its block's range" {
+  var houses = row(1, 2, 10, 5, 10, 8)
+  houses[3] = (7, 35, 90)
+  expect condensed([100], houses) == ["1-19 | none", "7 far_from_street"]
+}
+
+test "the order of the addresses doesn't matter" {
+  expect condensed([100], row(1, 2, 10, 5, 10, 8).reversed()) == ["1-19 | none"]
+}
+
+test "a street with no segments has only exceptions" {
+  expect condensed([], [(1, 5, 8)]) == ["1 unknown_street"]
+}
