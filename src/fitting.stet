@@ -20,11 +20,7 @@ pub Cost is Ordered
 pub data Fit { range: Range?, cost: Cost }
 
 // What stays the same for every stretch of one segment.
-pub data Fitter {
-  line: read Line,
-  street_numbers: read NumberSet,
-  allowed: Allowed,
-}
+pub data Fitter { line: read Line, street_numbers: read NumberSet, allowed: Allowed }
 
 // `houses` are those on one side between `start` and `end`, in order along the street. The range's
 // direction and pattern follow from which two of them are its ends.
@@ -49,7 +45,10 @@ fn for_each_candidate(houses: [House], visit: fn(Range)) {
 
   // These suit houses that are huddled together in no clear order.
   var low: Number = houses[0].number, high: Number = houses[0].number
-  for house in houses { (low, high) = (min(low, house.number), max(high, house.number)) }
+  for house in houses {
+    (low, high) = (min(low, house.number), max(high, house.number))
+  }
+
   visit(Range { first: low, last: high })
   visit(Range { first: high, last: low })
 }
