@@ -6,6 +6,7 @@ import system
 import ./outcome { Allowed }
 import ./plan { condense }
 import ./registry { BadInput, Registry, read_registry }
+import ./summary { Summary }
 import ./tables { File, Tables }
 
 type Metres = Decimal(3)
@@ -72,11 +73,19 @@ fn main() -> u8 {
   }
 
   allowed = Allowed(options.max_error.units)
-  var tables = Tables.new()
-  for street in registry.streets { tables.add(street, condense(street, allowed)) }
+  var tables = Tables.new(), summary = Summary(registry.repeats)
+  for street in registry.streets {
+    plan = condense(street, allowed)
+    tables.add(street, plan)
+    summary.add(street, plan)
+  }
 
   save(options.out.path(), tables.files()) catch e {
     return report_error(3, "can't write {options.out.text()}: {e}")
+  }
+
+  io.write_stdout(summary.report()) catch e {
+    return report_error(3, "the files were written, but the summary was lost: {e}")
   }
 
   0

@@ -56,6 +56,31 @@ test "it writes ranges, exceptions and errors, and a corner house keeps its stre
   })
 }
 
+test "it prints the totals" with scenarios {
+  expected = """
+    addresses                        8
+      in ranges                      5
+      exceptions                     3
+        unknown_street               1
+        not_a_plain_number           1
+        far_from_street              1
+    repeated rows left out           1
+    segments                         2
+      divided                        0
+      pieces in all                  2
+    ranges                           2
+      numbers claimed                8
+      nonexistent numbers            2
+    position error          mean 9.2 m, 95% within 12.2 m, largest 12.2 m
+      along the street      mean 1.6 m, 95% within 3.0 m, largest 3.0 m
+
+    """
+  with_tool(() => {
+    write_file("addresses.csv", addresses + "high street,7,60,12\n")
+    expect run_command("streets.csv addresses.csv -o out") == CommandResult { stdout: expected }
+  })
+}
+
 test "--max-error sets the allowed distance" with scenarios {
   with_tool(() => {
     expect run_command("streets.csv addresses.csv -o out --max-error 11.5").exit_code == 0
