@@ -17,22 +17,34 @@ pub data Cost {
 
 pub Cost is Ordered
 
+pub fn Cost.plus(self, other: Cost) -> Cost {
+  Cost {
+    rows: @rows + other.rows,
+    exceptions: @exceptions + other.exceptions,
+    nonexistent: @nonexistent + other.nonexistent,
+    error: @error + other.error,
+  }
+}
+
 pub data Fit { range: Range?, cost: Cost }
 
 // What stays the same for every stretch of one segment.
 pub data Fitter { line: read Line, street_numbers: read NumberSet, allowed: Allowed }
 
 // `houses` are those on one side between `start` and `end`, in order along the street. The range's
-// direction and pattern follow from which two of them are its ends.
-pub fn Fitter.fit(self, houses: [House], start: F64, end: F64) -> Fit {
+// direction and pattern follow from which two of them are its ends. Returns none if every choice
+// leaves more than `max_exceptions`.
+pub fn Fitter.fit(self, houses: [House], start: F64, end: F64, max_exceptions: Int) -> Fit? {
+  if max_exceptions < 0 { return none }
   var best = Fit { range: none, cost: Cost { rows: houses.size, exceptions: houses.size } }
   for_each_candidate(houses, range => {
-    if @cost_of(range, houses, start, end) is some(cost) and cost < best.cost {
+    limit = min(max_exceptions, best.cost.exceptions)
+    if @cost_of(range, houses, start, end, limit) is some(cost) and cost < best.cost {
       best = Fit { range, cost }
     }
   })
 
-  best
+  if best.cost.exceptions <= max_exceptions { best } else { none }
 }
 
 fn for_each_candidate(houses: [House], visit: fn(Range)) {
@@ -53,9 +65,15 @@ fn for_each_candidate(houses: [House], visit: fn(Range)) {
   visit(Range { first: high, last: low })
 }
 
-// Returns none if the range claims a house that's somewhere else. That's what keeps a street's
-// ranges apart: each ends at its own houses, and of two that overlap, one has an end of the other.
-fn Fitter.cost_of(self, range: Range, houses: [House], start: F64, end: F64) -> Cost? {
+// Returns none if the range leaves too many exceptions.
+fn Fitter.cost_of(
+  self,
+  range: Range,
+  houses: [House],
+  start: F64,
+  end: F64,
+  max_exceptions: Int,
+) -> Cost? {
   var claimed = 0, exceptions = 0, error = 0
   for house in houses {
     if range.has(house.number) {
@@ -68,8 +86,11 @@ fn Fitter.cost_of(self, range: Range, houses: [House], start: F64, end: F64) -> 
     }
 
     exceptions += 1
+    if exceptions > max_exceptions { return none }
   }
 
+  // A range may not claim a house that's somewhere else. That's what keeps a street's ranges apart:
+  // each ends at its own houses, and of two that overlap, one has an end of the other.
   if @street_numbers.count_in(range) > claimed { return none }
   Cost { rows: exceptions, exceptions, nonexistent: range.size() - claimed, error }
 }

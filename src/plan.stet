@@ -1,4 +1,5 @@
 // Condenses one street.
+import ./dividing { divide }
 import ./fitting { Fitter }
 import ./frontage { Frontage, frontage_of }
 import ./houses { House, NumberSet, houses_among }
@@ -55,17 +56,7 @@ fn propose_pieces(segments: [Segment], houses: [House], allowed: Allowed) -> Lis
   var pieces = List<Piece>()
   for index, segment in segments {
     fitter = Fitter { line: segment.line, street_numbers, allowed }
-    end = segment.line.length()
-    left = fitter.fit(by_segment[index].filter(house => house.front.side == :left), 0.0, end)
-    right = fitter.fit(by_segment[index].filter(house => house.front.side == :right), 0.0, end)
-    pieces.push(Piece {
-      segment: index,
-      start: 0.0,
-      end,
-      line: segment.line,
-      left: left.range,
-      right: right.range,
-    })
+    pieces.append(divide(index, fitter, by_segment[index]))
   }
 
   pieces

@@ -76,3 +76,42 @@ test "the order of the addresses doesn't matter" {
 test "a street with no segments has only exceptions" {
   expect condensed([], [(1, 5, 8)]) == ["1 unknown_street"]
 }
+
+test "a segment is divided where the spacing changes, through both sides" {
+  terrace = row(1, 2, 20, 3, 6, 8)
+  villas = row(41, 2, 6, 130, 50, 8)
+  expect condensed([390], terrace + villas) == ["1-39 | none", "41-51 | none"]
+  expect condensed([390], terrace + villas + row(2, 2, 39, 5, 10, -8))
+    == ["1-39 | 2-24", "41-51 | 26-78"]
+}
+
+test "an empty stretch becomes a piece with no range" {
+  expect condensed([1000], row(1, 2, 8, 400, 10, 8))
+    == ["none | none", "1-15 | none", "none | none"]
+  expect condensed([500], row(1, 2, 8, 5, 10, 8) + row(17, 2, 8, 425, 10, 8))
+    == ["1-15 | none", "none | none", "17-31 | none"]
+}
+
+test "a lone house is an exception, where a range would take more rows" {
+  expect condensed([1000], [(1, 300, 8)]) == ["none | none", "1 no_range"]
+  expect condensed([1000], [(1, 510, 8)]) == ["1-1 | none"]
+}
+
+test "a segment is divided where the numbering turns round" {
+  expect condensed([200], row(1, 2, 10, 5, 10, 8) + row(39, -2, 10, 105, 10, 8))
+    == ["1-19 | none", "39-21 | none"]
+}
+
+test "a segment is divided where odd and even change sides" {
+  west = row(1, 2, 10, 5, 10, 8) + row(2, 2, 10, 5, 10, -8)
+  east = row(22, 2, 10, 105, 10, 8) + row(21, 2, 10, 105, 10, -8)
+  expect condensed([200], west + east) == ["1-19 | 2-20", "22-40 | 21-39"]
+}
+
+test "a piece can be far longer than the search's window" {
+  expect condensed([6000], row(1, 2, 300, 5, 10, 8)) == ["1-599 | none", "none | none"]
+}
+
+test "five numbers in a row aren't written as 1 to 5, which would mean the odd ones" {
+  expect condensed([50], row(1, 1, 5, 5, 10, 8)) == ["1-4 | none", "5-5 | none"]
+}

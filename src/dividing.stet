@@ -1,0 +1,124 @@
+// Divides a segment where its houses are too unevenly spaced for one range on each side.
+//
+// The routing system stores both sides of a piece in one row, so a cut goes through both. This is a
+// shortest-path search over the places to cut, for the lowest `Cost`.
+import ./fitting { Cost, Fitter }
+import ./houses { House }
+import ./numbering { Range }
+import ./routing { Piece }
+
+// Millimetres between a cut and the nearest house, which keeps a piece from having no length.
+const clearance = 100.0
+
+// A piece may begin at any of this many cuts before its end, or where a piece to one of those
+// begins. That allows pieces of any length, without trying every pair of cuts on a long segment.
+const window = 32
+
+// A place to cut, and how many houses on each side come before it.
+data Cut { along: F64, left: Size, right: Size }
+
+// The best way found to reach a cut. Its last piece begins at the cut `start`.
+data Step { start: Size, left: Range?, right: Range?, total: Cost }
+
+data Sides { left: List<House>, right: List<House> }
+
+// `houses` are those of the segment, in order along it. The pieces cover it from end to end.
+pub fn divide(segment: Size, fitter: Fitter, houses: [House]) -> List<Piece> {
+  sides = Sides {
+    left: houses.filter(house => house.front.side == :left),
+    right: houses.filter(house => house.front.side == :right),
+  }
+
+  cuts = possible_cuts(houses, sides, fitter.line.length(), F64(fitter.allowed))
+
+  // Most segments are served whole, and no division can beat that.
+  ends: List<Cut> = [cuts[0], cuts[cuts.size - 1]]
+  whole = search(fitter, sides, ends)
+  if whole[1].total.exceptions == 0 { return pieces_of(segment, fitter, ends, whole) }
+
+  pieces_of(segment, fitter, cuts, search(fitter, sides, cuts))
+}
+
+// The segment's two ends, and the middle of each gap between houses. There's also a cut beside a
+// house that's first, last or next to a wide gap, so that an empty stretch can be its own piece.
+fn possible_cuts(houses: [House], sides: Sides, length: F64, allowed: F64) -> List<Cut> {
+  narrow = 4.0 * clearance
+  wide = max(allowed / 2.0, narrow)
+  var places = List<F64>()
+  for index, house in houses {
+    along = house.front.along
+    is_first = index == 0
+    is_last = index == houses.size - 1
+    gap_before = along - if is_first { 0.0 } else { houses[index - 1].front.along }
+    gap_after = if is_last { length - along } else { houses[index + 1].front.along - along }
+    if gap_before > wide or (is_first and gap_before > narrow) { places.push(along - clearance) }
+    if gap_after > wide or (is_last and gap_after > narrow) { places.push(along + clearance) }
+    if gap_after > narrow and not is_last { places.push(along + gap_after / 2.0) }
+  }
+
+  var cuts: List<Cut> = [Cut { along: 0.0, left: 0, right: 0 }]
+  for along in places {
+    cuts.push(Cut {
+      along,
+      left: sides.left.partition_point(house => house.front.along < along),
+      right: sides.right.partition_point(house => house.front.along < along),
+    })
+  }
+
+  cuts.push(Cut { along: length, left: sides.left.size, right: sides.right.size })
+  cuts
+}
+
+// Returns a step for each cut.
+fn search(fitter: Fitter, sides: Sides, cuts: [Cut]) -> List<Step> {
+  var steps: List<Step> = [Step { start: 0, left: none, right: none, total: Cost {} }]
+  for end in 1..cuts.size {
+    var best: Step? = none
+    for start in starts_to_try(steps, end == cuts.size - 1) {
+      (from, to, before) = (cuts[start], cuts[end], steps[start].total)
+      spare = if best is some(step) { step.total.rows - before.rows - 1 } else { Int.max_value() }
+      left = fitter.fit(sides.left[from.left..to.left], from.along, to.along, spare) else continue
+      right = fitter.fit(
+        sides.right[from.right..to.right],
+        from.along,
+        to.along,
+        spare - left.cost.rows,
+      ) else continue
+
+      total = before.plus(Cost { rows: 1 }).plus(left.cost).plus(right.cost)
+      if best is some(step) and step.total <= total { continue }
+      best = Step { start, left: left.range, right: right.range, total }
+    }
+
+    steps.push(best else panic("the first start that's tried has no limit"))
+  }
+
+  steps
+}
+
+// The latest come first. Their pieces are short and quick to fit, and set a limit for the rest.
+fn starts_to_try(steps: [Step], is_last: Bool) -> List<Size> {
+  var starts = List<Size>()
+  recent = max(steps.size - window, 0)
+  for index in reverse recent..steps.size { starts.push(index) }
+  for step in steps[recent..] {
+    if step.start < recent { starts.push_unique(step.start) }
+  }
+
+  if is_last { starts.push_unique(0) }
+  starts
+}
+
+fn pieces_of(segment: Size, fitter: Fitter, cuts: [Cut], steps: [Step]) -> List<Piece> {
+  var pieces = List<Piece>(), index = cuts.size - 1
+  while index > 0 {
+    step = steps[index]
+    (start, end) = (cuts[step.start].along, cuts[index].along)
+    line = fitter.line.part(start, end) else panic("cuts are kept apart")
+    pieces.push(Piece { segment, start, end, line, left: step.left, right: step.right })
+    index = step.start
+  }
+
+  pieces.reverse()
+  pieces
+}
