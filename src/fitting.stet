@@ -29,7 +29,11 @@ pub fn Cost.plus(self, other: Cost) -> Cost {
 pub data Fit { range: Range?, cost: Cost }
 
 // What stays the same for every stretch of one segment.
-pub data Fitter { line: read Line, street_numbers: read NumberSet, allowed: Allowed }
+pub data Fitter {
+  line: read Line,
+  in_sequence: read NumberSet,  // the numbers of the whole street's houses, apart from strays
+  allowed: Allowed,
+}
 
 // `houses` are those on one side between `start` and `end`, in order along the street. The range's
 // direction and pattern follow from which two of them are its ends. Returns none if every choice
@@ -48,21 +52,16 @@ pub fn Fitter.fit(self, houses: [House], start: F64, end: F64, max_exceptions: I
 }
 
 fn for_each_candidate(houses: [House], visit: fn(Range)) {
-  if houses.is_empty() { return }
-  for first in houses.first_items(end_choices) {
-    for last in reverse houses.last_items(end_choices) {
-      visit(Range { first: first.number, last: last.number })
-    }
+  numbers = houses.filter_map(house => if house.is_stray { none } else { some(house.number) })
+  for first in numbers.first_items(end_choices) {
+    for last in reverse numbers.last_items(end_choices) { visit(Range { first, last }) }
   }
 
   // These suit houses that are huddled together in no clear order.
-  var low: Number = houses[0].number, high: Number = houses[0].number
-  for house in houses {
-    (low, high) = (min(low, house.number), max(high, house.number))
+  if (numbers.min(), numbers.max()) is (some(low), some(high)) {
+    visit(Range { first: low, last: high })
+    visit(Range { first: high, last: low })
   }
-
-  visit(Range { first: low, last: high })
-  visit(Range { first: high, last: low })
 }
 
 // Returns none if the range leaves too many exceptions.
@@ -74,10 +73,11 @@ fn Fitter.cost_of(
   end: F64,
   max_exceptions: Int,
 ) -> Cost? {
-  var claimed = 0, exceptions = 0, error = 0
+  var claimed = 0, claimed_in_sequence = 0, exceptions = 0, error = 0
   for house in houses {
     if range.has(house.number) {
       claimed += 1
+      if not house.is_stray { claimed_in_sequence += 1 }
       along = start + (end - start) * range.fraction(house.number)
       if is_close(@line.point_at(along), along, house.position, house.front, @allowed) {
         error += (along - house.front.along).abs().round().to_int() else panic("it's close")
@@ -89,8 +89,9 @@ fn Fitter.cost_of(
     if exceptions > max_exceptions { return none }
   }
 
-  // A range may not claim a house that's somewhere else. That's what keeps a street's ranges apart:
-  // each ends at its own houses, and of two that overlap, one has an end of the other.
-  if @street_numbers.count_in(range) > claimed { return none }
+  // A range may not claim a house that's in sequence somewhere else. That keeps a street's ranges
+  // apart: each ends at such houses of its own, and of two that overlap, one has an end of the
+  // other.
+  if @in_sequence.count_in(range) > claimed_in_sequence { return none }
   Cost { rows: exceptions, exceptions, nonexistent: range.size() - claimed, error }
 }

@@ -47,7 +47,7 @@ pub fn condense(street: Street, allowed: Allowed) -> Plan {
 }
 
 fn propose_pieces(segments: [Segment], houses: [House], allowed: Allowed) -> List<Piece> {
-  street_numbers = NumberSet(houses.map(house => house.number))
+  in_sequence = NumberSet(houses.filter(house => not house.is_stray).map(house => house.number))
   var by_segment = List.filled(segments.size, List<House>())
   for house in houses.sorted_by(house => house.front.along) {
     by_segment[house.front.segment].push(house)
@@ -55,7 +55,7 @@ fn propose_pieces(segments: [Segment], houses: [House], allowed: Allowed) -> Lis
 
   var pieces = List<Piece>()
   for index, segment in segments {
-    fitter = Fitter { line: segment.line, street_numbers, allowed }
+    fitter = Fitter { line: segment.line, in_sequence, allowed }
     pieces.append(divide(index, fitter, by_segment[index]))
   }
 

@@ -115,3 +115,32 @@ test "a piece can be far longer than the search's window" {
 test "five numbers in a row aren't written as 1 to 5, which would mean the odd ones" {
   expect condensed([50], row(1, 1, 5, 5, 10, 8)) == ["1-4 | none", "5-5 | none"]
 }
+
+test "a house on the wrong side is an exception, and both ranges stay whole" {
+  var houses = row(1, 2, 10, 5, 10, 8) + row(2, 2, 10, 5, 10, -8)
+  houses[4] = (9, 45, -8)
+  expect condensed([100], houses) == ["1-19 | 2-20", "9 wrong_side"]
+}
+
+test "a house on another block is an exception, and both ranges stay whole" {
+  var houses = row(1, 2, 20, 5, 10, 8)
+  houses[4] = (9, each(101, 150, 199), 8)
+  expect condensed([100, 200], houses) == ["1-19 | none", "21-39 | none", "9 wrong_place"]
+}
+
+test "a stray house doesn't get a range of its own inside another" {
+  var houses = row(1, 2, 10, 5, 10, 8)
+  houses[4] = (9, 50, -8)
+  expect condensed([100], houses) == ["1-19 | none", "9 wrong_side"]
+}
+
+test "a house that's out of place on a divided segment is an exception" {
+  var houses = row(1, 2, 10, 5, 10, 8) + row(21, 2, 6, 130, 50, 8)
+  houses[4] = (9, 300, 8)
+  expect condensed([390], houses) == ["1-17 | none", "19-31 | none", "9 wrong_place"]
+}
+
+test "one high number at a block's end doesn't claim the next block's numbers" {
+  expect condensed([30, 130], row(1, 2, 3, 5, 5, 8) + [(99, 29, 8)] + row(7, 2, 10, 35, 10, 8))
+    == ["1-5 | none", "99-99 | none", "7-25 | none"]
+}
