@@ -19,3 +19,20 @@
 4. A corner house stays with its named street, even when another street is closer.
 5. The reported errors and counts of nonexistent numbers are those of the ranges that were written.
 6. I never get one run's ranges with another run's exceptions, or half of a file.
+
+## Other rules
+- Names match whatever their case and spacing, but "St" isn't "Street". Output uses a street's first
+  spelling, and the streets file is read first.
+- 007 is the number 7, and 12a is 12A. A number above 999,999,999 isn't a plain number.
+- A row that repeats an address at the same position is left out, and counted. The same address at
+  two positions is bad input, since no one answer would be right for both.
+- Any bad row stops the run, and so do a repeated segment id and a segment with no length.
+- Coordinates are rounded to the millimetre. A map near 0 0 with no segment as long as a metre is
+  taken to be in degrees, and is refused.
+- A house that's level with a junction goes to the segment that's listed first.
+- The allowed distance also holds along the street, so the other arm of a hairpin bend won't do.
+- A range begins and ends at real addresses. A cut goes through both sides of the street.
+- The search aims for the fewest rows (pieces and exceptions together), then the fewest exceptions,
+  then the fewest nonexistent numbers, and then the smallest error along the street.
+- 12 counts as nonexistent if there's only a 12A.
+- The summary's errors are of the addresses in ranges. Exceptions keep their own positions.

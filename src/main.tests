@@ -29,6 +29,10 @@ fn with_tool(scene: fn()) {
   scenarios.run(main, autostart: false, files: files.map(x => (x.0, x.1.bytes)), scene)
 }
 
+const readme: [u8] = embed "../README.md"
+const example_streets: [u8] = embed "../example/streets.csv"
+const example_addresses: [u8] = embed "../example/addresses.csv"
+
 // The lines of a file, after its header.
 fn rows_of(path: Str) -> List<Text> {
   (read_file(path) else panic("{path} is missing")).lines()[1..].map(line => Text(line))
@@ -123,4 +127,14 @@ test "whatever fails, the folder has all three files or isn't there" with scenar
 test "two runs at once don't mix their files" with scenarios {
   command = "streets.csv addresses.csv -o out"
   with_tool(() => check_concurrent(command, "{command} --max-error 6", busy: ["busy"]))
+}
+
+test "the example prints what README.md says" with scenarios {
+  with_tool(() => {
+    write_file("streets.csv", example_streets)
+    write_file("addresses.csv", example_addresses)
+    run = run_command("streets.csv addresses.csv --out out --max-error 30")
+    indented = run.stdout.lines().map(line => "    {line}\n").join("")
+    expect readme.contains("That prints:\n\n{indented}\n")
+  })
 }

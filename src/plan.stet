@@ -13,7 +13,7 @@ pub data Entry { address: Address, front: Frontage?, outcome: Outcome }
 pub data Plan { ranges: RangeTable, entries: List<Entry> }
 
 // The search for ranges only proposes. The table refuses an overlap, and each address is then
-// looked up as the routing system would, so a poor search can only cost extra rows.
+// looked up as the routing system would, so a mistake in the search can't misdirect anyone.
 pub fn condense(street: Street, allowed: Allowed) -> Plan {
   // Each address has exactly one outcome.
   claim result.entries.size == street.addresses.size
