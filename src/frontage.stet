@@ -30,8 +30,6 @@ fn nearest_leg(house: Point, segments: [Segment]) -> Nearest? {
 
   var nearest: Nearest? = none
   for index, segment in segments {
-    invariant every done in segments[..index] { is_no_farther(nearest, house, done.line.legs) }
-
     for leg_index, leg in segment.line.legs {
       invariant every done in segments[..index] { is_no_farther(nearest, house, done.line.legs) }
       invariant is_no_farther(nearest, house, segment.line.legs[..leg_index])
