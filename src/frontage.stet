@@ -14,6 +14,19 @@ data Nearest { segment: Size, leg_index: Size, leg: Leg, squared_distance: i128 
 
 // `segments` are those of the house's named street. Returns none if there are none.
 pub fn frontage_of(house: Point, segments: [Segment]) -> Frontage? {
+  claim (result is none) == segments.is_empty()
+
+  // The segment has a leg that's as near as any on the street, and the side is that leg's.
+  claim if result is some(front) {
+    front.segment < segments.size and any own in segments[front.segment].line.legs {
+      front.side == own.side_of(house) and every segment in segments {
+        every leg in segment.line.legs {
+          own.squared_distance(house) <= leg.squared_distance(house)
+        }
+      }
+    }
+  }
+
   nearest = try nearest_leg(house, segments)
   Frontage {
     segment: nearest.segment,
