@@ -1,6 +1,7 @@
 // Attaches a house to its street.
-import ./geometry { Leg, Point, Side }
+import ./geometry { Leg, Point, Side, exact_distance }
 import ./registry { Segment }
+import ./squares { Square, is_less, order_is_transitive }
 
 // Where a street comes closest to a house. Lengths are millimetres.
 pub data Frontage {
@@ -10,7 +11,7 @@ pub data Frontage {
   setback: F64,
 }
 
-data Nearest { segment: Size, leg_index: Size, leg: Leg, squared_distance: i128 }
+data Nearest { segment: Size, leg_index: Size, leg: Leg, squared_distance: Square }
 
 // `segments` are those of the house's named street. Returns none if there are none.
 pub fn frontage_of(house: Point, segments: [Segment]) -> Frontage? {
@@ -20,9 +21,7 @@ pub fn frontage_of(house: Point, segments: [Segment]) -> Frontage? {
   claim if result is some(front) {
     front.segment < segments.size and any own in segments[front.segment].line.legs {
       front.side == own.side_of(house) and every segment in segments {
-        every leg in segment.line.legs {
-          own.squared_distance(house) <= leg.squared_distance(house)
-        }
+        every leg in segment.line.legs { is_as_near(house, own, leg) }
       }
     }
   }
@@ -32,7 +31,7 @@ pub fn frontage_of(house: Point, segments: [Segment]) -> Frontage? {
     segment: nearest.segment,
     along: segments[nearest.segment].line.along_to(nearest.leg_index, house),
     side: nearest.leg.side_of(house),
-    setback: F64(nearest.squared_distance).sqrt(),
+    setback: F64(nearest.squared_distance.floor).sqrt(),
   }
 }
 
@@ -55,6 +54,7 @@ fn nearest_leg(house: Point, segments: [Segment]) -> Nearest? {
       }
 
       if nearest is some(best) and not is_better(house, candidate, best) { continue }
+      proof if nearest is some(best) { nearer_is_transitive(house, leg, best.leg) }
       nearest = candidate
     }
   }
@@ -65,21 +65,35 @@ fn nearest_leg(house: Point, segments: [Segment]) -> Nearest? {
 // A house outside a corner is equally far from both legs. If the corner is sharp, the two disagree
 // about its side, and the one to believe is the one that it's more squarely beside.
 fn is_better(house: Point, one: Nearest, other: Nearest) -> Bool {
-  if one.squared_distance != other.squared_distance {
-    return one.squared_distance < other.squared_distance
-  }
-
-  one.leg.squared_offset(house) > other.leg.squared_offset(house)
+  if other.squared_distance.is_below(one.squared_distance) { return false }
+  one.squared_distance.is_below(other.squared_distance)
+    or other.leg.squared_offset(house).is_below(one.leg.squared_offset(house))
 }
 
 spec fn is_leg_of(found: Nearest, house: Point, segments: [Segment]) -> Bool {
   found.segment < segments.size
     and segments[found.segment].line.legs.get(found.leg_index) == found.leg
-    and found.squared_distance == found.leg.squared_distance(house)
+    and found.squared_distance.value() == exact_distance(found.leg, house)
 }
 
 spec fn is_no_farther(nearest: Nearest?, house: Point, legs: [Leg]) -> Bool {
-  every leg in legs {
-    nearest is some(found) and found.squared_distance <= leg.squared_distance(house)
+  every leg in legs { nearest is some(found) and is_as_near(house, found.leg, leg) }
+}
+
+proof fn nearer_is_transitive(house: Point, one: Leg, other: Leg) {
+  claim every third: Leg {
+    if is_as_near(house, one, other) and is_as_near(house, other, third) {
+      is_as_near(house, one, third)
+    }
+  } by {
+    order_is_transitive(
+      exact_distance(one, house),
+      exact_distance(other, house),
+      exact_distance(third, house),
+    )
   }
+}
+
+spec fn is_as_near(house: Point, one: Leg, other: Leg) -> Bool {
+  not is_less(exact_distance(other, house), exact_distance(one, house))
 }

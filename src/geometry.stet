@@ -1,5 +1,6 @@
 // Points and lines on a flat map. Coordinates are whole millimetres, so that questions such as
 // "which side?" have exact answers.
+import ./squares { Fraction, Square }
 
 // A million kilometres, which is beyond any map grid. It keeps products within an i128.
 const max_coordinate = 1_000_000_000_000
@@ -41,19 +42,44 @@ pub fn Leg.side_of(self, point: Point) -> Side? {
   if cross > 0 { :left } else if cross < 0 { :right } else { none }
 }
 
-// The squared distance from the endless line through the leg, rounded down.
-pub fn Leg.squared_offset(self, point: Point) -> i128 {
+// The squared distance from the endless line through the leg.
+pub fn Leg.squared_offset(self, point: Point) -> Square {
+  claim result.value() == exact_offset(self, point)
+
   cross = @cross(point)
-  cross.mul_div(cross, @start.squared_distance(@end), :floor)
-    else panic("an offset is no longer than the map is wide")
+  Square(cross, cross, @start.squared_distance(@end))
 }
 
-// The squared distance from the leg's nearest point, rounded down.
-pub fn Leg.squared_distance(self, point: Point) -> i128 {
+// The squared distance from the leg's nearest point.
+pub fn Leg.squared_distance(self, point: Point) -> Square {
+  claim result.value() == exact_distance(self, point)
+
   dot = @dot(point)
-  if dot <= 0 { return @start.squared_distance(point) }
-  if dot >= @start.squared_distance(@end) { return @end.squared_distance(point) }
+  if dot <= 0 { return Square.whole(@start.squared_distance(point)) }
+  if dot >= @start.squared_distance(@end) { return Square.whole(@end.squared_distance(point)) }
   @squared_offset(point)
+}
+
+pub spec fn exact_offset(leg: Leg, point: Point) -> Fraction {
+  opaque
+
+  claim result.bottom > 0
+
+  Fraction { top: leg.cross(point) * leg.cross(point), bottom: leg.start.squared_distance(leg.end) }
+}
+
+pub spec fn exact_distance(leg: Leg, point: Point) -> Fraction {
+  opaque
+
+  claim result.bottom > 0
+
+  if leg.dot(point) <= 0 {
+    Fraction { top: leg.start.squared_distance(point), bottom: 1 }
+  } else if leg.dot(point) >= leg.start.squared_distance(leg.end) {
+    Fraction { top: leg.end.squared_distance(point), bottom: 1 }
+  } else {
+    exact_offset(leg, point)
+  }
 }
 
 // Rounded to the nearest millimetre.

@@ -38,14 +38,14 @@ test "going east, north is on the left" {
 
 test "a leg's distance is to its nearest point" {
   east = Leg { start: at(0, 0), end: at(100, 0) }
-  expect east.squared_distance(at(50, -7)) == 49
-  expect east.squared_distance(at(-3, 4)) == 25
-  expect east.squared_distance(at(106, 8)) == 100
+  expect east.squared_distance(at(50, -7)).floor == 49
+  expect east.squared_distance(at(-3, 4)).floor == 25
+  expect east.squared_distance(at(106, 8)).floor == 100
 }
 
 test "no leg is farther than its ends, anywhere on the map" (leg: Leg, point: Point) {
-  expect 0 <= leg.squared_distance(point) <= leg.start.squared_distance(point)
-  expect leg.squared_distance(point) <= leg.end.squared_distance(point)
+  expect 0 <= leg.squared_distance(point).floor <= leg.start.squared_distance(point)
+  expect leg.squared_distance(point).floor <= leg.end.squared_distance(point)
 }
 
 test "a line begins and ends at its own points" (points: List<Point>) {
