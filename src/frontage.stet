@@ -1,7 +1,10 @@
 // Attaches a house to its street.
-import ./geometry { Leg, Point, Side, exact_distance }
+import ./geometry {
+  Leg, Point, Side, exact_distance, is_as_near, is_outside_corners, is_preferred,
+  preference_is_transitive, preferred_is_believed,
+}
 import ./registry { Segment }
-import ./squares { Square, is_less, order_is_transitive }
+import ./squares { Square }
 
 // Where a street comes closest to a house. Lengths are millimetres.
 pub data Frontage {
@@ -17,16 +20,22 @@ data Nearest { segment: Size, leg_index: Size, leg: Leg, squared_distance: Squar
 pub fn frontage_of(house: Point, segments: [Segment]) -> Frontage? {
   claim (result is none) == segments.is_empty()
 
-  // The segment has a leg that's as near as any on the street, and the side is that leg's.
+  // The side and the place are those of one leg of the segment. No leg of the street is nearer, and
+  // where legs meet, the house is outside the corner.
   claim if result is some(front) {
-    front.segment < segments.size and any own in segments[front.segment].line.legs {
-      front.side == own.side_of(house) and every segment in segments {
-        every leg in segment.line.legs { is_as_near(house, own, leg) }
-      }
+    front.segment < segments.size and any index, own in segments[front.segment].line.legs {
+      front.side == own.side_of(house)
+        and identical(front.along, segments[front.segment].line.along_to(index, house))
+        and every segment in segments {
+          every leg in segment.line.legs {
+            is_as_near(house, own, leg) and is_outside_corners(house, own, leg)
+          }
+        }
     }
   }
 
   nearest = try nearest_leg(house, segments)
+  proof preferred_is_believed(house, nearest.leg)
   Frontage {
     segment: nearest.segment,
     along: segments[nearest.segment].line.along_to(nearest.leg_index, house),
@@ -38,13 +47,13 @@ pub fn frontage_of(house: Point, segments: [Segment]) -> Frontage? {
 fn nearest_leg(house: Point, segments: [Segment]) -> Nearest? {
   claim (result is none) == segments.is_empty()
   claim if result is some(found) { is_leg_of(found, house, segments) }
-  claim every segment in segments { is_no_farther(result, house, segment.line.legs) }
+  claim every segment in segments { is_no_worse(result, house, segment.line.legs) }
 
   var nearest: Nearest? = none
   for index, segment in segments {
     for leg_index, leg in segment.line.legs {
-      invariant every done in segments[..index] { is_no_farther(nearest, house, done.line.legs) }
-      invariant is_no_farther(nearest, house, segment.line.legs[..leg_index])
+      invariant every done in segments[..index] { is_no_worse(nearest, house, done.line.legs) }
+      invariant is_no_worse(nearest, house, segment.line.legs[..leg_index])
 
       candidate = Nearest {
         segment: index,
@@ -53,8 +62,8 @@ fn nearest_leg(house: Point, segments: [Segment]) -> Nearest? {
         squared_distance: leg.squared_distance(house),
       }
 
+      proof preference_is_transitive(house, leg, (nearest else candidate).leg)
       if nearest is some(best) and not is_better(house, candidate, best) { continue }
-      proof if nearest is some(best) { nearer_is_transitive(house, leg, best.leg) }
       nearest = candidate
     }
   }
@@ -65,6 +74,10 @@ fn nearest_leg(house: Point, segments: [Segment]) -> Nearest? {
 // A house outside a corner is equally far from both legs. If the corner is sharp, the two disagree
 // about its side, and the one to believe is the one that it's more squarely beside.
 fn is_better(house: Point, one: Nearest, other: Nearest) -> Bool {
+  proved require one.squared_distance.value() == exact_distance(one.leg, house)
+  proved require other.squared_distance.value() == exact_distance(other.leg, house)
+  claim result == not is_preferred(house, other.leg, one.leg)
+
   if other.squared_distance.is_below(one.squared_distance) { return false }
   one.squared_distance.is_below(other.squared_distance)
     or other.leg.squared_offset(house).is_below(one.leg.squared_offset(house))
@@ -76,24 +89,8 @@ spec fn is_leg_of(found: Nearest, house: Point, segments: [Segment]) -> Bool {
     and found.squared_distance.value() == exact_distance(found.leg, house)
 }
 
-spec fn is_no_farther(nearest: Nearest?, house: Point, legs: [Leg]) -> Bool {
-  every leg in legs { nearest is some(found) and is_as_near(house, found.leg, leg) }
-}
-
-proof fn nearer_is_transitive(house: Point, one: Leg, other: Leg) {
-  claim every third: Leg {
-    if is_as_near(house, one, other) and is_as_near(house, other, third) {
-      is_as_near(house, one, third)
-    }
-  } by {
-    order_is_transitive(
-      exact_distance(one, house),
-      exact_distance(other, house),
-      exact_distance(third, house),
-    )
+spec fn is_no_worse(nearest: Nearest?, house: Point, legs: [Leg]) -> Bool {
+  every leg in legs {
+    nearest is some(found) and is_preferred(house, found.leg, leg)
   }
-}
-
-spec fn is_as_near(house: Point, one: Leg, other: Leg) -> Bool {
-  not is_less(exact_distance(other, house), exact_distance(one, house))
 }

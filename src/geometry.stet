@@ -1,6 +1,8 @@
 // Points and lines on a flat map. Coordinates are whole millimetres, so that questions such as
 // "which side?" have exact answers.
-import ./squares { Fraction, Square }
+import ./squares { Fraction, Square, is_less, order_is_transitive }
+
+part proofs/distance, proofs/sides
 
 // A million kilometres, which is beyond any map grid. It keeps products within an i128.
 const max_coordinate = 1_000_000_000_000
@@ -80,6 +82,50 @@ pub spec fn exact_distance(leg: Leg, point: Point) -> Fraction {
   } else {
     exact_offset(leg, point)
   }
+}
+
+pub spec fn is_as_near(house: Point, one: Leg, other: Leg) -> Bool {
+  not is_less(exact_distance(other, house), exact_distance(one, house))
+}
+
+// True if `one` is nearer, or is as near and has the house at least as squarely beside it.
+pub spec fn is_preferred(house: Point, one: Leg, other: Leg) -> Bool {
+  opaque
+  is_as_near(house, one, other)
+    and if is_as_near(house, other, one) {
+      not is_less(exact_offset(one, house), exact_offset(other, house))
+    }
+}
+
+// A house that's nearest to a corner is outside it. So as seen along `own`, a leg that meets it
+// there either stays in line with it, or turns off to the side that the house isn't on.
+pub spec fn is_outside_corners(house: Point, own: Leg, other: Leg) -> Bool {
+  opaque
+  is_outside(house, own.start, own, other) and is_outside(house, own.end, own, other)
+}
+
+spec fn is_outside(house: Point, corner: Point, own: Leg, other: Leg) -> Bool {
+  if is_nearest_corner(house, corner, own) and has_end(other, corner) {
+    if own.side_of(far_end(other, corner)) is some(turn) {
+      own.side_of(house) is some(side) and side != turn
+    }
+  }
+}
+
+spec fn is_nearest_corner(house: Point, corner: Point, leg: Leg) -> Bool {
+  has_end(leg, corner)
+    and house != corner
+    and not is_less(exact_distance(leg, house), corner_distance(corner, house))
+}
+
+spec fn has_end(leg: Leg, corner: Point) -> Bool { leg.start == corner or leg.end == corner }
+
+spec fn far_end(leg: Leg, corner: Point) -> Point {
+  if leg.start == corner { leg.end } else { leg.start }
+}
+
+spec fn corner_distance(corner: Point, house: Point) -> Fraction {
+  Fraction { top: corner.squared_distance(house), bottom: 1 }
 }
 
 // Rounded to the nearest millimetre.
