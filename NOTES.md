@@ -26,7 +26,8 @@
 - 007 is the number 7, and 12a is 12A. A number above 999,999,999 isn't a plain number.
 - A row that repeats an address at the same position is left out, and counted. The same address at
   two positions is bad input, since no one answer would be right for both.
-- Any bad row stops the run, and so do a repeated segment id and a segment with no length.
+- Any bad row stops the run, and so do a repeated segment id and a segment with no length. So does
+  one longer than a billion kilometres, which can't be measured in millimetres.
 - Coordinates are rounded to the millimetre. A map near 0 0 with no segment as long as a metre is
   taken to be in degrees, and is refused.
 - A house that's level with a junction goes to the segment that's listed first.

@@ -7,6 +7,10 @@ part proofs/distance, proofs/sides
 // A million kilometres, which is beyond any map grid. It keeps products within an i128.
 const max_coordinate = 1_000_000_000_000
 
+// A thousand times that. Much farther along a line, a float can't tell one millimetre from the
+// next.
+pub const max_length = 1e15
+
 pub type Coordinate = Int where -max_coordinate <= it <= max_coordinate
 pub data Point { x: Coordinate, y: Coordinate }
 
@@ -145,7 +149,8 @@ pub type Line {
   marks: List<F64>,  // How far along each leg starts, and then the whole length.
 } where legs.size >= 1 and marks.size == legs.size + 1
 
-// Skips a point that repeats the one before. Returns none if that leaves no line.
+// Skips a point that repeats the one before. Returns none if that leaves no line, or if the line is
+// longer than `max_length`.
 pub fn Line.through(points: [Point]) -> Line? {
   var legs = List<Leg>(), marks: List<F64> = [0.0], length = 0.0
   for index in 1..points.size {
@@ -153,6 +158,7 @@ pub fn Line.through(points: [Point]) -> Line? {
     if start == end { continue }
     legs.push(Leg { start, end })
     length += start.distance(end)
+    if length > max_length { return none }
     marks.push(length)
   }
 

@@ -130,8 +130,11 @@ fn Builder.add_segment(edit self, row: csv.Reader) {
   @segment_lines[id] = row.line
   points = notation.read_linestring(required_cell(row, "geometry"))
     else fail BadRow { message: "geometry isn't like LINESTRING (0 0, 100 0), in metres" }
-  line = Line.through(points)
-    else fail BadRow { message: "geometry has no length (coordinates are in metres)" }
+  if points.all(point => point == points[0]) {
+    fail BadRow { message: "geometry has no length (coordinates are in metres)" }
+  }
+
+  line = Line.through(points) else fail BadRow { message: "geometry is longer than 1e12 metres" }
   street = @street_index(row)
   @streets[street].segments.push(Segment { id, line })
 }

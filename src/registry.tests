@@ -72,3 +72,14 @@ test "longitudes and latitudes are refused" {
     == ["streets 1: the coordinates look like degrees, but have to be metres on a map grid"]
   expect problems("id,street,geometry\n", no_addresses) == []
 }
+
+// Goes across the whole map and back, `count` times.
+fn zigzag(count: Int) -> Text {
+  "id,street,geometry\n1,A,\"LINESTRING (1e9 0{", -1e9 0, 1e9 0".repeat(count)})\"\n"
+}
+
+test "a segment that's too long to measure in millimetres is refused" {
+  expect problems(zigzag(250), no_addresses) == []
+  expect problems(zigzag(each(251, 6000)), no_addresses)
+    == ["streets 2: geometry is longer than 1e12 metres"]
+}
