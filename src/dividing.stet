@@ -24,6 +24,8 @@ data Sides { left: List<House>, right: List<House> }
 
 // `houses` are those of the segment, in order along it. The pieces cover it from end to end.
 pub fn divide(segment: Size, fitter: Fitter, houses: [House]) -> List<Piece> {
+  claim every piece in result { piece.segment == segment and piece.is_part_of(fitter.line) }
+
   sides = Sides {
     left: houses.filter(house => house.front.side == :left),
     right: houses.filter(house => house.front.side == :right),
@@ -110,6 +112,8 @@ fn starts_to_try(steps: [Step], is_last: Bool) -> List<Size> {
 }
 
 fn pieces_of(segment: Size, fitter: Fitter, cuts: [Cut], steps: [Step]) -> List<Piece> {
+  claim every piece in result { piece.segment == segment and piece.is_part_of(fitter.line) }
+
   var pieces = List<Piece>(), index = cuts.size - 1
   while index > 0 {
     step = steps[index]

@@ -2,7 +2,7 @@
 // "which side?" have exact answers.
 import ./squares { Fraction, Square, is_less, order_is_transitive }
 
-part proofs/distance, proofs/sides
+part proofs/distance, proofs/places, proofs/sides
 
 // A million kilometres, which is beyond any map grid. It keeps products within an i128.
 const max_coordinate = 1_000_000_000_000
@@ -25,7 +25,14 @@ pub fn Point.squared_distance(self, other: Point) -> i128 {
 }
 
 pub fn Point.distance(self, other: Point) -> F64 {
-  (dx, dy) = (F64(@x - other.x), F64(@y - other.y))
+  spec east = F64(other.x - @x)
+  spec north = F64(other.y - @y)
+  claim (result * result - (east * east + north * north)).abs() <= 1e-14 * (1.0 + result * result)
+  claim 0.0 <= result <= 3e12
+  claim east.abs() <= 1.001 * result + 0.001 and north.abs() <= 1.001 * result + 0.001
+  claim self == other or result >= 0.99
+
+  (dx, dy) = (F64(other.x - @x), F64(other.y - @y))
   (dx * dx + dy * dy).sqrt()
 }
 
@@ -138,6 +145,10 @@ fn Leg.point_at(self, fraction: F64) -> Point {
 }
 
 fn between(start: Coordinate, end: Coordinate, fraction: F64) -> Coordinate {
+  claim if 0.0 <= fraction <= 1.0 {
+    (F64(result - start) - F64(end - start) * fraction).abs() <= 0.51
+  }
+
   (F64(start) + F64(end - start) * fraction).round().to_int(-max_coordinate, max_coordinate)
     else panic("a point between two others is on the map")
 }
@@ -148,12 +159,41 @@ pub type Line {
   pub readonly legs: List<Leg>,
   marks: List<F64>,  // How far along each leg starts, and then the whole length.
 } where legs.size >= 1 and marks.size == legs.size + 1
+  claim every index in 1..@legs.size { @legs[index].start == @legs[index - 1].end }
+  claim @marks[0] == 0.0 and every mark in @marks { 0.0 <= mark <= max_length }
+  claim every index, leg in @legs {
+    @marks[index + 1] == @marks[index] + leg.start.distance(leg.end)
+  }
+
+// True if following the line for `along` leads to the point, to within a millimetre each way.
+pub spec fn Line.reaches(self, along: F64, point: Point) -> Bool {
+  opaque
+  any index, leg in @legs {
+    @marks[index] <= along <= @marks[index + 1] and leg.reaches(along - @marks[index], point)
+  }
+}
+
+spec fn Leg.reaches(self, ahead: F64, point: Point) -> Bool {
+  opaque
+  length = @start.distance(@end)
+  (F64(point.x - @start.x) - F64(@end.x - @start.x) / length * ahead).abs() <= 1.0
+    and (F64(point.y - @start.y) - F64(@end.y - @start.y) / length * ahead).abs() <= 1.0
+}
 
 // Skips a point that repeats the one before. Returns none if that leaves no line, or if the line is
 // longer than `max_length`.
 pub fn Line.through(points: [Point]) -> Line? {
+  claim if result is some(line) {
+    line.legs[0].start == points.first() and line.legs[line.legs.size - 1].end == points.last()
+  }
+
   var legs = List<Leg>(), marks: List<F64> = [0.0], length = 0.0
   for index in 1..points.size {
+    invariant marks.size == legs.size + 1
+      and marks[0] == 0.0
+      and identical(marks[legs.size], length)
+    invariant every mark in marks { 0.0 <= mark <= max_length }
+
     (start, end) = (points[index - 1], points[index])
     if start == end { continue }
     legs.push(Leg { start, end })
@@ -165,7 +205,11 @@ pub fn Line.through(points: [Point]) -> Line? {
   if legs.is_empty() { none } else { Line { legs, marks } }
 }
 
-pub fn Line.length(self) -> F64 { @marks[@legs.size] }
+pub fn Line.length(self) -> F64 {
+  claim result == @marks.last()
+
+  @marks[@legs.size]
+}
 
 pub fn Line.points(self) -> List<Point> {
   var points: List<Point> = [@legs[0].start]
@@ -175,7 +219,14 @@ pub fn Line.points(self) -> List<Point> {
 
 // `along` has to be from 0 to the line's length.
 pub fn Line.point_at(self, along: F64) -> Point {
+  claim if 0.0 <= along <= @length() { @reaches(along, result) }
+
   index = @marks[1..@legs.size].partition_point(mark => mark <= along)
+  proof if 0.0 <= along <= @length() {
+    prove @marks[index] <= along <= @marks[index + 1]
+    leg_reaches(@legs[index], @marks[index], @marks[index + 1], along)
+  }
+
   @legs[index].point_at((along - @marks[index]) / (@marks[index + 1] - @marks[index]))
 }
 
@@ -188,6 +239,12 @@ pub fn Line.along_to(self, leg_index: Size, point: Point) -> F64 {
 
 // Returns the part between two places, with its bends, or none if it's too short to be a line.
 pub fn Line.part(self, start: F64, end: F64) -> Line? {
+  require 0.0 <= start <= end <= @length()
+
+  claim if result is some(part) {
+    @reaches(start, part.legs[0].start) and @reaches(end, part.legs[part.legs.size - 1].end)
+  }
+
   var points: List<Point> = [@point_at(start)]
   for index, leg in @legs {
     if start < @marks[index] < end { points.push(leg.start) }

@@ -37,5 +37,11 @@ pub fn Range.overlaps(self, other: Range) -> Bool {
 
 // Where the routing system puts one of the range's numbers, from 0 at the start to 1 at the end.
 pub fn Range.fraction(self, number: Number) -> F64 {
+  claim if @has(number) { 0.0 <= result <= 1.0 }
+  claim if @first == @last { result == 0.5 }
+  claim if @has(number) {
+    (result * F64(@last - @first) - F64(number - @first)).abs() <= 1e-15 * F64(@high() - @low())
+  }
+
   if @first == @last { 0.5 } else { F64(number - @first) / F64(@last - @first) }
 }

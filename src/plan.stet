@@ -5,7 +5,7 @@ import ./frontage { Frontage, frontage_of }
 import ./houses { House, NumberSet, houses_among }
 import ./outcome { Allowed, Outcome, is_right_place, outcome_of }
 import ./registry { Address, Segment, Street }
-import ./routing { Piece, RangeTable }
+import ./routing { Piece, RangeTable, is_placed }
 
 pub data Entry { address: Address, front: Frontage?, outcome: Outcome }
 
@@ -24,10 +24,15 @@ pub fn condense(street: Street, allowed: Allowed) -> Plan {
     if entry.outcome is :in_range(stop) {
       entry.address.number is some(number)
         and identical(result.ranges.look_up(number), some(stop))
+        and stop.piece < result.ranges.pieces.size
+        and is_placed(stop, result.ranges.pieces[stop.piece], number)
         and identical(entry.front, frontage_of(entry.address.position, street.segments))
         and is_right_place(stop, entry.address.position, entry.front, allowed)
     }
   }
+
+  // Every piece is a part of one of the street's own segments.
+  claim every piece in result.ranges.pieces { is_on(piece, street.segments) }
 
   fronts = street.addresses.map(address => frontage_of(address.position, street.segments))
   houses = houses_among(street.addresses, fronts, allowed)
@@ -47,6 +52,8 @@ pub fn condense(street: Street, allowed: Allowed) -> Plan {
 }
 
 fn propose_pieces(segments: [Segment], houses: [House], allowed: Allowed) -> List<Piece> {
+  claim every piece in result { is_on(piece, segments) }
+
   in_sequence = NumberSet(houses.filter(house => not house.is_stray).map(house => house.number))
   var by_segment = List.filled(segments.size, List<House>())
   for house in houses.sorted_by(house => house.front.along) {
@@ -60,4 +67,8 @@ fn propose_pieces(segments: [Segment], houses: [House], allowed: Allowed) -> Lis
   }
 
   pieces
+}
+
+spec fn is_on(piece: Piece, segments: [Segment]) -> Bool {
+  piece.segment < segments.size and piece.is_part_of(segments[piece.segment].line)
 }

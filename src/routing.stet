@@ -1,5 +1,5 @@
 // The customer's routing system: what it stores for one street, and where it sends a number.
-import ./geometry { Line, Point, Side }
+import ./geometry { Line, Point, Side, max_length, share_stays_within }
 import ./numbering { Number, Range }
 
 // A segment, or a part of one that was divided. It runs the same way as its segment.
@@ -10,7 +10,7 @@ pub data Piece {
   line: Line,
   left: Range?,
   right: Range?,
-}
+} where 0.0 <= start <= end <= max_length
 
 pub fn Piece.range(self, side: Side) -> Range? {
   match side {
@@ -21,6 +21,13 @@ pub fn Piece.range(self, side: Side) -> Range? {
 
 pub fn Piece.claims(self, side: Side, number: Number) -> Bool {
   @range(side) is some(range) and range.has(number)
+}
+
+// The piece's own line begins and ends where `start` and `end` say that it does.
+pub spec fn Piece.is_part_of(self, whole: Line) -> Bool {
+  @end <= whole.length()
+    and whole.reaches(@start, @line.legs[0].start)
+    and whole.reaches(@end, @line.legs[@line.legs.size - 1].end)
 }
 
 // Where the routing system sends someone. `along` is measured on the piece's segment.
@@ -49,6 +56,8 @@ pub fn RangeTable.new() -> RangeTable { RangeTable {} }
 
 // Returns false, and adds nothing, if that would claim a number twice.
 pub fn RangeTable.add(edit self, take piece: Piece) -> Bool {
+  claim identical(@pieces, if result { old @pieces + [old piece] } else { old @pieces })
+
   if overlap(piece.left, piece.right) or @pieces.any(other => clash(other, piece)) { return false }
   @pieces.push(piece)
   true
@@ -67,12 +76,21 @@ fn clash(one: Piece, other: Piece) -> Bool {
     or overlap(one.right, other.right)
 }
 
+// The stop is as far through the piece as the number is through its range, both by the distance
+// along the segment and by following the piece's line.
+pub spec fn is_placed(stop: Stop, piece: Piece, number: Number) -> Bool {
+  stop.segment == piece.segment
+    and piece.range(stop.side) is some(range)
+    and range.has(number)
+    and ((stop.along - piece.start) - (piece.end - piece.start) * range.fraction(number)).abs()
+      <= 1.0
+    and piece.line.reaches(piece.line.length() * range.fraction(number), stop.point)
+}
+
 pub fn RangeTable.look_up(self, number: Number) -> Stop? {
   claim (result is none) == every piece in @pieces { not has_number(piece, number) }
   claim if result is some(stop) {
-    stop.piece < @pieces.size
-      and @pieces[stop.piece].claims(stop.side, number)
-      and @pieces[stop.piece].segment == stop.segment
+    stop.piece < @pieces.size and is_placed(stop, @pieces[stop.piece], number)
   }
 
   index =
@@ -80,6 +98,8 @@ pub fn RangeTable.look_up(self, number: Number) -> Stop? {
   piece = @pieces[index]
   side: Side = if piece.claims(:left, number) { :left } else { :right }
   fraction = (piece.range(side) else panic("that side claims the number")).fraction(number)
+  proof share_stays_within(piece.start, piece.end, fraction)
+  proof share_stays_within(0.0, piece.line.length(), fraction)
   Stop {
     piece: index,
     segment: piece.segment,
