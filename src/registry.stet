@@ -1,6 +1,10 @@
 // Reads the two input files, and gathers their rows by street.
 import csv
 import unicode
+import ./gathering {
+  AddressRow, Gatherer, SegmentRow, StreetName, address_count, are_distinct, has_address,
+  has_segment, is_same_row, keeps_rows, segment_count,
+}
 import ./geometry { Line, Point }
 import ./notation
 import ./numbering { Number }
@@ -29,18 +33,34 @@ pub data Problem { source: Source, line: Int, message: Text }
 pub data BadInput { problems: List<Problem> }
 
 type BadRow { message: Text }
-data FirstSeen { line: Int, position: Point }
-
-type Builder {
-  streets: List<Street> = [],
-  street_indexes: Map<(Text, Text), Size> = Map(),
-  segment_lines: Map<Text, Int> = Map(),
-  seen: Map<(Size, Text), FirstSeen> = Map(),
-  repeats: Int = 0,
-}
 
 // Fails with every bad row, so that they can all be mended in one go.
 pub fn read_registry(streets_csv: Str, addresses_csv: Str) -> Registry {
+  // Each row is filed under the street that it names, and only one street has that name.
+  claim if succeeds {
+    every read_segment(_, _) returned row { has_segment(result.streets, row) }
+  }
+
+  claim if succeeds {
+    every read_address(_) returned row { has_address(result.streets, row) }
+  }
+
+  claim if succeeds { are_distinct(result.streets) }
+
+  // Nothing else is filed, and no bad row is passed over.
+  claim if succeeds {
+    every filed: AddressRow {
+      if has_address(result.streets, filed) {
+        any read_address(_) returned row { is_same_row(filed, row) }
+      }
+    }
+  }
+
+  claim if succeeds { segment_count(result.streets) == read_segment.calls.size }
+  claim if succeeds {
+    address_count(result.streets) + result.repeats == read_address.calls.size
+  }
+
   var segment_rows = open_table(:streets, streets_csv, ["id", "street", "geometry"])
   var address_rows = open_table(:addresses, addresses_csv, ["street", "number", "x", "y"])
   if segment_rows.names.has("locality") != address_rows.names.has("locality") {
@@ -48,15 +68,15 @@ pub fn read_registry(streets_csv: Str, addresses_csv: Str) -> Registry {
     refuse(source, 1, "there's no locality column, but the other file has one")
   }
 
-  var builder = Builder {}
-  var problems = each_row(:streets, edit segment_rows, row => builder.add_segment(row))
-  problems.append(each_row(:addresses, edit address_rows, row => builder.add_address(row)))
+  var gatherer = Gatherer.new()
+  var problems = gather_segments(edit segment_rows, edit gatherer)
+  problems.append(gather_addresses(edit address_rows, edit gatherer))
   if not problems.is_empty() { fail BadInput { problems } }
-  if looks_like_degrees(builder.streets) {
+  if looks_like_degrees(gatherer.streets) {
     refuse(:streets, 1, "the coordinates look like degrees, but have to be metres on a map grid")
   }
 
-  Registry { streets: take builder.streets, repeats: builder.repeats }
+  gatherer.into_registry()
 }
 
 fn refuse(source: Source, line: Int, message: Str) -> never {
@@ -78,26 +98,102 @@ fn open_table(source: Source, text: Str, columns: [Str]) -> csv.Reader {
   rows
 }
 
-// Goes on past a bad row, but stops where the file is no longer CSV.
-fn each_row(
-  source: Source,
-  edit rows: csv.Reader,
-  add: fn(csv.Reader) fails BadRow,
-) -> List<Problem> {
-  var problems = List<Problem>()
-  loop {
-    has_row = rows.next() catch e {
-      problems.push(Problem { source, line: e.line, message: "{e.kind.message()}" })
-      break
+// Goes on past a bad row.
+fn gather_segments(edit rows: csv.Reader, edit gatherer: Gatherer) -> List<Problem> {
+  claim every read_segment(_, _) returned row { has_segment(gatherer.streets, row) }
+  claim if result.is_empty() {
+    segment_count(gatherer.streets) == segment_count(old gatherer.streets) + read_segment.calls.size
+  }
+
+  claim address_count(gatherer.streets) == address_count(old gatherer.streets)
+    and gatherer.repeats == old gatherer.repeats
+
+  // It reads every row, to the end of the file.
+  claim if result.is_empty() { last csv.Reader.next returned false }
+  claim next_row.calls.size == read_segment.calls.size + 1
+
+  var problems = List<Problem>(), id_lines = Map<Text, Int>()
+  while next_row(:streets, edit rows, edit problems) {
+    invariant every read_segment(_, _) returned row { has_segment(gatherer.streets, row) }
+    invariant if problems.is_empty() {
+      segment_count(gatherer.streets)
+        == segment_count(old gatherer.streets) + read_segment.calls.size
     }
 
-    if not has_row { break }
-    add(rows) catch e {
-      problems.push(Problem { source, line: rows.line, message: e.message })
+    row = read_segment(rows, edit id_lines) catch e {
+      problems.push(Problem { source: :streets, line: rows.line, message: e.message })
+      continue
+    }
+
+    gatherer.add_segment(row)
+  }
+
+  problems
+}
+
+fn gather_addresses(edit rows: csv.Reader, edit gatherer: Gatherer) -> List<Problem> {
+  claim if result.is_empty() {
+    every read_address(_) returned row { has_address(gatherer.streets, row) }
+  }
+
+  claim if result.is_empty() {
+    address_count(gatherer.streets) + gatherer.repeats
+      == address_count(old gatherer.streets) + old gatherer.repeats + read_address.calls.size
+  }
+
+  claim keeps_rows(old gatherer.streets, gatherer.streets)
+    and segment_count(gatherer.streets) == segment_count(old gatherer.streets)
+
+  // It reads every row, to the end of the file.
+  claim if result.is_empty() { last csv.Reader.next returned false }
+  claim next_row.calls.size == read_address.calls.size + 1
+
+  claim every filed: AddressRow {
+    if has_address(gatherer.streets, filed) {
+      has_address(old gatherer.streets, filed)
+        or any read_address(_) returned row { is_same_row(filed, row) }
+    }
+  }
+
+  var problems = List<Problem>()
+  while next_row(:addresses, edit rows, edit problems) {
+    invariant if problems.is_empty() {
+      every read_address(_) returned row { has_address(gatherer.streets, row) }
+    }
+
+    invariant if problems.is_empty() {
+      address_count(gatherer.streets) + gatherer.repeats
+        == address_count(old gatherer.streets) + old gatherer.repeats + read_address.calls.size
+    }
+
+    invariant keeps_rows(old gatherer.streets, gatherer.streets)
+    invariant every filed: AddressRow {
+      if has_address(gatherer.streets, filed) {
+        has_address(old gatherer.streets, filed)
+          or any read_address(_) returned row { is_same_row(filed, row) }
+      }
+    }
+
+    row = read_address(rows) catch e {
+      problems.push(Problem { source: :addresses, line: rows.line, message: e.message })
+      continue
+    }
+
+    gatherer.add_address(row) catch e {
+      message = "{e.label} {e.street} is in another place on line {e.line}"
+      problems.push(Problem { source: :addresses, line: rows.line, message })
     }
   }
 
   problems
+}
+
+// Returns false at the end, or where the file is no longer CSV.
+fn next_row(source: Source, edit rows: csv.Reader, edit problems: List<Problem>) -> Bool {
+  rows.next() catch e {
+    problems.push(Problem { source, line: e.line, message: "{e.kind.message()}" })
+    false
+  }
 }
 
 fn required_cell(row: csv.Reader, column: Str) -> Str {
@@ -106,28 +202,21 @@ fn required_cell(row: csv.Reader, column: Str) -> Str {
   cell
 }
 
-// Names are the same if they differ only in case, spacing or how an accent is encoded.
-fn name_key(name: Str) -> Text { unicode.name_key(unicode.words(name).list().join(" ")) }
-
-fn Builder.street_index(edit self, row: csv.Reader) -> Size {
-  name = required_cell(row, "street")
-  locality = unicode.trim(row.get("locality") else "")
-  key = (name_key(locality), name_key(name))
-  if @street_indexes.get(key) is some(index) { return index }
-
-  index = @streets.size
-  @street_indexes[key] = index
-  @streets.push(Street { locality, name })
-  index
+fn read_name(row: csv.Reader) -> StreetName {
+  StreetName {
+    locality: unicode.trim(row.get("locality") else ""),
+    street: required_cell(row, "street"),
+  }
 }
 
-fn Builder.add_segment(edit self, row: csv.Reader) {
+// `id_lines` has the line on which each id so far was read.
+fn read_segment(row: csv.Reader, edit id_lines: Map<Text, Int>) -> SegmentRow {
   id = required_cell(row, "id")
-  if @segment_lines.get(id) is some(earlier) {
+  if id_lines.get(id) is some(earlier) {
     fail BadRow { message: "the id {id} is also on line {earlier}" }
   }
 
-  @segment_lines[id] = row.line
+  id_lines[id] = row.line
   points = notation.read_linestring(required_cell(row, "geometry"))
     else fail BadRow { message: "geometry isn't like LINESTRING (0 0, 100 0), in metres" }
   if points.all(point => point == points[0]) {
@@ -135,32 +224,15 @@ fn Builder.add_segment(edit self, row: csv.Reader) {
   }
 
   line = Line.through(points) else fail BadRow { message: "geometry is longer than 1e12 metres" }
-  street = @street_index(row)
-  @streets[street].segments.push(Segment { id, line })
+  SegmentRow { name: read_name(row), segment: Segment { id, line } }
 }
 
-fn Builder.add_address(edit self, row: csv.Reader) {
+fn read_address(row: csv.Reader) -> AddressRow {
   label = required_cell(row, "number")
   position = notation.read_point(required_cell(row, "x"), required_cell(row, "y"))
     else fail BadRow { message: "x and y have to be metres, between -1e9 and 1e9" }
-  street = @street_index(row)
-  number = read_number(label)
-
-  key = (street, if number is some(plain) { "{plain}" } else { name_key(label) })
-  if @seen.get(key) is some(first) {
-    // No one answer would be right for both places, and only the registry knows which is true.
-    if first.position != position {
-      fail BadRow {
-        message: "{label} {@streets[street].name} is in another place on line {first.line}",
-      }
-    }
-
-    @repeats += 1
-    return
-  }
-
-  @seen[key] = FirstSeen { line: row.line, position }
-  @streets[street].addresses.push(Address { label, number, position })
+  address = Address { label, number: read_number(label), position }
+  AddressRow { name: read_name(row), address, line: row.line }
 }
 
 fn read_number(label: Str) -> Number? { Number.of(try label.parse_digits(10)) }
