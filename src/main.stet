@@ -32,6 +32,24 @@ fn load(options: Options) -> Registry {
   read_registry(io.read_text(options.streets.path()), io.read_text(options.addresses.path()))
 }
 
+fn condense_all(registry: Registry, allowed: Allowed) -> (Tables, Summary) {
+  // Each street is written once, with its own plan.
+  claim Tables.add.calls.size == registry.streets.size
+  claim before Tables.add(_, street, plan) {
+    identical(registry.streets.get(Tables.add.calls.size), some(street))
+      and identical(plan, condense(street, allowed))
+  }
+
+  var tables = Tables.new(), summary = Summary(registry.repeats)
+  for street in registry.streets {
+    plan = condense(street, allowed)
+    tables.add(street, plan)
+    summary.add(street, plan)
+  }
+
+  (tables, summary)
+}
+
 // Ranges are only right together with their own exceptions, so the folder appears whole or not at
 // all.
 fn save(folder: Path, files: [File]) {
@@ -72,14 +90,7 @@ fn main() -> u8 {
     }
   }
 
-  allowed = Allowed(options.max_error.units)
-  var tables = Tables.new(), summary = Summary(registry.repeats)
-  for street in registry.streets {
-    plan = condense(street, allowed)
-    tables.add(street, plan)
-    summary.add(street, plan)
-  }
-
+  (tables, summary) = condense_all(registry, Allowed(options.max_error.units))
   save(options.out.path(), tables.files()) catch e {
     return report_error(3, "can't write {options.out.text()}: {e}")
   }

@@ -4,8 +4,10 @@ import ./accuracy { miss_of, nonexistent_in, real_numbers }
 import ./houses { NumberSet }
 import ./notation { linestring, metres, rounded_metres }
 import ./numbering { Range }
-import ./plan { Plan }
+import ./outcome { Reason }
+import ./plan { Entry, Plan }
 import ./registry { Street }
+import ./routing { Piece, Stop }
 
 const range_columns = "locality,street,segment,part,start,end,"
   + "left_first,left_last,left_pattern,left_nonexistent,"
@@ -15,7 +17,14 @@ const exception_columns = "locality,street,number,x,y,segment,along,side,reason"
 const error_columns = "locality,street,number,segment,part,side,x,y,error,error_along"
 
 pub type Tables { ranges: csv.Writer, exceptions: csv.Writer, errors: csv.Writer }
+  claim is_plain(@ranges) and is_plain(@exceptions) and is_plain(@errors)
+
 pub data File { name: Text, text: Text }
+
+type Row = List<Text>
+
+// What one street adds to each file.
+data Rows { ranges: List<Row> = [], exceptions: List<Row> = [], errors: List<Row> = [] }
 
 pub fn Tables.new() -> Tables {
   Tables {
@@ -26,6 +35,8 @@ pub fn Tables.new() -> Tables {
 }
 
 fn with_header(columns: Str) -> csv.Writer {
+  claim is_plain(result)
+
   var writer = csv.Writer.for_programs(',', line_ending: :lf)
   for column in columns.split(',') { writer.write_cell(column) }
   writer.end_row()
@@ -33,12 +44,44 @@ fn with_header(columns: Str) -> csv.Writer {
 }
 
 pub fn Tables.add(edit self, street: Street, plan: Plan) {
-  parts = part_numbers(plan)
-  @add_ranges(street, plan, parts)
-  @add_addresses(street, plan, parts)
+  claim if rows_of(street, plan) returns rows {
+    adds_rows(old @ranges, @ranges, rows.ranges)
+      and adds_rows(old @exceptions, @exceptions, rows.exceptions)
+      and adds_rows(old @errors, @errors, rows.errors)
+  }
+
+  rows = rows_of(street, plan)
+  write_rows(edit @ranges, rows.ranges)
+  write_rows(edit @exceptions, rows.exceptions)
+  write_rows(edit @errors, rows.errors)
+}
+
+fn write_rows(edit writer: csv.Writer, rows: [Row]) {
+  proved require is_plain(writer)
+  claim is_plain(writer) and adds_rows(old writer, writer, rows)
+
+  for index, row in rows {
+    invariant is_plain(writer) and adds_rows(old writer, writer, rows[..index])
+
+    writer.write_row(row)
+  }
+}
+
+spec fn is_plain(writer: csv.Writer) -> Bool {
+  not writer.escapes_formulas() and writer.separator_byte() == ',' and writer.row_ending() == :lf
+}
+
+spec fn adds_rows(before: csv.Writer, after: csv.Writer, rows: [Row]) -> Bool {
+  after.pending_text()
+    == before.pending_text() + rows.flat_map(row => csv.format_row(row, row.size, ',') + "\n")
 }
 
 pub fn Tables.files(take self) -> List<File> {
+  claim result.size == 3
+  claim result[0].name == "ranges.csv" and result[0].text == (old @ranges).pending_text()
+  claim result[1].name == "exceptions.csv" and result[1].text == (old @exceptions).pending_text()
+  claim result[2].name == "errors.csv" and result[2].text == (old @errors).pending_text()
+
   [
     File { name: "ranges.csv", text: @ranges.take_text() },
     File { name: "exceptions.csv", text: @exceptions.take_text() },
@@ -56,16 +99,67 @@ fn part_numbers(plan: Plan) -> List<Int> {
   parts
 }
 
-fn Tables.add_ranges(edit self, street: Street, plan: Plan, parts: [Int]) {
-  real = real_numbers(plan)
+fn rows_of(street: Street, plan: Plan) -> Rows {
+  // Each piece has one row.
+  claim result.ranges.size == plan.ranges.pieces.size
+  claim every index, row in result.ranges { is_range_row(row, street, plan.ranges.pieces[index]) }
+
+  // Each address has one row, in one file or the other.
+  spec served = plan.entries.filter(entry => entry.outcome is :in_range(_))
+  spec excepted = plan.entries.filter(entry => entry.outcome is :exception(_))
+  claim result.errors.size == served.size and result.exceptions.size == excepted.size
+  claim every index, row in result.errors { is_address_row(row, street, served[index]) }
+  claim every index, row in result.exceptions { is_address_row(row, street, excepted[index]) }
+
+  (parts, real) = (part_numbers(plan), real_numbers(plan))
+  var rows = Rows {}
   for index, piece in plan.ranges.pieces {
-    var row: List<Text> = [street.locality, street.name, street.segments[piece.segment].id]
-    row.append(["{parts[index]}", rounded_metres(piece.start), rounded_metres(piece.end)])
-    row.append(range_cells(piece.left, real))
-    row.append(range_cells(piece.right, real))
-    row.push(linestring(piece.line))
-    @ranges.write_row(row)
+    rows.ranges.push(range_row(street, piece, parts[index], real))
   }
+
+  for entry in plan.entries {
+    match entry.outcome {
+      :in_range(stop) => rows.errors.push(error_row(street, entry, stop, parts[stop.piece]))
+      :exception(reason) => rows.exceptions.push(exception_row(street, entry, reason))
+    }
+  }
+
+  rows
+}
+
+spec fn is_range_row(row: Row, street: Street, piece: Piece) -> Bool {
+  row.size == 15
+    and row[0] == street.locality
+    and row[1] == street.name
+    and street.segments.get(piece.segment)?.id == row[2]
+    and spells(row[6], row[7], piece.left)
+    and spells(row[10], row[11], piece.right)
+}
+
+spec fn spells(first: Text, last: Text, side: Range?) -> Bool {
+  if side is some(range) {
+    parsed_int(first) == range.first and parsed_int(last) == range.last
+  } else {
+    first == "" and last == ""
+  }
+}
+
+spec fn is_address_row(row: Row, street: Street, entry: Entry) -> Bool {
+  row.size >= 3
+    and row[0] == street.locality
+    and row[1] == street.name
+    and row[2] == entry.address.label
+}
+
+fn range_row(street: Street, piece: Piece, part: Int, real: NumberSet) -> Row {
+  claim is_range_row(result, street, piece)
+
+  var row: Row = [street.locality, street.name, street.segments[piece.segment].id]
+  row.append(["{part}", rounded_metres(piece.start), rounded_metres(piece.end)])
+  row.append(range_cells(piece.left, real))
+  row.append(range_cells(piece.right, real))
+  row.push(linestring(piece.line))
+  row
 }
 
 fn range_cells(side: Range?, real: NumberSet) -> List<Text> {
@@ -73,29 +167,29 @@ fn range_cells(side: Range?, real: NumberSet) -> List<Text> {
   ["{range.first}", "{range.last}", range.pattern().name, "{nonexistent_in(range, real)}"]
 }
 
-fn Tables.add_addresses(edit self, street: Street, plan: Plan, parts: [Int]) {
-  for entry in plan.entries {
-    var row: List<Text> = [street.locality, street.name, entry.address.label]
-    match entry.outcome {
-      :in_range(stop) => {
-        miss = miss_of(entry) else panic("it's in a range")
-        row.append([street.segments[stop.segment].id, "{parts[stop.piece]}", stop.side.name])
-        row.append([metres(stop.point.x), metres(stop.point.y)])
-        row.append([rounded_metres(miss.straight), rounded_metres(miss.along)])
-        @errors.write_row(row)
-      }
-      :exception(reason) => {
-        row.append([metres(entry.address.position.x), metres(entry.address.position.y)])
-        if entry.front is some(front) {
-          side = front.side?.name else ""
-          row.append([street.segments[front.segment].id, rounded_metres(front.along), side])
-        } else {
-          row.append(["", "", ""])
-        }
+fn error_row(street: Street, entry: Entry, stop: Stop, part: Int) -> Row {
+  claim is_address_row(result, street, entry)
 
-        row.push(reason.name)
-        @exceptions.write_row(row)
-      }
-    }
+  miss = miss_of(entry) else panic("it's in a range")
+  var row: Row = [street.locality, street.name, entry.address.label]
+  row.append([street.segments[stop.segment].id, "{part}", stop.side.name])
+  row.append([metres(stop.point.x), metres(stop.point.y)])
+  row.append([rounded_metres(miss.straight), rounded_metres(miss.along)])
+  row
+}
+
+fn exception_row(street: Street, entry: Entry, reason: Reason) -> Row {
+  claim is_address_row(result, street, entry)
+
+  var row: Row = [street.locality, street.name, entry.address.label]
+  row.append([metres(entry.address.position.x), metres(entry.address.position.y)])
+  if entry.front is some(front) {
+    side = front.side?.name else ""
+    row.append([street.segments[front.segment].id, rounded_metres(front.along), side])
+  } else {
+    row.append(["", "", ""])
   }
+
+  row.push(reason.name)
+  row
 }
