@@ -1,3 +1,6 @@
+import ./survey { spot_of, spots_of }
+import ./towns { make_town }
+
 const high_street = "id,street,geometry\nh1,High Street,\"LINESTRING (0 0, 100 0)\"\n"
 const no_addresses = "street,number,x,y\n"
 
@@ -82,4 +85,37 @@ test "a segment that's too long to measure in millimetres is refused" {
   expect problems(zigzag(250), no_addresses) == []
   expect problems(zigzag(each(251, 6000)), no_addresses)
     == ["streets 2: geometry is longer than 1e12 metres"]
+}
+
+test "in any town, each row reaches the street that it names, however that's spelled" (seed: u64) {
+  town = make_town(seed)
+  registry = read_registry(town.streets_csv, town.addresses_csv)
+  expect registry.streets.size == town.streets.size and registry.repeats == town.repeats
+  for truth in town.streets {
+    street = registry.streets.first_where(found => {
+      found.locality == truth.locality and found.name == truth.name
+    }) else panic("{truth.name} is missing")
+
+    expect Map.of(street.segments, segment => (segment.id, spots_of(segment.line)))
+      == Map.of(truth.segments, segment => (segment.id, segment.line))
+    expect Map.of(street.addresses, address => (address.label, spot_of(address.position)))
+      == Map.of(truth.houses, house => (house.label, house.spot))
+  }
+}
+
+test "spellings of one name match, and names that are only alike don't" {
+  for (one, other, is_same) in [
+    ("Ash,Mill Road", "ASH , mill\u{a0} road", true),
+    ("Ash,Rue \u{c9}mile", "Ash,rue e\u{301}mile", true),
+    ("Ash,Rue \u{c9}mile", "Ash,Rue Emile", false),
+    ("Ash,Mill Road", "Ash,Millroad", false),
+    ("Ash,Mill Road", "Ash Mill,Road", false),
+    ("Ash,Mill Road", ",Mill Road", false),
+  ] {
+    registry = read_registry(
+      "locality,street,id,geometry\n{one},1,\"LINESTRING (0 0, 100 0)\"\n",
+      "locality,street,number,x,y\n{other},1,5,9\n",
+    )
+    expect (registry.streets.size == 1) == is_same
+  }
 }
