@@ -2,6 +2,9 @@
 import server/scenarios {
   CommandResult, check_all_or_nothing, check_concurrent, read_file, run_command, write_file,
 }
+import ./audit { Output, audit }
+import ./outcome { Reason }
+import ./towns { Town, make_town }
 
 const streets = """
   id,street,geometry
@@ -136,5 +139,48 @@ test "the example prints what README.md says" with scenarios {
     run = run_command("streets.csv addresses.csv --out out --max-error 30")
     indented = run.stdout.lines().map(line => "    {line}\n").join("")
     expect readme.contains("That prints:\n\n{indented}\n")
+  })
+}
+
+table Allowance | metres: Int {
+  strict        | 10
+  usual         | 25
+  loose         | 50
+  boundless     | 500
+}
+
+fn audit_run(town: Town, allowance: Allowance, out: Str) -> Map<Text, Int> {
+  write_file("streets.csv", town.streets_csv)
+  write_file("addresses.csv", town.addresses_csv)
+  run = run_command("streets.csv addresses.csv -o {out} --max-error {allowance.metres}")
+  expect run.exit_code == 0
+  output = Output {
+    ranges: read_file("{out}/ranges.csv") else panic("no ranges"),
+    exceptions: read_file("{out}/exceptions.csv") else panic("no exceptions"),
+    errors: read_file("{out}/errors.csv") else panic("no errors"),
+    summary: run.stdout,
+  }
+
+  audit(town, F64(allowance.metres * 1000), output)
+}
+
+test "in any town, the files and the summary pass an audit" (seed: u64, allowance: Allowance)
+    with scenarios {
+  with_tool(() => { _ = audit_run(make_town(seed), allowance, "out") })
+}
+
+test "the audited towns have every kind of outcome, and most addresses are in ranges"
+    with scenarios {
+  with_tool(() => {
+    var totals = Map<Text, Int>()
+    for seed in 0..30 {
+      for label, count in audit_run(make_town(u64(seed)), :usual, "out{seed}") {
+        totals.get_or_insert(label, 0) += count
+      }
+    }
+
+    expect Reason.all.all(reason => totals.has(reason.name))
+    expect totals["divided"] > 0 and totals["nonexistent numbers"] > 0
+    expect totals["in ranges"] > totals["exceptions"]
   })
 }

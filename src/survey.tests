@@ -33,9 +33,14 @@ pub fn spot_at(line: [Spot], along: F64, aside: F64 = 0.0) -> Spot {
   Spot { x: a.x + east * remaining - north * aside, y: a.y + north * remaining + east * aside }
 }
 
+// How far from `a` the leg comes nearest to the house.
+fn foot(a: Spot, b: Spot, house: Spot) -> F64 {
+  ahead = ((house.x - a.x) * (b.x - a.x) + (house.y - a.y) * (b.y - a.y)) / span(a, b)
+  ahead.clamp(0.0, span(a, b))
+}
+
 fn distance_to_leg(a: Spot, b: Spot, house: Spot) -> F64 {
-  share = ((house.x - a.x) * (b.x - a.x) + (house.y - a.y) * (b.y - a.y)) / span(a, b).powi(2)
-  span(house, spot_at([a, b], share.clamp(0.0, 1.0) * span(a, b)))
+  span(house, spot_at([a, b], foot(a, b, house)))
 }
 
 pub fn distance_to(lines: [List<Spot>], house: Spot) -> F64 {
@@ -47,6 +52,19 @@ pub fn distance_to(lines: [List<Spot>], house: Spot) -> F64 {
   }
 
   distance
+}
+
+// The places along `own` that are as near to the house as any place on the street.
+pub fn nearest_places(lines: [List<Spot>], own: [Spot], house: Spot) -> List<F64> {
+  var places = List<F64>()
+  for index in 1..own.size {
+    (a, b) = (own[index - 1], own[index])
+    if distance_to_leg(a, b, house) < distance_to(lines, house) + 1e-7 {
+      places.push(length_of(own[..index]) + foot(a, b, house))
+    }
+  }
+
+  places
 }
 
 fn turn(a: Spot, b: Spot, c: Spot) -> F64 { (b.x - a.x) * (c.y - a.y) - (b.y - a.y) * (c.x - a.x) }
