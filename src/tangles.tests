@@ -1,10 +1,11 @@
 // Generated streets on a coarse grid, which are full of ties, loops, hairpins and muddled numbers.
 // The model here uses none of the program's geometry or numbering.
 import tasks
-import ./geometry { Line, Point }
+import ./geometry { Line, Point, Side }
 import ./plan { condense }
 import ./registry { Address, Segment, Street, read_registry }
 import ./routing { Piece }
+import ./survey { can_walk, nearest_places, spot_of, spots_of }
 
 type Cell = Int where 0 <= it <= 8
 type SmallNumber = Int where 0 <= it <= 24
@@ -58,16 +59,16 @@ fn model_error(piece: Piece, share: F64, house: Point) -> F64 {
   panic("a share is at most the whole")
 }
 
-// Lists each range's numbers, with their piece and their share of the way along it.
-fn model_claims(pieces: [Piece]) -> List<(Int, Int, F64)> {
-  var claims = List<(Int, Int, F64)>()
+// Lists each range's numbers, with their piece, their share of the way along it, and their side.
+fn model_claims(pieces: [Piece]) -> List<(Int, Int, F64, Side)> {
+  var claims = List<(Int, Int, F64, Side)>()
   for index, piece in pieces {
-    for side in [piece.left, piece.right] {
-      range = side else continue
+    for (side, ends) in [(Side.left, piece.left), (Side.right, piece.right)] {
+      range = ends else continue
       gap = range.last - range.first
       for offset in 0..=gap.abs() by if gap % 2 == 0 { 2 } else { 1 } {
         share = if gap == 0 { 0.5 } else { F64(offset) / F64(gap.abs()) }
-        claims.push((range.first + offset * gap.sign(), index, share))
+        claims.push((range.first + offset * gap.sign(), index, share, side))
       }
     }
   }
@@ -75,7 +76,7 @@ fn model_claims(pieces: [Piece]) -> List<(Int, Int, F64)> {
   claims
 }
 
-test "any street is condensed, with each number claimed once and near its house" (
+test "any street is condensed, with each number claimed once, near its house and on its side" (
   paths: List<List<(Cell, Cell)>>,
   houses: Map<SmallNumber, (Cell, Cell)>,
   scale: Scale,
@@ -87,12 +88,18 @@ test "any street is condensed, with each number claimed once and near its house"
 
   for entry in plan.entries {
     if entry.outcome is :exception(_) { continue }
-    (_, index, share) = claims.first_where(found => found.0 == entry.address.number)
+    (_, index, share, side) = claims.first_where(found => found.0 == entry.address.number)
       else panic("no range has this address")
 
     // Rounding a point to the millimetre moves it by less than one.
     expect model_error(plan.ranges.pieces[index], share, entry.address.position)
       < F64(scale.allowed) + 1.0
+
+    lines = street.segments.map(segment => spots_of(segment.line))
+    (own, house) = (lines[plan.ranges.pieces[index].segment], spot_of(entry.address.position))
+    step = F64(scale.spacing) / 1000.0
+    expect nearest_places(lines, own, house)
+      .any(place => can_walk(lines, own, place, side, house, step))
   }
 }
 
