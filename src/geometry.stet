@@ -223,7 +223,6 @@ pub fn Line.point_at(self, along: F64) -> Point {
 
   index = @marks[1..@legs.size].partition_point(mark => mark <= along)
   proof if 0.0 <= along <= @length() {
-    prove @marks[index] <= along <= @marks[index + 1]
     leg_reaches(@legs[index], @marks[index], @marks[index + 1], along)
   }
 

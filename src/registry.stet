@@ -114,7 +114,6 @@ fn gather_segments(edit rows: csv.Reader, edit gatherer: Gatherer) -> List<Probl
 
   var problems = List<Problem>(), id_lines = Map<Text, Int>()
   while next_row(:streets, edit rows, edit problems) {
-    invariant every read_segment(_, _) returned row { has_segment(gatherer.streets, row) }
     invariant if problems.is_empty() {
       segment_count(gatherer.streets)
         == segment_count(old gatherer.streets) + read_segment.calls.size

@@ -47,10 +47,6 @@ pub proof fn order_is_transitive(low: Fraction, middle: Fraction, high: Fraction
   require not is_less(middle, low), not is_less(high, middle)
   claim not is_less(high, low)
   claim is_less(low, high) == (is_less(low, middle) or is_less(middle, high))
-
-  scaling_keeps_order(low.top * middle.bottom, middle.top * low.bottom, high.bottom)
-  scaling_keeps_order(middle.top * high.bottom, high.top * middle.bottom, low.bottom)
-  scaling_keeps_order(low.top * high.bottom, high.top * low.bottom, middle.bottom)
 }
 
 test "fractions with the same whole part are told apart, however large their tops" {

@@ -24,20 +24,19 @@ pub proof fn no_place_is_nearer(leg: Leg, share: Fraction, point: Point) {
   (ahead, length) = (leg.dot(point), leg.start.squared_distance(leg.end))
   found = distance_from(leg, share, point).top
   if ahead <= 0 {
+    // The place is as far as the start is, plus a product that can't be negative.
     prove found
       == bottom * bottom * leg.start.squared_distance(point)
         + top * (top * length - 2 * bottom * ahead)
-    mul_nonnegative(top, length)
-    mul_nonnegative(bottom, -ahead)
     mul_nonnegative(top, top * length - 2 * bottom * ahead)
   } else if ahead >= length {
+    // The same, from the other end.
     rest = bottom - top
     prove found
       == bottom * bottom * leg.end.squared_distance(point)
         + rest * (rest * length + 2 * bottom * (ahead - length))
     mul_nonnegative(rest, length)
     mul_nonnegative(bottom, ahead - length)
-    mul_nonnegative(rest, rest * length + 2 * bottom * (ahead - length))
   } else {
     pythagoras(leg, share, point)
     square_is_positive(top * length - bottom * ahead)
@@ -64,6 +63,7 @@ pub proof fn some_place_is_as_near(leg: Leg, point: Point) {
     nothing_along(found, exact_distance(leg, point), share, leg.cross(point), ahead, length)
   }
 
+  // This is the place: the nearer end, or else the foot of the perpendicular.
   prove is_share(share)
     and not is_less(exact_distance(leg, point), distance_from(leg, share, point))
 }

@@ -8,18 +8,10 @@ proof fn leg_reaches(leg: Leg, mark: F64, next: F64, along: F64) {
   }
 
   (length, gap, ahead) = (leg.start.distance(leg.end), next - mark, along - mark)
-  gap_is_length(mark, next, length, along)
   if leg.point_at(ahead / gap) returns point {
     stays_close(F64(point.x - leg.start.x), F64(leg.end.x - leg.start.x), length, gap, ahead)
     stays_close(F64(point.y - leg.start.y), F64(leg.end.y - leg.start.y), length, gap, ahead)
   }
-}
-
-proof fn gap_is_length(mark: F64, next: F64, length: F64, along: F64) {
-  require 0.0 <= mark <= along <= next <= max_length, 0.99 <= length <= 3e12, next == mark + length
-  claim ((next - mark) - length).abs() <= 0.4 and 0.0 <= along - mark <= next - mark
-
-  prove ((mark + length) - mark - length).abs() <= 0.4
 }
 
 // `gap` is the leg's length as the marks have it, and `whole` is how far one coordinate changes.

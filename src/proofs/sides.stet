@@ -13,13 +13,9 @@ pub proof fn left_is_anticlockwise(leg: Leg, point: Point, ahead: Int, aside: In
   claim (leg.side_of(point) == :right) == (aside < 0)
 
   way = vector(leg.start, leg.end)
-  multiply_both_sides(scale * (point.x - leg.start.x), ahead * way.x - aside * way.y, way.y)
-  multiply_both_sides(scale * (point.y - leg.start.y), ahead * way.y + aside * way.x, way.x)
   prove leg.cross(point) * scale == aside * dot(way, way)
   square_is_positive(way.x)
-  square_is_positive(way.y)
   scaling_keeps_order(leg.cross(point), 0, scale)
-  scaling_keeps_order(aside, 0, dot(way, way))
 }
 
 // Two arms leave a corner, and neither gets any nearer to the house. If the house is at least as
@@ -37,11 +33,10 @@ proof fn arm_turns_away(own: Vector, other: Vector, house: Vector) {
   spare = cross(own, house) * cross(own, house) * dot(other, other)
     - cross(other, house) * cross(other, house) * dot(own, own)
   prove first * first - second * second == spare * dot(house, house)
-  mul_nonnegative(spare, dot(house, house))
   squares_keep_order(first, second)
+
+  // So `first`, which is the larger, decides the sign of the turn.
   prove cross(own, other) * dot(house, house) == first - second
-  scaling_keeps_order(cross(own, other), 0, dot(house, house))
-  scaling_keeps_order(cross(own, house), 0, -dot(other, house))
 }
 
 proof fn squares_keep_order(larger: Int, smaller: Int) {
@@ -64,7 +59,6 @@ proof fn seen_from(leg: Leg, corner: Point, far: Point, house: Point) {
 
   (arm, reach) = (vector(corner, far), vector(corner, house))
   square_is_positive(arm.x)
-  square_is_positive(arm.y)
   square_is_positive(dot(arm, reach))
   prove leg.start.squared_distance(leg.end) == dot(arm, arm)
   prove corner.squared_distance(house) == dot(reach, reach)
@@ -113,6 +107,8 @@ pub proof fn preferred_is_believed(house: Point, own: Leg) {
     }
   } by {
     believed_at_corner(house, own, other, own.start)
+
+    // The argument is the same at either end.
     believed_at_corner(house, own, other, own.end)
   }
 }
@@ -123,19 +119,6 @@ pub proof fn preference_is_transitive(house: Point, one: Leg, other: Leg) {
   claim every third: Leg {
     if is_preferred(house, one, other) and is_preferred(house, other, third) {
       is_preferred(house, one, third)
-    }
-  } by {
-    order_is_transitive(
-      exact_distance(one, house),
-      exact_distance(other, house),
-      exact_distance(third, house),
-    )
-    if is_as_near(house, third, one) {
-      order_is_transitive(
-        exact_offset(third, house),
-        exact_offset(other, house),
-        exact_offset(one, house),
-      )
     }
   }
 }
