@@ -61,6 +61,12 @@ pub fn read_registry(streets_csv: Str, addresses_csv: Str) -> Registry {
     address_count(result.streets) + result.repeats == read_address.calls.size
   }
 
+  // Each step through a file gives one of those rows, but for the two that find the files' ends.
+  claim never uses csv.Reader.next except [open_table, next_row]
+  claim if succeeds {
+    next_row.calls.size == read_segment.calls.size + read_address.calls.size + 2
+  }
+
   var segment_rows = open_table(:streets, streets_csv, ["id", "street", "geometry"])
   var address_rows = open_table(:addresses, addresses_csv, ["street", "number", "x", "y"])
   if segment_rows.names.has("locality") != address_rows.names.has("locality") {
@@ -189,6 +195,8 @@ fn gather_addresses(edit rows: csv.Reader, edit gatherer: Gatherer) -> List<Prob
 
 // Returns false at the end, or where the file is no longer CSV.
 fn next_row(source: Source, edit rows: csv.Reader, edit problems: List<Problem>) -> Bool {
+  claim csv.Reader.next.calls.size == 1
+
   rows.next() catch e {
     problems.push(Problem { source, line: e.line, message: "{e.kind.message()}" })
     false

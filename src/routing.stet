@@ -35,14 +35,16 @@ pub data Stop { piece: Size, segment: Size, side: Side, along: F64, point: Point
 
 pub type RangeTable { pub readonly pieces: List<Piece> = [] }
   // No number is claimed by both sides of a piece, or by two pieces.
-  claim every piece in @pieces {
-    every number: Number {
-      not (piece.claims(:left, number) and piece.claims(:right, number))
-    }
-  }
+  claim every piece in @pieces { has_separate_sides(piece) }
   claim every later in 0..@pieces.size {
     every earlier in 0..later { share_no_number(@pieces[earlier], @pieces[later]) }
   }
+
+spec fn has_separate_sides(piece: Piece) -> Bool {
+  every number: Number {
+    not (piece.claims(:left, number) and piece.claims(:right, number))
+  }
+}
 
 spec fn share_no_number(one: Piece, other: Piece) -> Bool {
   every number: Number { not (has_number(one, number) and has_number(other, number)) }
@@ -56,6 +58,9 @@ pub fn RangeTable.new() -> RangeTable { RangeTable {} }
 
 // Returns false, and adds nothing, if that would claim a number twice.
 pub fn RangeTable.add(edit self, take piece: Piece) -> Bool {
+  claim result
+    == (has_separate_sides(old piece)
+      and every other in old @pieces { share_no_number(other, old piece) })
   claim identical(@pieces, if result { old @pieces + [old piece] } else { old @pieces })
 
   if overlap(piece.left, piece.right) or @pieces.any(other => clash(other, piece)) { return false }
@@ -68,7 +73,7 @@ fn overlap(one: Range?, other: Range?) -> Bool {
 }
 
 fn clash(one: Piece, other: Piece) -> Bool {
-  claim result or share_no_number(one, other)
+  claim result == not share_no_number(one, other)
 
   overlap(one.left, other.left)
     or overlap(one.left, other.right)
