@@ -11,6 +11,8 @@
   number. So a side numbered 1, 2, 3, 4, 5 takes one more row, since 1 to 5 would mean 1, 3, 5.
 - **What is the allowed distance?** The spec gives none. It's 50 m unless the user says otherwise,
   and is measured to the house itself, so the way from the street to the house counts.
+- **Does the routing system read 007 as 7?** We assume so. The files spell a number as its first row
+  did, so a system that compared text would miss the exception 007, and use a range that spans 7.
 
 ## Rules that must always hold
 1. Every real address resolves to exactly one range or exception.
@@ -30,7 +32,11 @@
   one longer than a billion kilometres, which can't be measured in millimetres.
 - Coordinates are rounded to the millimetre. A map near 0 0 with no segment as long as a metre is
   taken to be in degrees, and is refused.
-- A house that's level with a junction goes to the segment that's listed first.
+- A house that's equally near two stretches of its street, as it is outside a bend or a junction,
+  takes its segment and side from the one that it's more squarely beside. If that's a tie too, as at
+  a straight junction or where a line doubles back on itself exactly, the first in the file wins.
+- Sides are those of the segment as it was read. A cut is rounded to the millimetre, so a house that
+  close to the centre line may seem to be across it from the piece that's written.
 - The allowed distance also holds along the street, so the other arm of a hairpin bend won't do.
 - A range begins and ends at real addresses. A cut goes through both sides of the street.
 - The search aims for the fewest rows (pieces and exceptions together), then the fewest exceptions,

@@ -69,20 +69,49 @@ number is placed at the piece's start, the last at its end, the others evenly be
 number halfway.
 
 ## What's proved, and what's tested
-Proved, for each street that's condensed:
-- Each of its addresses comes out exactly once, in a range or as an exception.
-- If an address isn't an exception, looking up its number gives the segment and side that it was
-  attached to, and a point within the allowed distance of the house.
-- An address is attached to the nearest of that street's own segments, by the program's measure of
-  distance. That measure, telling left from right, and placing a number on a line are only tested.
+The proofs cover runs that finish. They don't show that the program never stops with a panic.
 
-Checked on every run: no two ranges on a street claim the same number. The check is proved to let
-no overlap through, and the program would stop without writing if it found one.
+**From rows to streets.** Proved: if the input is accepted, every row of both files was read, and
+was filed under the one street with its name and locality. No street has an address that no row gave
+it, so a corner house can't move to a nearer street. No address is filed twice, and a row is left
+out only if the same address is there at the same position. Turning a row's cells into a name, a
+number and coordinates is only tested, and so are which spellings count as the same, and that good
+input is accepted.
 
-Only tested: reading the files and matching street names, which is what keeps a corner house with
-its street; choosing ranges and cuts; the reported errors and counts; and writing the files, also
-through a kill, a power cut or a second run. test/region.py audits the files for a region of 140,000
-addresses with geometry of its own. The search isn't promised to find the fewest rows possible.
+**A house's segment and side.** Proved: a house is attached to a segment of its own street, and no
+place on that street is nearer. Its side is that of a nearest straight stretch, with left a quarter
+turn anticlockwise. If the nearest place is a bend, or a junction of that street's segments, the
+house is on the outside of it, however sharp it is. All of that is exact, with no rounding. Only
+tested: how far along its segment a house is, which of two equally good segments it gets, and its
+side where a segment ends partway along a straight stretch of another.
 
-Two million addresses take about 25 seconds and 500 MB. Time grows with the square of the houses on
+**Looking up a number.** Proved: each address has one outcome. If that isn't an exception, its
+number leads to the house's own segment and side, and to a point within the allowed distance, both
+in a straight line and along the street. That point is as far along its piece's line as the number
+is through its range, to a millimetre each way, and the distance along the segment is the same share
+of the way from the piece's `start` to its `end`. The piece's line begins and ends at those two
+places on the segment. Only tested: that it has the segment's bends in between, and that the pieces
+cover the segment.
+
+**From streets to files.** Proved: each street is written once. Each of its pieces gets one row,
+with its segment and the first and last numbers of each side. Each of its addresses gets one row,
+under its own street and locality, in errors.csv if a range serves it and otherwise in
+exceptions.csv. The other cells are only tested, including the geometry, an exception's segment,
+side and reason, the errors and the nonexistent numbers.
+
+**Checked on every run:** no two ranges on a street claim the same number. The check is proved to
+refuse every overlap and nothing else, and the program would stop without writing if it found one.
+
+**Also only tested:** the options; the summary; saving the files, also through a kill, a power cut
+or a second run; and choosing ranges and cuts. The proofs would allow a search that made every
+address an exception, and it isn't promised to find the fewest rows possible.
+
+Three sets of tests use geometry of their own:
+- src/frontage.tests and src/tangles.tests check that a visitor can walk from the given side to the
+  house without crossing the street, at every corner of a small grid and in generated tangles.
+- src/audit.tests checks every cell and figure of the command's output, for generated towns with
+  crossing streets, localities, respelled names and repeated rows.
+- test/region.py audits the built program's files for a region of 146,000 addresses.
+
+Two million addresses take 25 to 45 seconds and 500 MB. Time grows with the square of the houses on
 one street: 20,000 on a single segment take up to 20 seconds.

@@ -78,7 +78,8 @@ def locate(street, segment, house):
 
     # The longest street runs nearly straight, so its distant segments are left out for speed.
     nearby = street.lines[max(index - 8, 0):index + 9]
-    distance, _, is_left = frontage([nearby[0][0]] + [p for line in nearby for p in line[1:]], house)
+    joined = nearby[0][:1] + [point for line in nearby for point in line[1:]]
+    distance, _, is_left = frontage(joined, house)
     own_distance, along, _ = frontage(street.lines[index], house)
     assert own_distance <= distance + 1e-6, f"{segment} isn't the nearest to {house}"
     if street.is_reversed[index]:
