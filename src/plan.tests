@@ -144,3 +144,13 @@ test "one high number at a block's end doesn't claim the next block's numbers" {
   expect condensed([30, 130], row(1, 2, 3, 5, 5, 8) + [(99, 29, 8)] + row(7, 2, 10, 35, 10, 8))
     == ["1-5 | none", "99-99 | none", "7-25 | none"]
 }
+
+test "one misplaced house doesn't make exceptions of the widely spaced houses after it" {
+  houses = [(Number(1), 1190, 8)] + row(3, 2, 20, 5, 30, 8)
+  expect condensed([1200], houses) == ["3-41 | none", "none | none", "1-1 | none"]
+}
+
+test "a segment is divided where the numbering of widely spaced houses turns round" {
+  expect condensed([570], row(1, 2, 10, 5, 30, 8) + row(39, -2, 10, 295, 30, 8))
+    == ["1-19 | none", "39-21 | none"]
+}
