@@ -154,3 +154,64 @@ test "a segment is divided where the numbering of widely spaced houses turns rou
   expect condensed([570], row(1, 2, 10, 5, 30, 8) + row(39, -2, 10, 295, 30, 8))
     == ["1-19 | none", "39-21 | none"]
 }
+
+// Evenly spaced houses, for which one piece is enough.
+data Block {
+  count: BlockSize,
+  spacing: Spacing,
+  is_backward: Bool,
+  numbering: Numbering,
+  // The blocks are numbered in this order, which needn't be their order on the street.
+  hundred: u8,
+  ends_segment: Bool,
+}
+
+type BlockSize = Int where 4 <= it <= 12
+type Spacing = Int where 2 <= it <= 120
+type Numbering = odd_on_left | even_on_right | facing | consecutive
+
+fn Block.houses(self, base: Int, start: Int) -> List<Sample> {
+  (x, spacing) = if @is_backward {
+    (start + @length() - 1, -@spacing)
+  } else {
+    (start + 1, @spacing)
+  }
+
+  odd = row(base + 1, 2, 2 * @count, x, spacing, 8)
+  even = row(base + 2, 2, 2 * @count, x, spacing, -8)
+  match @numbering {
+    :odd_on_left => odd
+    :even_on_right => even
+    :facing => odd + even
+    :consecutive => row(base + 1, 1, 2 * @count, x, spacing, 8)
+  }
+}
+
+fn Block.length(self) -> Int { (2 * @count - 1) * @spacing + 2 }
+
+data Misplaced { house: u8, thousandths: Thousandths, is_left: Bool }
+
+type Thousandths = Int where 0 <= it <= 1000
+
+test "a street takes a row for each even block, and a misplaced house only adds a few" (
+  blocks: List<Block>,
+  misplaced: Misplaced?,
+) {
+  if blocks.is_empty() { return }
+  var junctions = List<Int>(), houses = List<Sample>(), length = 0
+  for index, block in blocks.first_items(4) {
+    houses.append(block.houses(Int(block.hundred) * 400 + index * 100, length))
+    length += block.length()
+    if block.ends_segment { junctions.push(length) }
+  }
+
+  junctions.push_unique(length)
+  var rows = min(blocks.size, 4)
+  if misplaced is some(moved) {
+    edit house = houses[Int(moved.house) % houses.size]
+    house = (house.0, length * moved.thousandths / 1000, if moved.is_left { 8 } else { -8 })
+    rows += 4
+  }
+
+  expect condensed(junctions, houses).size <= rows
+}
