@@ -27,20 +27,37 @@ pub fn houses_among(addresses: [Address], fronts: [Frontage?], allowed: Allowed)
 
 // Follows the odd or the even numbers up the street, and compares each with those on either side.
 fn mark_strays(edit houses: [House], parity: Int, allowed: Allowed) {
-  var sequence = List<Size>()
+  var indexes = List<Size>()
   for index, house in houses {
-    if house.number % 2 == parity { sequence.push(index) }
+    if house.number % 2 == parity { indexes.push(index) }
   }
 
-  var before = sequence.first() else return
+  sequence = indexes.map(index => houses[index])
+  var before = sequence.first()?.front else return
   for step in 1..sequence.size - 1 {
-    (index, after) = (sequence[step], sequence[step + 1])
-    if is_out_of_sequence(houses[before].front, houses[index].front, houses[after].front, allowed) {
-      houses[index].is_stray = true
+    (own, after) = (sequence[step].front, sequence[step + 1].front)
+
+    // `before` may be at the far end of another run, or misplaced itself. So a stray also has to be
+    // out of line with its nearest numbers, and can't be the first or last house of a run.
+    if is_out_of_sequence(before, own, after, allowed)
+        and is_out_of_sequence(sequence[step - 1].front, own, after, allowed)
+        and not is_run(sequence[step..].first_items(3), allowed)
+        and not is_run(sequence[..step + 1].last_items(3), allowed) {
+      houses[indexes[step]].is_stray = true
     } else {
-      before = index
+      before = own
     }
   }
+}
+
+// True for three houses on one block face, if a range between the outer two would suit the other.
+fn is_run(houses: [House], allowed: Allowed) -> Bool {
+  [first, middle, last] = houses else return false
+  share = Range { first: first.number, last: last.number }.fraction(middle.number)
+  along = first.front.along + (last.front.along - first.front.along) * share
+  is_same_block_face(first.front, middle.front)
+    and is_same_block_face(middle.front, last.front)
+    and (along - middle.front.along).abs() <= F64(allowed)
 }
 
 // True if the numbers before and after are on one side of one segment, and this one isn't between.
