@@ -119,3 +119,14 @@ test "spellings of one name match, and names that are only alike don't" {
     expect (registry.streets.size == 1) == is_same
   }
 }
+
+test "a row with a stray comma doesn't hide the bad rows after it" {
+  expect problems(high_street, no_addresses + "Mill Lane, North,1,5,9\nA,3,east,0\n") == [
+    "addresses 2: {csv.ErrorKind.wrong_cell_count.message()}",
+    "addresses 3: x and y have to be metres, between -1e9 and 1e9",
+  ]
+}
+
+test "other columns are ignored, even two with the same name" {
+  expect problems(high_street, "street,number,note,x,y,Note\nHigh Street,1,a,5,9,b\n") == []
+}
