@@ -130,3 +130,31 @@ test "a row with a stray comma doesn't hide the bad rows after it" {
 test "other columns are ignored, even two with the same name" {
   expect problems(high_street, "street,number,note,x,y,Note\nHigh Street,1,a,5,9,b\n") == []
 }
+
+// A row of each file, with # for a number of its own.
+table Sample | segment: Str                  | address: Str {
+  good       | `#,A,"LINESTRING (0 0, 9 0)"` | "A,#,5,9"
+  short      | "#,A"                         | "A,#,5"
+  long       | "#,A,LINESTRING (0 0, 9 0)"   | "A, North,#,5,9"
+  nameless   | `#,,"LINESTRING (0 0, 9 0)"`  | ",#,5,9"
+  garbled    | "#,A,POINT (0 0)"             | "A,#,east,9"
+}
+
+type Extra = note | remark
+
+test "exactly the bad rows are listed, wherever they are and whatever other columns there are" (
+  samples: List<Sample>,
+  extras: List<Extra>,
+) {
+  (headings, cells) = (extras.map(extra => "{extra.name},").join(""), "a,".repeat(extras.size))
+  var streets = "{headings}id,street,geometry\n", addresses = "{headings}street,number,x,y\n"
+  var bad_lines = List<Int>()
+  for index, sample in samples {
+    streets += "{cells}{sample.segment.replace("#", "{index}")}\n"
+    addresses += "{cells}{sample.address.replace("#", "{index}")}\n"
+    if sample is not :good { bad_lines.push(index + 2) }
+  }
+
+  expect problems(streets, addresses).map(problem => Text(problem.cut(':').0))
+    == bad_lines.map(line => "streets {line}") + bad_lines.map(line => "addresses {line}")
+}
