@@ -34,6 +34,10 @@ pub data BadInput { problems: List<Problem> }
 
 type BadRow { message: Text }
 
+// A file that's being read. It keeps its own header, since a `csv.named_reader` would stop for good
+// at a row of the wrong length, and would refuse a name that's repeated among the ignored columns.
+type Table { rows: csv.Reader, columns: List<Text>, header_line: Int }
+
 // Fails with every bad row, so that they can all be mended in one go.
 pub fn read_registry(streets_csv: Str, addresses_csv: Str) -> Registry {
   // Each row is filed under the street that it names, and only one street has that name.
@@ -67,16 +71,17 @@ pub fn read_registry(streets_csv: Str, addresses_csv: Str) -> Registry {
     next_row.calls.size == read_segment.calls.size + read_address.calls.size + 2
   }
 
-  var segment_rows = open_table(:streets, streets_csv, ["id", "street", "geometry"])
-  var address_rows = open_table(:addresses, addresses_csv, ["street", "number", "x", "y"])
-  if segment_rows.names.has("locality") != address_rows.names.has("locality") {
-    source: Source = if segment_rows.names.has("locality") { :addresses } else { :streets }
-    refuse(source, 1, "there's no locality column, but the other file has one")
+  var streets = open_table(:streets, streets_csv, ["id", "street", "geometry"])
+  var addresses = open_table(:addresses, addresses_csv, ["street", "number", "x", "y"])
+  if streets.columns.has("locality") != addresses.columns.has("locality") {
+    message = "there's no locality column, but the other file has one"
+    if streets.columns.has("locality") { refuse(:addresses, addresses.header_line, message) }
+    refuse(:streets, streets.header_line, message)
   }
 
   var gatherer = Gatherer.new()
-  var problems = gather_segments(edit segment_rows, edit gatherer)
-  problems.append(gather_addresses(edit address_rows, edit gatherer))
+  var problems = gather_segments(edit streets, edit gatherer)
+  problems.append(gather_addresses(edit addresses, edit gatherer))
   if not problems.is_empty() { fail BadInput { problems } }
   if looks_like_degrees(gatherer.streets) {
     refuse(:streets, 1, "the coordinates look like degrees, but have to be metres on a map grid")
@@ -89,23 +94,25 @@ fn refuse(source: Source, line: Int, message: Str) -> never {
   fail BadInput { problems: [Problem { source, line, message }] }
 }
 
-fn open_table(source: Source, text: Str, columns: [Str]) -> csv.Reader {
-  var rows = csv.named_reader(text, ',') catch e { refuse(source, e.line, "{e.kind.message()}") }
-  rows.rename_columns(name => name.trim().lower_ascii()) catch e {
-    refuse(source, e.line, "{e.kind.message()}")
+fn open_table(source: Source, text: Str, required: [Str]) -> Table {
+  var rows = csv.reader(text, ',')
+  _ = rows.next() catch e { refuse(source, e.line, "{e.kind.message()}") }
+  columns = rows.row.map(name => name.trim().lower_ascii())
+  for name in required {
+    if not columns.has(name) { refuse(source, rows.line, "there's no {name} column") }
   }
 
-  for column in columns {
-    if not rows.names.any(name => name == column) {
-      refuse(source, 1, "there's no {column} column")
+  for name in required + ["locality"] {
+    if columns.count(column => column == name) > 1 {
+      refuse(source, rows.line, "there's more than one {name} column")
     }
   }
 
-  rows
+  Table { columns, header_line: rows.line, rows }
 }
 
 // Goes on past a bad row.
-fn gather_segments(edit rows: csv.Reader, edit gatherer: Gatherer) -> List<Problem> {
+fn gather_segments(edit file: Table, edit gatherer: Gatherer) -> List<Problem> {
   claim every read_segment(_, _) returned row { has_segment(gatherer.streets, row) }
   claim if result.is_empty() {
     segment_count(gatherer.streets) == segment_count(old gatherer.streets) + read_segment.calls.size
@@ -119,14 +126,14 @@ fn gather_segments(edit rows: csv.Reader, edit gatherer: Gatherer) -> List<Probl
   claim next_row.calls.size == read_segment.calls.size + 1
 
   var problems = List<Problem>(), id_lines = Map<Text, Int>()
-  while next_row(:streets, edit rows, edit problems) {
+  while next_row(:streets, edit file.rows, edit problems) {
     invariant if problems.is_empty() {
       segment_count(gatherer.streets)
         == segment_count(old gatherer.streets) + read_segment.calls.size
     }
 
-    row = read_segment(rows, edit id_lines) catch e {
-      problems.push(Problem { source: :streets, line: rows.line, message: e.message })
+    row = read_segment(file, edit id_lines) catch e {
+      problems.push(Problem { source: :streets, line: file.rows.line, message: e.message })
       continue
     }
 
@@ -136,7 +143,7 @@ fn gather_segments(edit rows: csv.Reader, edit gatherer: Gatherer) -> List<Probl
   problems
 }
 
-fn gather_addresses(edit rows: csv.Reader, edit gatherer: Gatherer) -> List<Problem> {
+fn gather_addresses(edit file: Table, edit gatherer: Gatherer) -> List<Problem> {
   claim if result.is_empty() {
     every read_address(_) returned row { has_address(gatherer.streets, row) }
   }
@@ -161,7 +168,7 @@ fn gather_addresses(edit rows: csv.Reader, edit gatherer: Gatherer) -> List<Prob
   }
 
   var problems = List<Problem>()
-  while next_row(:addresses, edit rows, edit problems) {
+  while next_row(:addresses, edit file.rows, edit problems) {
     invariant if problems.is_empty() {
       every read_address(_) returned row { has_address(gatherer.streets, row) }
     }
@@ -179,14 +186,14 @@ fn gather_addresses(edit rows: csv.Reader, edit gatherer: Gatherer) -> List<Prob
       }
     }
 
-    row = read_address(rows) catch e {
-      problems.push(Problem { source: :addresses, line: rows.line, message: e.message })
+    row = read_address(file) catch e {
+      problems.push(Problem { source: :addresses, line: file.rows.line, message: e.message })
       continue
     }
 
     gatherer.add_address(row) catch e {
       message = "{e.label} {e.street} is in another place on line {e.line}"
-      problems.push(Problem { source: :addresses, line: rows.line, message })
+      problems.push(Problem { source: :addresses, line: file.rows.line, message })
     }
   }
 
@@ -203,43 +210,49 @@ fn next_row(source: Source, edit rows: csv.Reader, edit problems: List<Problem>)
   }
 }
 
-fn required_cell(row: csv.Reader, column: Str) -> Str {
-  cell = unicode.trim(row.get(column) else panic("open_table found the column"))
+// The current row's cell, or none if there's no such column.
+fn Table.cell(self, column: Str) -> Str? {
+  if @rows.row.size != @columns.size {
+    fail BadRow { message: "{csv.ErrorKind.wrong_cell_count.message()}" }
+  }
+
+  unicode.trim(@rows.row[try @columns.find_where(name => name == column)])
+}
+
+fn Table.required_cell(self, column: Str) -> Str {
+  cell = @cell(column) else panic("open_table found the column")
   if cell.is_empty() { fail BadRow { message: "{column} is blank" } }
   cell
 }
 
-fn read_name(row: csv.Reader) -> StreetName {
-  StreetName {
-    locality: unicode.trim(row.get("locality") else ""),
-    street: required_cell(row, "street"),
-  }
+fn read_name(file: Table) -> StreetName {
+  StreetName { locality: file.cell("locality") else "", street: file.required_cell("street") }
 }
 
 // `id_lines` has the line on which each id so far was read.
-fn read_segment(row: csv.Reader, edit id_lines: Map<Text, Int>) -> SegmentRow {
-  id = required_cell(row, "id")
+fn read_segment(file: Table, edit id_lines: Map<Text, Int>) -> SegmentRow {
+  id = file.required_cell("id")
   if id_lines.get(id) is some(earlier) {
     fail BadRow { message: "the id {id} is also on line {earlier}" }
   }
 
-  id_lines[id] = row.line
-  points = notation.read_linestring(required_cell(row, "geometry"))
+  id_lines[id] = file.rows.line
+  points = notation.read_linestring(file.required_cell("geometry"))
     else fail BadRow { message: "geometry isn't like LINESTRING (0 0, 100 0), in metres" }
   if points.all(point => point == points[0]) {
     fail BadRow { message: "geometry has no length (coordinates are in metres)" }
   }
 
   line = Line.through(points) else fail BadRow { message: "geometry is longer than 1e12 metres" }
-  SegmentRow { name: read_name(row), segment: Segment { id, line } }
+  SegmentRow { name: read_name(file), segment: Segment { id, line } }
 }
 
-fn read_address(row: csv.Reader) -> AddressRow {
-  label = required_cell(row, "number")
-  position = notation.read_point(required_cell(row, "x"), required_cell(row, "y"))
+fn read_address(file: Table) -> AddressRow {
+  label = file.required_cell("number")
+  position = notation.read_point(file.required_cell("x"), file.required_cell("y"))
     else fail BadRow { message: "x and y have to be metres, between -1e9 and 1e9" }
   address = Address { label, number: read_number(label), position }
-  AddressRow { name: read_name(row), address, line: row.line }
+  AddressRow { name: read_name(file), address, line: file.rows.line }
 }
 
 fn read_number(label: Str) -> Number? { Number.of(try label.parse_digits(10)) }

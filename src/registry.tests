@@ -70,6 +70,12 @@ test "a missing column is refused" {
     == ["streets 1: there's no locality column, but the other file has one"]
 }
 
+test "a column that's read has to be there just once" {
+  name = each("x", "locality")
+  expect problems(high_street, "\nlocality,street,number,x,y,{name.upper_ascii()}\n")
+    == ["addresses 2: there's more than one {name} column"]
+}
+
 test "longitudes and latitudes are refused" {
   expect problems("id,street,geometry\n1,A,\"LINESTRING (4.89 52.37, 4.9 52.38)\"\n", no_addresses)
     == ["streets 1: the coordinates look like degrees, but have to be metres on a map grid"]
