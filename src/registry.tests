@@ -82,6 +82,17 @@ test "longitudes and latitudes are refused" {
   expect problems("id,street,geometry\n", no_addresses) == []
 }
 
+test "longitudes and latitudes are refused, even with a ferry that's several degrees long" {
+  streets = """
+    id,street,geometry
+    1,A,"LINESTRING (4.89 52.37, 4.93 52.37)"
+    2,B,"LINESTRING (4.89 52.37, 4.89 52.39)"
+    3,Ferry,"LINESTRING (4.6 52.46, -1.4 55)"
+    """
+  expect problems(streets, no_addresses)
+    == ["streets 1: the coordinates look like degrees, but have to be metres on a map grid"]
+}
+
 // Goes across the whole map and back, `count` times.
 fn zigzag(count: Int) -> Text {
   "id,street,geometry\n1,A,\"LINESTRING (1e9 0{", -1e9 0, 1e9 0".repeat(count)})\"\n"
