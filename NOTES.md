@@ -30,8 +30,8 @@
   two positions is bad input, since no one answer would be right for both.
 - Any bad row stops the run, and so do a repeated segment id and a segment with no length. So does
   one longer than a billion kilometres, which can't be measured in millimetres.
-- Coordinates are rounded to the millimetre. A map near 0 0 with no segment as long as a metre is
-  taken to be in degrees, and is refused.
+- Coordinates are rounded to the millimetre. A map near 0 0 where most segments are shorter than a
+  metre is taken to be in degrees, and is refused.
 - A house that's equally near two stretches of its street, as it is outside a bend or a junction,
   takes its segment and side from the one that it's more squarely beside. If that's a tie too, as at
   a straight junction or where a line doubles back on itself exactly, the first in the file wins.

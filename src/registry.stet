@@ -258,11 +258,16 @@ fn read_address(file: Table) -> AddressRow {
 fn read_number(label: Str) -> Number? { Number.of(try label.parse_digits(10)) }
 
 // Read as metres, longitudes and latitudes would put a whole town within any allowed distance, and
-// every range would seem right. They show as a map near 0 0 with no segment as long as a metre.
+// every range would seem right. They show as a map near 0 0 with most segments under a metre long.
 fn looks_like_degrees(streets: [Street]) -> Bool {
-  streets.any(street => not street.segments.is_empty())
-    and streets.all(street => street.segments.all(segment => {
+  var short = 0, long = 0
+  for street in streets {
+    for segment in street.segments {
       start = segment.line.legs[0].start
-      segment.line.length() < 1000.0 and start.x.abs() <= 360_000 and start.y.abs() <= 360_000
-    }))
+      if start.x.abs() > 360_000 or start.y.abs() > 360_000 { return false }
+      if segment.line.length() < 1000.0 { short += 1 } else { long += 1 }
+    }
+  }
+
+  short > long
 }
