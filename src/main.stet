@@ -33,7 +33,8 @@ fn load(options: Options) -> Registry {
 }
 
 fn condense_all(registry: Registry, allowed: Allowed) -> (Tables, Summary) {
-  // Each street is written once, with its own plan.
+  // Each street is written once, with its own plan, and all to the same tables.
+  claim Tables.new.calls.size == 1
   claim Tables.add.calls.size == registry.streets.size
   claim before Tables.add(_, street, plan) {
     identical(registry.streets.get(Tables.add.calls.size), some(street))

@@ -19,6 +19,11 @@ pub fn condense(street: Street, allowed: Allowed) -> Plan {
   claim result.entries.size == street.addresses.size
   claim every index, entry in result.entries { entry.address == street.addresses[index] }
 
+  // It's attached to its own street, even if it's an exception.
+  claim every entry in result.entries {
+    identical(entry.front, frontage_of(entry.address.position, street.segments))
+  }
+
   // If it isn't an exception, the routing system finds its place on its own street.
   claim every entry in result.entries {
     if entry.outcome is :in_range(stop) {
@@ -26,8 +31,16 @@ pub fn condense(street: Street, allowed: Allowed) -> Plan {
         and identical(result.ranges.look_up(number), some(stop))
         and stop.piece < result.ranges.pieces.size
         and is_placed(stop, result.ranges.pieces[stop.piece], number)
-        and identical(entry.front, frontage_of(entry.address.position, street.segments))
         and is_right_place(stop, entry.address.position, entry.front, allowed)
+    }
+  }
+
+  // It's only an exception if the ranges have no place for it, or a wrong one.
+  claim every entry in result.entries {
+    if entry.address.number is some(number) and result.ranges.look_up(number) is some(stop) {
+      if is_right_place(stop, entry.address.position, entry.front, allowed) {
+        entry.outcome is :in_range(_)
+      }
     }
   }
 
