@@ -5,7 +5,7 @@
 import ./fitting { Cost, Fitter }
 import ./houses { House }
 import ./numbering { Range }
-import ./routing { Piece }
+import ./routing { Piece, covers }
 
 // Millimetres between a cut and the nearest house, which keeps a piece from having no length.
 const clearance = 100.0
@@ -25,6 +25,7 @@ data Sides { left: List<House>, right: List<House> }
 // `houses` are those of the segment, in order along it. The pieces cover it from end to end.
 pub fn divide(segment: Size, fitter: Fitter, houses: [House]) -> List<Piece> {
   claim every piece in result { piece.segment == segment and piece.is_part_of(fitter.line) }
+  claim covers(result, fitter.line.length())
 
   sides = Sides {
     left: houses.filter(house => house.front.side == :left),
@@ -44,6 +45,10 @@ pub fn divide(segment: Size, fitter: Fitter, houses: [House]) -> List<Piece> {
 // The segment's two ends, and the middle of each gap between houses. There's also a cut beside a
 // house that's first, last or next to a wide gap, so that an empty stretch can be its own piece.
 fn possible_cuts(houses: [House], sides: Sides, length: F64, allowed: F64) -> List<Cut> {
+  claim result.size >= 2
+    and result[0].along == 0.0
+    and identical(result[result.size - 1].along, length)
+
   narrow = 4.0 * clearance
   wide = max(allowed / 2.0, narrow)
   var places = List<F64>()
@@ -113,9 +118,20 @@ fn starts_to_try(steps: [Step], is_last: Bool) -> List<Size> {
 
 fn pieces_of(segment: Size, fitter: Fitter, cuts: [Cut], steps: [Step]) -> List<Piece> {
   claim every piece in result { piece.segment == segment and piece.is_part_of(fitter.line) }
+  claim if cuts.size >= 2 and cuts[0].along == 0.0 { covers(result, cuts[cuts.size - 1].along) }
 
   var pieces = List<Piece>(), index = cuts.size - 1
   while index > 0 {
+    invariant if pieces.is_empty() {
+      index == cuts.size - 1
+    } else {
+      0 <= index < cuts.size
+        and pieces[0].end == cuts[cuts.size - 1].along
+        and pieces[pieces.size - 1].start == cuts[index].along
+    }
+
+    invariant every later in 1..pieces.size { pieces[later].end == pieces[later - 1].start }
+
     step = steps[index]
     (start, end) = (cuts[step.start].along, cuts[index].along)
     line = fitter.line.part(start, end) else panic("cuts are kept apart")

@@ -5,7 +5,7 @@ import ./frontage { Frontage, frontage_of }
 import ./houses { House, NumberSet, houses_among }
 import ./outcome { Allowed, Outcome, is_right_place, outcome_of }
 import ./registry { Address, Segment, Street }
-import ./routing { Piece, RangeTable, is_placed }
+import ./routing { Piece, RangeTable, covers, is_placed }
 
 pub data Entry { address: Address, front: Frontage?, outcome: Outcome }
 
@@ -47,11 +47,17 @@ pub fn condense(street: Street, allowed: Allowed) -> Plan {
   // Every piece is a part of one of the street's own segments.
   claim every piece in result.ranges.pieces { is_on(piece, street.segments) }
 
+  // No stretch of a segment is lost from the network, or is in it twice.
+  claim covers_each(result.ranges.pieces, street.segments)
+
   fronts = street.addresses.map(address => frontage_of(address.position, street.segments))
   houses = houses_among(street.addresses, fronts, allowed)
 
   var ranges = RangeTable.new()
-  for piece in take propose_pieces(street.segments, houses, allowed) {
+  proposed = propose_pieces(street.segments, houses, allowed)
+  for index, piece in proposed {
+    invariant identical(ranges.pieces, proposed[..index])
+
     if not ranges.add(piece) { panic("no range claims an end of another") }
   }
 
@@ -66,6 +72,7 @@ pub fn condense(street: Street, allowed: Allowed) -> Plan {
 
 fn propose_pieces(segments: [Segment], houses: [House], allowed: Allowed) -> List<Piece> {
   claim every piece in result { is_on(piece, segments) }
+  claim covers_each(result, segments)
 
   in_sequence = NumberSet(houses.filter(house => not house.is_stray).map(house => house.number))
   var by_segment = List.filled(segments.size, List<House>())
@@ -75,11 +82,28 @@ fn propose_pieces(segments: [Segment], houses: [House], allowed: Allowed) -> Lis
 
   var pieces = List<Piece>()
   for index, segment in segments {
+    invariant every piece in pieces { piece.segment < index }
+    invariant covers_each(pieces, segments[..index])
+
     fitter = Fitter { line: segment.line, in_sequence, allowed }
-    pieces.append(divide(index, fitter, by_segment[index]))
+    parts = divide(index, fitter, by_segment[index])
+    prove identical(pieces_on(pieces + parts, index), parts)
+    prove every earlier in 0..index {
+      identical(pieces_on(pieces + parts, earlier), pieces_on(pieces, earlier))
+    }
+
+    pieces.append(parts)
   }
 
   pieces
+}
+
+spec fn pieces_on(pieces: [Piece], segment: Int) -> List<Piece> {
+  pieces.filter(piece => piece.segment == segment)
+}
+
+spec fn covers_each(pieces: [Piece], segments: [Segment]) -> Bool {
+  every index, segment in segments { covers(pieces_on(pieces, index), segment.line.length()) }
 }
 
 spec fn is_on(piece: Piece, segments: [Segment]) -> Bool {

@@ -30,6 +30,14 @@ pub spec fn Piece.is_part_of(self, whole: Line) -> Bool {
     and whole.reaches(@end, @line.legs[@line.legs.size - 1].end)
 }
 
+// The pieces run from the start of a line to its end, with no gap or overlap.
+pub spec fn covers(pieces: [Piece], length: F64) -> Bool {
+  pieces.size >= 1
+    and pieces[0].start == 0.0
+    and pieces[pieces.size - 1].end == length
+    and every index in 1..pieces.size { pieces[index].start == pieces[index - 1].end }
+}
+
 // Where the routing system sends someone. `along` is measured on the piece's segment.
 pub data Stop { piece: Size, segment: Size, side: Side, along: F64, point: Point }
 
