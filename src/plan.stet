@@ -82,6 +82,7 @@ fn propose_pieces(segments: [Segment], houses: [House], allowed: Allowed) -> Lis
 
   var pieces = List<Piece>()
   for index, segment in segments {
+    // The segments so far are covered, and this one's pieces go after theirs.
     invariant every piece in pieces { piece.segment < index }
     invariant covers_each(pieces, segments[..index])
 

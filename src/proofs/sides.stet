@@ -59,7 +59,6 @@ proof fn seen_from(leg: Leg, corner: Point, far: Point, house: Point) {
 
   (arm, reach) = (vector(corner, far), vector(corner, house))
   square_is_positive(arm.x)
-  square_is_positive(dot(arm, reach))
   prove leg.start.squared_distance(leg.end) == dot(arm, arm)
   prove corner.squared_distance(house) == dot(reach, reach)
   prove far.squared_distance(house) == dot(reach, reach) - 2 * dot(arm, reach) + dot(arm, arm)
