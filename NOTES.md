@@ -13,6 +13,12 @@
   and is measured to the house itself, so the way from the street to the house counts.
 - **Does the routing system read 007 as 7?** We assume so. The files spell a number as its first row
   did, so a system that compared text would miss the exception 007, and use a range that spans 7.
+- **Do segments that meet share their end point exactly?** We assume so, and don't join ends that
+  are only close. If two miss each other by a centimetre at a turn that's sharper than a right
+  angle, a house beyond the tip takes its side from the nearer end alone, which may be the inside of
+  the turn.
+- **May a segment have no street name?** We assume not, so a ramp or a service road with a blank
+  name stops the run. It could be written with no ranges instead.
 
 ## Rules that must always hold
 1. Every real address resolves to exactly one range or exception.
@@ -41,5 +47,8 @@
 - A range begins and ends at real addresses. A cut goes through both sides of the street.
 - The search aims for the fewest rows (pieces and exceptions together), then the fewest exceptions,
   then the fewest nonexistent numbers, and then the smallest error along the street.
+- A range may span a misplaced house, but seldom two in a row that are across the street or on
+  another segment. It's divided around them, and flats at one point, which no cut can part, may then
+  all be exceptions.
 - 12 counts as nonexistent if there's only a 12A.
 - The summary's errors are of the addresses in ranges. Exceptions keep their own positions.

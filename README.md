@@ -28,7 +28,7 @@ That prints:
 street that a range gives to the house itself, so a house that's set back farther is an exception.
 
 The exit code is 1 for bad input, whose rows are listed, 2 for a wrong option or a file that can't
-be read, and 3 for output that can't be written.
+be read, and 3 for output that can't be written. A file's list of bad rows ends at a broken quote.
 
 ## Input
 Two UTF-8 CSV files with headers. Coordinates are metres on a map grid such as UTM, not degrees,
@@ -85,26 +85,29 @@ house is on the outside of it, however sharp it is. All of that is exact, with n
 tested: how far along its segment a house is, which of two equally good segments it gets, and its
 side where a segment ends partway along a straight stretch of another.
 
-**Looking up a number.** Proved: each address has one outcome. If that isn't an exception, its
+**Looking up a number.** Proved: each address has one outcome. It's in a range exactly when its
 number leads to the house's own segment and side, and to a point within the allowed distance, both
 in a straight line and along the street. That point is as far along its piece's line as the number
 is through its range, to a millimetre each way, and the distance along the segment is the same share
 of the way from the piece's `start` to its `end`. The piece's line begins and ends at those two
-places on the segment. Only tested: that it has the segment's bends in between, and that the pieces
-cover the segment.
+places on the segment, and the pieces cover each segment with no gap or overlap. Only tested: that a
+piece has the segment's bends in between, and the house's own distance along the segment, from which
+the distance along the street is measured.
 
 **From streets to files.** Proved: each street is written once. Each of its pieces gets one row,
 with its segment and the first and last numbers of each side. Each of its addresses gets one row,
 under its own street and locality, in errors.csv if a range serves it and otherwise in
-exceptions.csv. The other cells are only tested, including the geometry, an exception's segment,
-side and reason, the errors and the nonexistent numbers.
+exceptions.csv. The headers and the other cells are only tested, including the geometry, an
+exception's position, segment, side and reason, the errors and the nonexistent numbers.
 
 **Checked on every run:** no two ranges on a street claim the same number. The check is proved to
 refuse every overlap and nothing else, and the program would stop without writing if it found one.
 
 **Also only tested:** the options; the summary; saving the files, also through a kill, a power cut
 or a second run; and choosing ranges and cuts. The proofs would allow a search that made every
-address an exception, and it isn't promised to find the fewest rows possible.
+address an exception, and it isn't promised to find the fewest rows possible. src/plan.tests checks
+that generated streets take one row for each evenly spaced block, and few more for a misplaced
+house.
 
 Three sets of tests use geometry of their own:
 - src/frontage.tests and src/tangles.tests check that a visitor can walk from the given side to the
@@ -114,4 +117,4 @@ Three sets of tests use geometry of their own:
 - test/region.py audits the built program's files for a region of 146,000 addresses.
 
 Two million addresses take 25 to 45 seconds and 500 MB. Time grows with the square of the houses on
-one street: 20,000 on a single segment take up to 20 seconds.
+one street: 20,000 on a single segment take up to 25 seconds.
