@@ -1,24 +1,7 @@
 # Notes
 
 ## Open questions
-- **May a range span the number of an exception?** We assume that the routing system looks for an
-  exception first, and uses a range only if there's none. So one misplaced house doesn't break up
-  its block's range.
-- **How does the routing system place a number?** We assume the first number at the start of the
-  segment, the last at its end, the others evenly between, and a lone number halfway.
-- **How does it know odd from even?** It stores only two numbers, so we assume that it goes by
-  them: two odd ends mean odd numbers, two even ends mean even numbers, and one of each means every
-  number. So a side numbered 1, 2, 3, 4, 5 takes one more row, since 1 to 5 would mean 1, 3, 5.
-- **What is the allowed distance?** The spec gives none. It's 50 m unless the user says otherwise,
-  and is measured to the house itself, so the way from the street to the house counts.
-- **Does the routing system read 007 as 7?** We assume so. The files spell a number as its first row
-  did, so a system that compared text would miss the exception 007, and use a range that spans 7.
-- **Do segments that meet share their end point exactly?** We assume so, and don't join ends that
-  are only close. If two miss each other by a centimetre at a turn that's sharper than a right
-  angle, a house beyond the tip takes its side from the nearer end alone, which may be the inside of
-  the turn.
-- **May a segment have no street name?** We assume not, so a ramp or a service road with a blank
-  name stops the run. It could be written with no ranges instead.
+None.
 
 ## Rules that must always hold
 1. Every real address resolves to exactly one range or exception.
@@ -27,8 +10,22 @@
 4. A corner house stays with its named street, even when another street is closer.
 5. The reported errors and counts of nonexistent numbers are those of the ranges that were written.
 6. I never get one run's ranges with another run's exceptions, or half of a file.
+7. Every segment that I give, named or not, is in ranges.csv from end to end, exactly once.
+8. An address is only ever attached to a segment of its own named street.
+9. A plain number is spelled the same way in all three files.
 
 ## Other rules
+- The routing system looks for an exception first, so a range may span an exception's number.
+- It places a range's numbers evenly from end to end, and a lone number halfway.
+- It takes the pattern from a range's two ends: two odd ends mean odd numbers, two even ends mean
+  even numbers, and one of each means every number. So a side numbered 1, 2, 3, 4, 5 takes one more
+  row, since 1 to 5 would mean 1, 3, 5.
+- The allowed distance is 50 m by default, and is measured to the house itself.
+- Segments meet only where they share a point, to the millimetre. Ends that are only close aren't
+  joined.
+- A segment whose street is blank is written whole, with no numbers. A locality's unnamed segments
+  come together in the file's order, where a street that began on the first one's row would come,
+  and spell the locality as that row does. An address with a blank street is a bad row.
 - Names match whatever their case and spacing, but "St" isn't "Street". Output uses a street's first
   spelling, and the streets file is read first.
 - 007 is the number 7, and 12a is 12A. A number above 999,999,999 isn't a plain number.

@@ -41,6 +41,11 @@ with x to the east and y to the north. Other columns are ignored.
 
 If a name is used in several towns, give both files a `locality` column too.
 
+Segments meet only where they share a point, to the millimetre, and ends that are only close aren't
+joined. If two miss each other at a turn that's sharper than a right angle, a house beyond the tip
+takes its side from the nearer end alone. That can put it on the inside of the turn, which is the
+wrong side, and nothing reports it. So snap such ends together first.
+
 ## Output
 The `--out` folder has to be new or empty. It gets all three files or none.
 
