@@ -88,6 +88,45 @@ test "it prints the totals" with scenarios {
   })
 }
 
+// Runs with the default distance, and returns the summary's lines, without their padding.
+fn summary_of(streets_csv: Str, addresses_csv: Str) -> List<Text> {
+  write_file("streets.csv", streets_csv)
+  write_file("addresses.csv", addresses_csv)
+  run = run_command("streets.csv addresses.csv --out out")
+  expect run.exit_code == 0
+  run.stdout.lines().map(line => line.words().list().join(" "))
+}
+
+test "a plain number is written without its leading zeros" with scenarios {
+  lane = """
+    id,street,geometry
+    a,Mill Lane,"LINESTRING (1000 1000, 1100 1000)"
+    """
+  padded = """
+    street,number,x,y
+    Mill Lane,001,1000,1010
+    Mill Lane,003,1020,1010
+    Mill Lane,005,1040,1010
+    Mill Lane,007,1060,990
+    Mill Lane,009,1080,1010
+    Mill Lane,011,1100,1010
+    Mill Lane,007A,1062,990
+    Ash Road,000,2000,2000
+    Ash Road,01000000000,2000,2000
+    """
+  with_tool(() => {
+    expect summary_of(lane, padded).has("numbers claimed 6")
+    expect rows_of("out/exceptions.csv") == [
+      ",Mill Lane,7,1060,990,a,60,right,wrong_side",
+      ",Mill Lane,007A,1062,990,a,62,right,not_a_plain_number",
+      ",Ash Road,0,2000,2000,,,,unknown_street",
+      ",Ash Road,01000000000,2000,2000,,,,unknown_street",
+    ]
+    expect rows_of("out/errors.csv").map(row => Text(row.split(',').list()[2]))
+      == ["1", "3", "5", "9", "11"]
+  })
+}
+
 test "--max-error sets the allowed distance" with scenarios {
   with_tool(() => {
     expect run_command("streets.csv addresses.csv -o out --max-error 11.5").exit_code == 0
