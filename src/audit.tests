@@ -48,6 +48,11 @@ fn line_in(row: Row) -> List<Spot> {
   })
 }
 
+// However the registry pads a plain number, the files don't.
+fn TrueHouse.written(self) -> Text {
+  if @is_plain { "{@number}" } else { @label }
+}
+
 // Returns the counts that the summary should have, by their labels.
 pub fn audit(town: Town, allowed: F64, output: Output) -> Map<Text, Int> {
   (pieces, exceptions) = (rows_in(output.ranges), rows_in(output.exceptions))
@@ -58,9 +63,9 @@ pub fn audit(town: Town, allowed: F64, output: Output) -> Map<Text, Int> {
     stops = audit_pieces(street, rows_for(pieces, street), edit totals)
     listed = rows_for(exceptions + errors, street)
     expect listed.map(row => row["number"]).sorted()
-      == street.houses.map(house => house.label).sorted()
+      == street.houses.map(house => house.written()).sorted()
     for house in street.houses {
-      row = listed.first_where(row => row["number"] == house.label) else panic("it's listed")
+      row = listed.first_where(row => row["number"] == house.written()) else panic("it's listed")
       stop = if house.is_plain { stops.get(house.number) } else { none }
       totals.count("addresses")
       if row.has("reason") {
@@ -121,6 +126,7 @@ fn audit_range(
   cells = ["first", "last", "pattern", "nonexistent"].map(column => row["{side.name}_{column}"])
   if cells.all(cell => cell.is_empty()) { return }
   (first, last) = (whole(cells[0]), whole(cells[1]))
+  expect cells[0] == "{first}" and cells[1] == "{last}"
   is_mixed = (last - first) % 2 != 0
   expect cells[2] == if is_mixed { "all" } else if first % 2 == 0 { "even" } else { "odd" }
 

@@ -3,7 +3,7 @@ import csv
 import ./accuracy { miss_of, nonexistent_in, real_numbers }
 import ./houses { NumberSet }
 import ./notation { linestring, metres, rounded_metres }
-import ./numbering { Range }
+import ./numbering { Number, Range }
 import ./outcome { Reason }
 import ./plan { Entry, Plan }
 import ./registry { Street }
@@ -138,7 +138,7 @@ spec fn is_range_row(row: Row, street: Street, piece: Piece) -> Bool {
 
 spec fn spells(first: Text, last: Text, side: Range?) -> Bool {
   if side is some(range) {
-    parsed_int(first) == range.first and parsed_int(last) == range.last
+    is_spelling(first, range.first) and is_spelling(last, range.last)
   } else {
     first == "" and last == ""
   }
@@ -148,7 +148,16 @@ spec fn is_address_row(row: Row, street: Street, entry: Entry) -> Bool {
   row.size >= 3
     and row[0] == street.locality
     and row[1] == street.name
-    and row[2] == entry.address.label
+    and if entry.address.number is some(number) {
+      is_spelling(row[2], number)
+    } else {
+      row[2] == entry.address.label
+    }
+}
+
+// A plain number has one spelling in all three files, since the customer may compare them as text.
+spec fn is_spelling(cell: Text, number: Number) -> Bool {
+  parsed_int(cell) == number and cell == "{number}"
 }
 
 fn range_row(street: Street, piece: Piece, part: Int, real: NumberSet) -> Row {
