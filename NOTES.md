@@ -28,7 +28,8 @@ None.
   and spell the locality as that row does. An address with a blank street is a bad row.
 - Names match whatever their case and spacing, but "St" isn't "Street". Output uses a street's first
   spelling, and the streets file is read first.
-- 007 is the number 7, and 12a is 12A. A number above 999,999,999 isn't a plain number.
+- 007 is the number 7, and is written as 7. A number that isn't plain is written as its first row
+  spells it, and 12a is 12A. A number above 999,999,999 isn't a plain number.
 - A row that repeats an address at the same position is left out, and counted. The same address at
   two positions is bad input, since no one answer would be right for both.
 - Any bad row stops the run, and so do a repeated segment id and a segment with no length. So does

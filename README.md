@@ -47,7 +47,8 @@ takes its side from the nearer end alone. That can put it on the inside of the t
 wrong side, and nothing reports it. So snap such ends together first.
 
 ## Output
-The `--out` folder has to be new or empty. It gets all three files or none.
+The `--out` folder has to be new or empty. It gets all three files or none. All three write a plain
+number without leading zeros, so `007` is `7`, while `007A` stays as it is.
 
 **ranges.csv** is the new street network, with a row for each piece: a whole segment, or a `part`
 of one, from `start` to `end` metres along it. Left and right are as seen along its `geometry`. Each

@@ -6,7 +6,7 @@ import ./notation { linestring, metres, rounded_metres }
 import ./numbering { Number, Range }
 import ./outcome { Reason }
 import ./plan { Entry, Plan }
-import ./registry { Street }
+import ./registry { Address, Street }
 import ./routing { Piece, Stop }
 
 const range_columns = "locality,street,segment,part,start,end,"
@@ -176,11 +176,15 @@ fn range_cells(side: Range?, real: NumberSet) -> List<Text> {
   ["{range.first}", "{range.last}", range.pattern().name, "{nonexistent_in(range, real)}"]
 }
 
+fn number_cell(address: Address) -> Text {
+  if address.number is some(number) { "{number}" } else { address.label }
+}
+
 fn error_row(street: Street, entry: Entry, stop: Stop, part: Int) -> Row {
   claim is_address_row(result, street, entry)
 
   miss = miss_of(entry) else panic("it's in a range")
-  var row: Row = [street.locality, street.name, entry.address.label]
+  var row: Row = [street.locality, street.name, number_cell(entry.address)]
   row.append([street.segments[stop.segment].id, "{part}", stop.side.name])
   row.append([metres(stop.point.x), metres(stop.point.y)])
   row.append([rounded_metres(miss.straight), rounded_metres(miss.along)])
@@ -190,7 +194,7 @@ fn error_row(street: Street, entry: Entry, stop: Stop, part: Int) -> Row {
 fn exception_row(street: Street, entry: Entry, reason: Reason) -> Row {
   claim is_address_row(result, street, entry)
 
-  var row: Row = [street.locality, street.name, entry.address.label]
+  var row: Row = [street.locality, street.name, number_cell(entry.address)]
   row.append([metres(entry.address.position.x), metres(entry.address.position.y)])
   if entry.front is some(front) {
     side = front.side?.name else ""
