@@ -39,7 +39,9 @@ with x to the east and y to the north. Other columns are ignored.
 | streets | `id`, `street`, and `geometry` such as `"LINESTRING (0 0, 100 0)"` |
 | addresses | `street`, `number`, `x`, `y` |
 
-If a name is used in several towns, give both files a `locality` column too.
+If a name is used in several towns, give both files a `locality` column too. A segment's `street`
+may be blank, as for a ramp. It's then written whole, with no numbers, and no address is attached to
+it.
 
 Segments meet only where they share a point, to the millimetre, and ends that are only close aren't
 joined. If two miss each other at a turn that's sharper than a right angle, a house beyond the tip

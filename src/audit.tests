@@ -81,9 +81,21 @@ pub fn audit(town: Town, allowed: F64, output: Output) -> Map<Text, Int> {
 
   // There are no rows for any other street.
   expect pieces.size == (totals.counts.get("pieces in all") else 0)
-  expect exceptions.size + errors.size == totals.counts["addresses"]
+  expect exceptions.size + errors.size == (totals.counts.get("addresses") else 0)
+  expect pieces.filter(row => row["part"] == "1").map(row => row["segment"]) == ids_in_order(town)
   audit_summary(output.summary, totals)
   totals.counts
+}
+
+// A street's segments come together in the file's order, where the first of them is.
+fn ids_in_order(town: Town) -> List<Text> {
+  var by_street = Map<Int, List<Text>>()
+  for row in rows_in(town.streets_csv) {
+    street = town.streets.find_where(own => own.segments.any(segment => segment.id == row["id"]))
+    by_street.get_or_insert(street else panic("it's on no street"), []).push(row["id"])
+  }
+
+  by_street.values().flat_map(ids => ids)
 }
 
 fn audit_pieces(street: TrueStreet, rows: [Row], edit totals: Totals) -> Map<Int, Stop> {
@@ -99,6 +111,7 @@ fn audit_pieces(street: TrueStreet, rows: [Row], edit totals: Totals) -> Map<Int
     }
 
     expect (millimetres(reached) - length_of(segment.line)).abs() <= rounding
+    expect parts.size == 1 or not street.name.is_empty()
     totals.count("segments")
     totals.count("divided", Int(parts.size > 1))
     totals.count("pieces in all", parts.size)

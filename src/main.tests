@@ -127,6 +127,53 @@ test "a plain number is written without its leading zeros" with scenarios {
   })
 }
 
+test "an unnamed segment is written whole, and gets no address however near it is" with scenarios {
+  roads = """
+    id,street,geometry
+    r1,,"LINESTRING (1000 1015, 1100 1015)"
+    a,Mill Lane,"LINESTRING (1000 1000, 1100 1000)"
+    r2,  ,"LINESTRING (1100 1015, 1150 1040, 1200 1040)"
+    """
+  houses = """
+    street,number,x,y
+    Mill Lane,1,1005,1012
+    Mill Lane,3,1050,1012
+    Mill Lane,5,1095,1012
+    Ash Road,2,1050,1020
+    """
+  with_tool(() => {
+    summary = summary_of(roads, houses)
+    expect summary.has("segments 3") and summary.has("pieces in all 3")
+    expect rows_of("out/ranges.csv") == [
+      `,,r1,1,0,100,,,,,,,,,"LINESTRING (1000 1015, 1100 1015)"`,
+      `,,r2,1,0,105.902,,,,,,,,,"LINESTRING (1100 1015, 1150 1040, 1200 1040)"`,
+      `,Mill Lane,a,1,0,100,1,5,odd,0,,,,,"LINESTRING (1000 1000, 1100 1000)"`,
+    ]
+    expect rows_of("out/exceptions.csv") == [",Ash Road,2,1050,1020,,,,unknown_street"]
+  })
+}
+
+test "a locality's unnamed segments come together, where the first of them is" with scenarios {
+  roads = """
+    id,locality,street,geometry
+    r1,Aston,,"LINESTRING (1000 1015, 1100 1015)"
+    a,Aston,Mill Lane,"LINESTRING (1000 1000, 1100 1000)"
+    r2,Burley,,"LINESTRING (5000 1000, 5100 1000)"
+    r3,Aston,,"LINESTRING (1100 1015, 1200 1015)"
+    """
+  houses = """
+    locality,street,number,x,y
+    Aston,Mill Lane,2,1040,990
+    Burley,Mill Lane,2,5050,990
+    """
+  with_tool(() => {
+    expect summary_of(roads, houses).has("pieces in all 4")
+    expect rows_of("out/ranges.csv").map(row => row.split(',').list()[..3].join(","))
+      == ["Aston,,r1", "Aston,,r3", "Aston,Mill Lane,a", "Burley,,r2"]
+    expect rows_of("out/exceptions.csv") == ["Burley,Mill Lane,2,5050,990,,,,unknown_street"]
+  })
+}
+
 test "--max-error sets the allowed distance" with scenarios {
   with_tool(() => {
     expect run_command("streets.csv addresses.csv -o out --max-error 11.5").exit_code == 0

@@ -15,7 +15,8 @@ pub data Segment { id: Text, line: Line }
 pub data Address { label: Text, number: Number?, position: Point }
 
 // All that the files say under one name in one locality. Every later step works on one Street, so
-// an address can't end up on another street, however close that is.
+// an address can't end up on another street, however close that is. A locality's unnamed segments
+// make one Street, whose name is empty and which has no addresses.
 pub data Street {
   locality: Text,
   name: Text,
@@ -225,8 +226,8 @@ fn Table.required_cell(self, column: Str) -> Str {
   cell
 }
 
-fn read_name(file: Table) -> StreetName {
-  StreetName { locality: file.cell("locality") else "", street: file.required_cell("street") }
+fn read_name(file: Table, street: Str) -> StreetName {
+  StreetName { locality: file.cell("locality") else "", street }
 }
 
 // `id_lines` has the line on which each id so far was read.
@@ -244,7 +245,8 @@ fn read_segment(file: Table, edit id_lines: Map<Text, Int>) -> SegmentRow {
   }
 
   line = Line.through(points) else fail BadRow { message: "geometry is longer than 1e12 metres" }
-  SegmentRow { name: read_name(file), segment: Segment { id, line } }
+  street = file.cell("street") else panic("open_table found the column")
+  SegmentRow { name: read_name(file, street), segment: Segment { id, line } }
 }
 
 fn read_address(file: Table) -> AddressRow {
@@ -252,7 +254,7 @@ fn read_address(file: Table) -> AddressRow {
   position = notation.read_point(file.required_cell("x"), file.required_cell("y"))
     else fail BadRow { message: "x and y have to be metres, between -1e9 and 1e9" }
   address = Address { label, number: read_number(label), position }
-  AddressRow { name: read_name(file), address, line: file.rows.line }
+  AddressRow { name: read_name(file, file.required_cell("street")), address, line: file.rows.line }
 }
 
 fn read_number(label: Str) -> Number? { Number.of(try label.parse_digits(10)) }

@@ -63,6 +63,29 @@ test "every bad row is reported" {
     ]
 }
 
+test "an unnamed segment is held to the same rules as any other" {
+  unnamed = "id,street,geometry\nr1,,\"LINESTRING (4.89 52.37, 4.9 52.38)\"\n"
+  expect problems(unnamed, no_addresses)
+    == ["streets 1: the coordinates look like degrees, but have to be metres on a map grid"]
+  expect problems(
+    high_street + "h1,,\"LINESTRING (0 0, 9 0)\"\nr1, ,\"LINESTRING (1 1, 1 1)\"\n",
+    no_addresses,
+  )
+    == [
+      "streets 3: the id h1 is also on line 2",
+      "streets 4: geometry has no length (coordinates are in metres)",
+    ]
+}
+
+test "no address is filed with the unnamed segments, even if its street's name can't be seen" {
+  streets = high_street + "r1,,\"LINESTRING (0 9, 100 9)\"\n"
+  expect problems(streets, no_addresses + "{each("", " ", "\u{a0}")},7,5,10\n")
+    == ["addresses 2: street is blank"]
+  registry = read_registry(streets, no_addresses + "\u{200b},7,5,10\n")
+  expect registry.streets.map(street => (street.segments.size, street.addresses.size))
+    == [(1, 0), (1, 0), (0, 1)]
+}
+
 test "a missing column is refused" {
   expect problems("", no_addresses) == ["streets 1: there's no id column"]
   expect problems(high_street, "street,number,x\n") == ["addresses 1: there's no y column"]
@@ -193,13 +216,14 @@ test "exactly the bad rows are listed, wherever they are and whatever other colu
 ) {
   (headings, cells) = (extras.map(extra => "{extra.name},").join(""), "a,".repeat(extras.size))
   var streets = "{headings}id,street,geometry\n", addresses = "{headings}street,number,x,y\n"
-  var bad_lines = List<Int>()
+  var bad_streets = List<Text>(), bad_addresses = List<Text>()
   for index, sample in samples {
     streets += "{cells}{sample.segment.replace("#", "{index}")}\n"
     addresses += "{cells}{sample.address.replace("#", "{index}")}\n"
-    if sample is not :good { bad_lines.push(index + 2) }
+    if sample is not :good { bad_addresses.push("addresses {index + 2}") }
+    if sample is not :good | :nameless { bad_streets.push("streets {index + 2}") }
   }
 
   expect problems(streets, addresses).map(problem => Text(problem.cut(':').0))
-    == bad_lines.map(line => "streets {line}") + bad_lines.map(line => "addresses {line}")
+    == bad_streets + bad_addresses
 }

@@ -3,6 +3,7 @@
 // street.
 import csv
 import random { Rng }
+import unicode
 import ./survey { Spot, length_of, spot_at }
 
 // In millimetres.
@@ -12,6 +13,8 @@ const cell = 5000
 // they're joined to a locality.
 const localities: List<List<Text>> = [["Ash", " ASH"], ["Ash Mill", "ash  mill"], ["", " "]]
 
+const unnamed: List<Text> = ["", "  ", "\u{a0}"]
+
 const names: List<List<Text>> = [
   ["Mill Road", "MILL  ROAD", " mill\u{a0}road\t"],
   ["Millroad"],
@@ -19,6 +22,7 @@ const names: List<List<Text>> = [
   ["Road", "ROAD"],
   ["Rue \u{c9}mile, \"Nord\"", "rue e\u{301}mile, \"nord\""],
   ["Rue Emile, \"Nord\""],
+  unnamed,
 ]
 
 pub data TrueSegment { id: Text, line: List<Spot> }
@@ -28,6 +32,7 @@ pub data TrueHouse { label: Text = "", number: Int, is_plain: Bool, spot: Spot }
 pub data TrueStreet {
   locality: Text = "",
   name: Text = "",
+  is_spelled: Bool = false,
   segments: List<TrueSegment>,
   houses: List<TrueHouse>,
 }
@@ -48,7 +53,12 @@ pub fn make_town(seed: u64) -> Town {
   var streets = List<TrueStreet>()
   var segment_rows = List<(Size, Size)>(), address_rows = List<(Size, Size)>(), repeats = 0
   for index in 0..1 + rng.below(6) {
-    street = make_street(edit rng, index)
+    street = if spellings[index].name == unnamed {
+      make_ramps(edit rng, index)
+    } else {
+      make_street(edit rng, index)
+    }
+
     for segment in 0..street.segments.size { segment_rows.push((index, segment)) }
     for house in 0..street.houses.size {
       address_rows.push((index, house))
@@ -92,9 +102,10 @@ fn add_row(edit text: Text, cells: List<Text>, skipped: Size) {
 fn spell_name(edit rng: Rng, spellings: Spellings, edit street: TrueStreet) -> List<Text> {
   locality = spellings.locality[rng.below(spellings.locality.size)]
   name = spellings.name[rng.below(spellings.name.size)]
-  if street.name.is_empty() {
+  if not street.is_spelled {
     street.locality = locality.trim()
-    street.name = name.trim()
+    street.name = unicode.trim(name)
+    street.is_spelled = true
   }
 
   [locality, name]
@@ -134,6 +145,14 @@ fn make_street(edit rng: Rng, index: Int) -> TrueStreet {
   number = max(next[0], next[1])
   street.houses.push(TrueHouse { number, is_plain: true, spot: anywhere(edit rng) })
   street
+}
+
+// A locality's unnamed segments, which run among the houses of its streets.
+fn make_ramps(edit rng: Rng, index: Int) -> TrueStreet {
+  loop {
+    segments = make_street(edit rng, index).segments
+    if not segments.is_empty() { return TrueStreet { segments, houses: [] } }
+  }
 }
 
 // Unevenly spaced, with some numbers skipped, and some houses misplaced or given a letter.
