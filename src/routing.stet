@@ -71,7 +71,11 @@ pub fn RangeTable.add(edit self, take piece: Piece) -> Bool {
       and every other in old @pieces { share_no_number(other, old piece) })
   claim identical(@pieces, if result { old @pieces + [old piece] } else { old @pieces })
 
-  if overlap(piece.left, piece.right) or @pieces.any(other => clash(other, piece)) { return false }
+  if overlap(piece.left, piece.right) { return false }
+
+  // A locality may have a great many unnamed segments, whose pieces can't clash with anything.
+  has_range = piece.left is not none or piece.right is not none
+  if has_range and @pieces.any(other => clash(other, piece)) { return false }
   @pieces.push(piece)
   true
 }
