@@ -7,13 +7,17 @@ import ./registry { Address, Registry, Segment, Street }
 pub data StreetName { locality: Text, street: Text }
 
 pub data SegmentRow { name: StreetName, segment: Segment }
+
 pub data AddressRow { name: StreetName, address: Address, line: Int }
+  where not name.street.is_empty()
 
 // The address is already in another place, on that line. No one answer would be right for both
 // places, and only the registry knows which is true.
 pub data Conflict { label: Text, street: Text, line: Int }
 
-data StreetKey { locality: Text, street: Text }
+// `street` is none for a locality's unnamed segments.
+data StreetKey { locality: Text, street: Text? }
+
 type HouseKey = plain(Number) | other(Text)
 data FirstSeen { line: Int, index: Size }
 
@@ -22,7 +26,12 @@ fn name_key(name: Str) -> Text { unicode.name_key(unicode.words(name).list().joi
 
 // The keys are never none. They're optional so that a claim needn't show that `name_key` returns.
 fn street_key(locality: Str, street: Str) -> StreetKey? {
-  StreetKey { locality: name_key(locality), street: name_key(street) }
+  claim result is some(key) and (key.street is none) == street.is_empty()
+
+  StreetKey {
+    locality: name_key(locality),
+    street: if street.is_empty() { none } else { some(name_key(street)) },
+  }
 }
 
 fn house_key(address: Address) -> HouseKey? {
@@ -57,6 +66,7 @@ pub type Gatherer {
       and first.index < @streets[key.0].addresses.size
       and house_key(@streets[key.0].addresses[first.index]) == key.1
   }
+  claim has_no_unnamed_address(@streets)
 
 pub fn Gatherer.new() -> Gatherer { Gatherer {} }
 
@@ -130,7 +140,7 @@ pub fn Gatherer.add_address(edit self, take row: AddressRow) {
 
 pub fn Gatherer.into_registry(take self) -> Registry {
   claim identical(result.streets, old @streets) and result.repeats == old @repeats
-  claim are_distinct(result.streets)
+  claim are_distinct(result.streets) and has_no_unnamed_address(result.streets)
 
   Gatherer { streets, repeats, .. } = take self
   Registry { streets, repeats }
@@ -149,6 +159,10 @@ pub spec fn has_address(streets: [Street], row: AddressRow) -> Bool {
       is_same_house(address, row.address) and address.position == row.address.position
     }
   }
+}
+
+pub spec fn has_no_unnamed_address(streets: [Street]) -> Bool {
+  every street in streets { street.addresses.is_empty() or not street.name.is_empty() }
 }
 
 pub spec fn is_same_row(one: AddressRow, other: AddressRow) -> Bool {

@@ -3,7 +3,7 @@ import csv
 import unicode
 import ./gathering {
   AddressRow, Gatherer, SegmentRow, StreetName, address_count, are_distinct, has_address,
-  has_segment, is_same_row, keeps_rows, segment_count,
+  has_no_unnamed_address, has_segment, is_same_row, keeps_rows, segment_count,
 }
 import ./geometry { Line, Point }
 import ./notation
@@ -51,6 +51,9 @@ pub fn read_registry(streets_csv: Str, addresses_csv: Str) -> Registry {
   }
 
   claim if succeeds { are_distinct(result.streets) }
+
+  // No address is filed with the unnamed segments, so none can be attached to one.
+  claim if succeeds { has_no_unnamed_address(result.streets) }
 
   // Nothing else is filed, and no bad row is passed over.
   claim if succeeds {
