@@ -97,6 +97,66 @@ fn summary_of(streets_csv: Str, addresses_csv: Str) -> List<Text> {
   run.stdout.lines().map(line => line.words().list().join(" "))
 }
 
+// The odd numbers 1 to 99 are at one point, apart from those that are given another.
+fn flats_except(misplaced: [(Int, Str)]) -> Text {
+  var text = "street,number,x,y\n"
+  for number in 1..=99 by 2 {
+    position = misplaced.first_where(house => house.0 == number)?.1 else "1020,1010"
+    text += "Mill Lane,{number},{position}\n"
+  }
+
+  text
+}
+
+const short_lane = "id,street,geometry\na,Mill Lane,\"LINESTRING (1000 1000, 1040 1000)\"\n"
+const whole_block = `,Mill Lane,a,1,0,40,1,99,odd,0,,,,,"LINESTRING (1000 1000, 1040 1000)"`
+
+test "flats keep their range when two in a row are across the street" with scenarios {
+  with_tool(() => {
+    expect summary_of(short_lane, flats_except([(49, "1020,990"), (51, "1020,990")]))
+      .has("position error mean 15.1 m, 95% within 21.6 m, largest 22.4 m")
+    expect rows_of("out/ranges.csv") == [whole_block]
+    expect rows_of("out/exceptions.csv") == [
+      ",Mill Lane,49,1020,990,a,20,right,wrong_side",
+      ",Mill Lane,51,1020,990,a,20,right,wrong_side",
+    ]
+  })
+}
+
+test "flats keep their range when three in a row are on another segment" with scenarios {
+  lane = short_lane + "b,Mill Lane,\"LINESTRING (1040 1000, 1240 1000)\"\n"
+  flats = flats_except([(21, "1200,1010"), (23, "1210,1010"), (25, "1220,1010")])
+  with_tool(() => {
+    expect summary_of(lane, flats)
+      .has("position error mean 14.9 m, 95% within 21.6 m, largest 22.4 m")
+    expect rows_of("out/ranges.csv")
+      == [whole_block, `,Mill Lane,b,1,0,200,,,,,,,,,"LINESTRING (1040 1000, 1240 1000)"`]
+    expect rows_of("out/exceptions.csv") == [
+      ",Mill Lane,21,1200,1010,b,160,left,wrong_place",
+      ",Mill Lane,23,1210,1010,b,170,left,wrong_place",
+      ",Mill Lane,25,1220,1010,b,180,left,wrong_place",
+    ]
+  })
+}
+
+test "two houses up a spur keep their own range" with scenarios {
+  lane = """
+    id,street,geometry
+    a,Mill Lane,"LINESTRING (1000 1000, 1200 1000)"
+    b,Mill Lane,"LINESTRING (1100 1000, 1100 900)"
+    """
+  var houses = "street,number,x,y\nMill Lane,11,1110,960\nMill Lane,13,1110,920\n"
+  for index, number in [1, 3, 5, 7, 9, 15, 17, 19, 21, 23] {
+    houses += "Mill Lane,{number},{1010 + 20 * index},1010\n"
+  }
+
+  with_tool(() => {
+    expect summary_of(lane, houses).has("exceptions 0")
+    expect rows_of("out/ranges.csv").map(row => row.split(',').list()[2..8].join(","))
+      == ["a,1,0,100,1,9", "a,2,100,200,15,23", "b,1,0,100,11,13"]
+  })
+}
+
 test "a plain number is written without its leading zeros" with scenarios {
   lane = """
     id,street,geometry
