@@ -215,3 +215,56 @@ test "a street takes a row for each even block, and a misplaced house only adds 
 
   expect condensed(junctions, houses).size <= rows
 }
+
+// Where a flat is misplaced to. The flats are at 15 8, on the first of three segments.
+table Elsewhere | x: Int | y: Int {
+  across        | 15     | -8
+  up_the_street | 29     | -8
+  next_segment  | 45     | 8
+  next_across   | 45     | -8
+  far_segment   | 300    | 8
+}
+
+// Some flats that are where they belong, and then one to three in a row that aren't.
+data Mishap { sound: SoundCount, first: Elsewhere, second: Elsewhere?, third: Elsewhere? }
+
+type SoundCount = Int where 1 <= it <= 6
+
+test "flats keep one range, whichever short runs of their numbers are misplaced" (
+  mishaps: List<Mishap>,
+  is_consecutive: Bool,
+  faces_flats: Bool,
+) {
+  // There are enough at each end that it never takes fewer rows to give them up.
+  var places = List<Elsewhere?>.filled(12, none)
+  for mishap in mishaps.first_items(5) {
+    // A mishap's odd or even numbers don't run on from those of the one before.
+    places.grow_by(mishap.sound + Int(is_consecutive), none)
+    places.push(mishap.first)
+    for place in [mishap.second, mishap.third] {
+      if place is not none { places.push(place) }
+    }
+  }
+
+  places.grow_by(12 + places.size % 2, none)
+  step = if is_consecutive { 1 } else { 2 }
+  var houses = row(1, step, places.size, 15, 0, 8), misplaced = List<Text>()
+  for index, place in places {
+    if place is some(elsewhere) {
+      houses[index] = (houses[index].0, elsewhere.x, elsewhere.y)
+      misplaced.push("{houses[index].0}")
+    }
+  }
+
+  var opposite = "none"
+  if faces_flats and not is_consecutive {
+    houses.append(row(2, 2, 30, 15, 0, -8))
+    opposite = "2-60"
+  }
+
+  lines = condensed([30, 60, 400], houses).map(line => line.replace("60-2", "2-60"))
+  last = 1 + step * (places.size - 1)
+  expect ["1-{last} | {opposite}", "{last}-1 | {opposite}"].has(lines[0])
+  expect lines[1..3] == ["none | none", "none | none"]
+  expect lines[3..].map(line => Text(line.cut(' ').0)) == misplaced
+}
