@@ -45,8 +45,9 @@ None.
 - A range begins and ends at real addresses. A cut goes through both sides of the street.
 - The search aims for the fewest rows (pieces and exceptions together), then the fewest exceptions,
   then the fewest nonexistent numbers, and then the smallest error along the street.
-- A range may span a misplaced house, but seldom two in a row that are across the street or on
-  another segment. It's divided around them, and flats at one point, which no cut can part, may then
-  all be exceptions.
+- Flats at one point are never parted by a cut. Their range spans two or three misplaced numbers in
+  a row, which become exceptions, unless a range of their own takes fewer rows. The numbers on either
+  side of a run count as flats if they're within 5 m along the street.
+- Among other houses, such a run is spanned where that's better by the search's aims.
 - 12 counts as nonexistent if there's only a 12A.
 - The summary's errors are of the addresses in ranges. Exceptions keep their own positions.

@@ -71,6 +71,12 @@ and side where it has them. **Look here first,** since a range may span an excep
 | `wrong_side` | The range with its number is across the street. |
 | `wrong_place` | The range with its number is on another segment, or puts it too far away. |
 
+A range can span up to three misplaced numbers in a row, such as 21, 23 and 25, which become
+exceptions. A run keeps a range of its own if that takes fewer rows, as two houses up a spur do.
+**Three is the limit:** a run of four or more odd numbers, or even ones, that's across the street or
+on another segment isn't spanned. The range is divided around it, and flats at one point, which no
+cut can part, may then all be exceptions. Their positions are still right, but it takes more rows.
+
 **errors.csv** has every other address, with the `x` and `y` that its range gives, and how far that
 is from the house in a straight line (`error`) and along the street (`error_along`). The first
 number is placed at the piece's start, the last at its end, the others evenly between, and a lone

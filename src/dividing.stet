@@ -27,6 +27,18 @@ pub fn divide(segment: Size, fitter: Fitter, houses: [House]) -> List<Piece> {
   claim every piece in result { piece.segment == segment and piece.is_part_of(fitter.line) }
   claim covers(result, fitter.line.length())
 
+  (cuts, steps) = best_division(fitter, houses)
+  pieces_of(segment, fitter, cuts, steps)
+}
+
+// What `divide`'s pieces and exceptions would cost.
+pub fn cost_of_dividing(fitter: Fitter, houses: [House]) -> Cost {
+  (_, steps) = best_division(fitter, houses)
+  steps[steps.size - 1].total
+}
+
+// Returns the cuts that were tried, and a step for each.
+fn best_division(fitter: Fitter, houses: [House]) -> (List<Cut>, List<Step>) {
   sides = Sides {
     left: houses.filter(house => house.front.side == :left),
     right: houses.filter(house => house.front.side == :right),
@@ -37,9 +49,10 @@ pub fn divide(segment: Size, fitter: Fitter, houses: [House]) -> List<Piece> {
   // Most segments are served whole, and no division can beat that.
   ends: List<Cut> = [cuts[0], cuts[cuts.size - 1]]
   whole = search(fitter, sides, ends)
-  if whole[1].total.exceptions == 0 { return pieces_of(segment, fitter, ends, whole) }
+  if whole[1].total.exceptions == 0 { return (ends, whole) }
 
-  pieces_of(segment, fitter, cuts, search(fitter, sides, cuts))
+  steps = search(fitter, sides, cuts)
+  (cuts, steps)
 }
 
 // The segment's two ends, and the middle of each gap between houses. There's also a cut beside a

@@ -51,7 +51,7 @@ fn mark_strays(edit houses: [House], parity: Int, allowed: Allowed) {
 }
 
 // True for three houses on one block face, if a range between the outer two would suit the other.
-fn is_run(houses: [House], allowed: Allowed) -> Bool {
+pub fn is_run(houses: [House], allowed: Allowed) -> Bool {
   [first, middle, last] = houses else return false
   share = Range { first: first.number, last: last.number }.fraction(middle.number)
   along = first.front.along + (last.front.along - first.front.along) * share
@@ -61,14 +61,19 @@ fn is_run(houses: [House], allowed: Allowed) -> Bool {
 }
 
 // True if the numbers before and after are on one side of one segment, and this one isn't between.
-fn is_out_of_sequence(before: Frontage, own: Frontage, after: Frontage, allowed: Allowed) -> Bool {
+pub fn is_out_of_sequence(
+  before: Frontage,
+  own: Frontage,
+  after: Frontage,
+  allowed: Allowed,
+) -> Bool {
   if not is_same_block_face(before, after) { return false }
   low = min(before.along, after.along) - F64(allowed)
   high = max(before.along, after.along) + F64(allowed)
   not (is_same_block_face(before, own) and low <= own.along <= high)
 }
 
-fn is_same_block_face(one: Frontage, other: Frontage) -> Bool {
+pub fn is_same_block_face(one: Frontage, other: Frontage) -> Bool {
   one.segment == other.segment and one.side == other.side
 }
 
@@ -80,6 +85,18 @@ pub fn NumberSet.new(numbers: [Number]) -> NumberSet {
     odd: numbers.filter(number => number % 2 == 1).sorted(),
     even: numbers.filter(number => number % 2 == 0).sorted(),
   }
+}
+
+pub fn in_sequence_among(houses: [House]) -> NumberSet {
+  NumberSet(houses.filter(house => not house.is_stray).map(house => house.number))
+}
+
+// Adds the number or removes it.
+pub fn NumberSet.set(edit self, number: Number, is_member: Bool) {
+  edit sorted = if number % 2 == 1 { @odd } else { @even }
+  index = sorted.partition_point(other => other < number)
+  if (sorted.get(index) == number) == is_member { return }
+  if is_member { sorted.insert(index, number) } else { _ = sorted.remove(index) }
 }
 
 pub fn NumberSet.count_in(self, range: Range) -> Int {

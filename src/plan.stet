@@ -2,10 +2,11 @@
 import ./dividing { divide }
 import ./fitting { Fitter }
 import ./frontage { Frontage, frontage_of }
-import ./houses { House, NumberSet, houses_among }
+import ./houses { House, houses_among, in_sequence_among }
 import ./outcome { Allowed, Outcome, is_right_place, outcome_of }
 import ./registry { Address, Segment, Street }
 import ./routing { Piece, RangeTable, covers, is_placed }
+import ./runs { with_stray_runs }
 
 pub data Entry { address: Address, front: Frontage?, outcome: Outcome }
 
@@ -51,7 +52,8 @@ pub fn condense(street: Street, allowed: Allowed) -> Plan {
   claim covers_each(result.ranges.pieces, street.segments)
 
   fronts = street.addresses.map(address => frontage_of(address.position, street.segments))
-  houses = houses_among(street.addresses, fronts, allowed)
+  houses =
+    with_stray_runs(houses_among(street.addresses, fronts, allowed), street.segments, allowed)
 
   var ranges = RangeTable.new()
   proposed = propose_pieces(street.segments, houses, allowed)
@@ -74,7 +76,7 @@ fn propose_pieces(segments: [Segment], houses: [House], allowed: Allowed) -> Lis
   claim every piece in result { is_on(piece, segments) }
   claim covers_each(result, segments)
 
-  in_sequence = NumberSet(houses.filter(house => not house.is_stray).map(house => house.number))
+  in_sequence = in_sequence_among(houses)
   var by_segment = List.filled(segments.size, List<House>())
   for house in houses.sorted_by(house => house.front.along) {
     by_segment[house.front.segment].push(house)

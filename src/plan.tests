@@ -268,3 +268,55 @@ test "flats keep one range, whichever short runs of their numbers are misplaced"
   expect lines[1..3] == ["none | none", "none | none"]
   expect lines[3..].map(line => Text(line.cut(' ').0)) == misplaced
 }
+
+// The flats are at 15 8, apart from those that are across the street.
+fn flats(first: Int, step: Int, count: Int, across: [Int]) -> List<Sample> {
+  row(first, step, count, 15, 0, 8).map(((number, x, y)) => {
+    (number, x, if across.has(number) { -y } else { y })
+  })
+}
+
+test "flats only give way to a run if that saves a row" {
+  expect condensed([30], flats(1, 2, 20, [3, 5])) == ["7-39 | 3-5", "1 no_range"]
+  expect condensed([30], flats(1, 2, 20, [5, 7])) == ["1-39 | none", "5 wrong_side", "7 wrong_side"]
+}
+
+test "flats keep their range when the first even one is in the run" {
+  expect condensed([30], flats(1, 1, 20, [2, 3])) == ["1-20 | none", "2 wrong_side", "3 wrong_side"]
+}
+
+test "the last flats of a block aren't taken for strays from the next" {
+  var houses = row(1, 2, 20, 15, 0, 8) + row(101, 2, 20, 45, 0, 8)
+  for index in 16..18 { houses[index].1 = 45 }
+  expect condensed([30, 60], houses)
+    == ["1-39 | none", "101-139 | none", "33 wrong_place", "35 wrong_place"]
+}
+
+test "flats keep their range when their runs are only two flats apart" {
+  var houses = flats(1, 1, 38, [15, 16, 17, 20, 21, 24, 25, 26])
+  for number in [15, 16, 20, 24, 25, 26] { houses[number - 1].1 = 45 }
+  houses[16].1 = 29
+  expect condensed([30, 60], houses)[..2] == ["1-38 | none", "none | none"]
+}
+
+test "a run in a long block of flats is spanned, but not one of four" {
+  expect condensed([30], flats(1, 2, 500, [601, 603, 605]))[0] == "1-999 | none"
+  expect condensed([30], flats(1, 2, 50, [47, 49, 51, 53]))[0] == "none | 47-53"
+}
+
+test "a range spans a run among houses too, where that takes fewer rows" {
+  var houses = row(1, 2, 20, 5, 10, 8)
+  for index in 4..6 { houses[index].1 += 100 }
+  expect condensed([100, 200], houses)
+    == ["1-19 | none", "21-39 | none", "9 wrong_place", "11 wrong_place"]
+}
+
+test "on one street, a run among flats is spanned and another keeps its range" {
+  houses = flats(1, 2, 20, [19, 21])
+    + row(41, 2, 4, 35, 10, 8)
+    + row(49, 2, 2, 110, 10, 8)
+    + row(53, 2, 3, 75, 10, 8)
+  expect condensed([30, 100, 130], houses) == [
+    "1-39 | none", "41-47 | none", "53-57 | none", "49-51 | none", "19 wrong_side", "21 wrong_side",
+  ]
+}

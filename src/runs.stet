@@ -1,0 +1,185 @@
+// Decides which short runs of numbers that are out of sequence should be strays.
+//
+// Two or three in a row may be mistakes, or real houses up a spur. So their segments are divided on
+// trial, once with the run as strays that a range may span, and once with it in sequence.
+import ./dividing { cost_of_dividing }
+import ./fitting { Cost, Fitter }
+import ./frontage { Frontage }
+import ./houses {
+  House, NumberSet, in_sequence_among, is_out_of_sequence, is_run, is_same_block_face,
+}
+import ./numbering { Pattern }
+import ./outcome { Allowed }
+import ./registry { Segment }
+
+const longest_run = 3
+
+// Numbers that are within this many millimetres along the street are taken to be flats.
+const flat_spread = 5000.0
+
+// A trial takes at most this many of a segment's houses, so that the whole of a long segment isn't
+// divided again for each of its runs.
+const trial_size = 100
+
+// Its houses are indexes into the street's.
+data Run {
+  members: List<Size>,
+  beside: List<Size>,  // the houses just before and after it
+  is_among_flats: Bool,
+  is_spanned: Bool = false,
+}
+
+// One street, while its runs are being decided. A house is a stray if it's in a spanned run.
+data Trial {
+  houses: List<House>,
+  runs: List<Run>,
+  spanned_counts: List<Int>,  // for each house, how many of its runs are spanned
+  in_sequence: NumberSet,
+  by_segment: List<List<Size>>,
+  segments: [Segment],
+  allowed: Allowed,
+}
+
+// `houses` are in order of number.
+pub fn with_stray_runs(
+  take houses: List<House>,
+  segments: [Segment],
+  allowed: Allowed,
+) -> List<House> {
+  runs = [Pattern.odd, :even, :all].flat_map(pattern => short_runs(houses, pattern, allowed))
+  if runs.is_empty() { return houses }
+  var trial = Trial.new(houses, runs, segments, allowed)
+
+  // No cut parts flats, so they only get their range if it can span all of their runs at once.
+  for index, run in runs { trial.set_spanned(index, run.is_among_flats) }
+  for index in 0..runs.size { trial.decide(index) }
+  take trial.houses
+}
+
+// Each house that's a stray already is added as a run of its own.
+fn Trial.new(
+  take houses: List<House>,
+  take runs: List<Run>,
+  segments: [Segment],
+  allowed: Allowed,
+) -> Trial {
+  var by_segment = List.filled(segments.size, List<Size>())
+  for index, house in houses {
+    by_segment[house.front.segment].push(index)
+    if house.is_stray {
+      runs.push(Run { members: [index], beside: [], is_among_flats: false, is_spanned: true })
+    }
+  }
+
+  spanned_counts = houses.map(house => Int(house.is_stray))
+  in_sequence = in_sequence_among(houses)
+  Trial { houses, runs, spanned_counts, in_sequence, by_segment, segments, allowed }
+}
+
+fn Trial.decide(edit self, index: Size) {
+  run = @runs[index]
+
+  // The houses beside a run may look like a run too, but if it's misplaced then they aren't.
+  var rivals = List<Size>()
+  for other_index, other in @runs {
+    if other.is_spanned and other.members.any(member => run.beside.has(member)) {
+      rivals.push(other_index)
+    }
+  }
+
+  @set_spanned(index, false)
+  kept = @cost_near(run)
+  @set_spanned(index, true)
+  for rival in rivals { @set_spanned(rival, false) }
+  spanned = @cost_near(run)
+  if should_span(run, spanned, kept, has_rival: not rivals.is_empty()) { return }
+
+  @set_spanned(index, false)
+  for rival in rivals { @set_spanned(rival, true) }
+}
+
+// Flats only give up their range if that saves a row. A rival may have flats of its own, so then
+// the whole cost counts. That can be equal just because an overlapping run has the same houses.
+fn should_span(run: Run, spanned: Cost, kept: Cost, has_rival: Bool) -> Bool {
+  if not run.is_among_flats { return spanned < kept }
+  if has_rival { spanned <= kept } else { spanned.rows <= kept.rows }
+}
+
+fn Trial.set_spanned(edit self, index: Size, is_spanned: Bool) {
+  edit run = @runs[index]
+  for member in run.members {
+    @spanned_counts[member] += Int(is_spanned) - Int(run.is_spanned)
+    edit house = @houses[member]
+    house.is_stray = @spanned_counts[member] > 0
+    @in_sequence.set(house.number, not house.is_stray)
+  }
+
+  run.is_spanned = is_spanned
+}
+
+// Divides each of the run's segments, with those of its houses that are nearest in number.
+fn Trial.cost_near(self, run: Run) -> Cost {
+  var total = Cost {}
+  for segment in Set.of((run.members + run.beside).map(index => @houses[index].front.segment)) {
+    indexes = @by_segment[segment]
+    middle = indexes.partition_point(index => index < run.members[0])
+    nearest = indexes.first_items(max(middle + trial_size / 2, trial_size)).last_items(trial_size)
+    houses = nearest.map(index => @houses[index]).sorted_by(house => house.front.along)
+    fitter = Fitter { line: @segments[segment].line, in_sequence: @in_sequence, allowed: @allowed }
+    total = total.plus(cost_of_dividing(fitter, houses))
+  }
+
+  total
+}
+
+// Follows the pattern's numbers up the street. The runs may overlap.
+fn short_runs(houses: [House], pattern: Pattern, allowed: Allowed) -> List<Run> {
+  var indexes = List<Size>(), runs = List<Run>()
+  for index, house in houses {
+    if pattern is :all or (house.number % 2 == 1) == (pattern is :odd) { indexes.push(index) }
+  }
+
+  sequence = indexes.map(index => houses[index])
+  for start in 1..sequence.size {
+    for end in start + 1..min(start + longest_run + 1, sequence.size) {
+      if not is_worth_trying(sequence, start, end, pattern, allowed) { continue }
+      (before, after) = (indexes[start - 1], indexes[end])
+      is_among_flats = are_flats(houses[before].front, houses[after].front)
+      runs.push(Run { members: indexes[start..end], beside: [before, after], is_among_flats })
+    }
+  }
+
+  runs
+}
+
+// True if the houses from `start` to `end` are out of sequence, and one range might span them.
+fn is_worth_trying(
+  sequence: [House],
+  start: Size,
+  end: Size,
+  pattern: Pattern,
+  allowed: Allowed,
+) -> Bool {
+  (before, run, after) = (sequence[start - 1].front, sequence[start..end], sequence[end].front)
+  if not run.all(house => is_out_of_sequence(before, house.front, after, allowed)) { return false }
+  if run.all(house => house.is_stray) { return false }
+  if pattern is :all and (run.size == 1 or not are_flats(before, after)) { return false }
+
+  around = sequence[..start].last_items(2) + sequence[end..].first_items(2)
+  if pattern is :all {
+    // This finds what the other patterns miss, such as 2 and 3 of the flats 1 to 20, where no even
+    // flat comes before. Unless the flats are both odd and even, it's just the other side's
+    // numbers.
+    flats = around.filter(house => are_flats(house.front, before))
+    return flats.size < 4 and flats.any(flat => flat.number % 2 != flats[0].number % 2)
+  }
+
+  are_flats(before, after)
+    or (run.size > 1
+      and is_run(around.first_items(3), allowed)
+      and is_run(around.last_items(3), allowed))
+}
+
+fn are_flats(one: Frontage, other: Frontage) -> Bool {
+  is_same_block_face(one, other) and (one.along - other.along).abs() <= flat_spread
+}
