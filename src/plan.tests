@@ -292,6 +292,12 @@ test "the last flats of a block aren't taken for strays from the next" {
     == ["1-39 | none", "101-139 | none", "33 wrong_place", "35 wrong_place"]
 }
 
+test "flats keep their range when the first three numbers of another block are among them" {
+  houses = row(1, 2, 3, 45, 0, 8) + row(7, 2, 10, 15, 0, 8) + row(101, 2, 20, 45, 0, 8)
+  expect condensed([30, 60], houses)
+    == ["7-25 | none", "101-139 | none", "1 no_range", "3 no_range", "5 no_range"]
+}
+
 test "flats keep their range when their runs are only two flats apart" {
   var houses = flats(1, 1, 38, [15, 16, 17, 20, 21, 24, 25, 26])
   for number in [15, 16, 20, 24, 25, 26] { houses[number - 1].1 = 45 }
