@@ -269,6 +269,15 @@ test "flats keep one range, whichever short runs of their numbers are misplaced"
   expect lines[3..].map(line => Text(line.cut(' ').0)) == misplaced
 }
 
+test "flats keep their range, whichever short run of another block's numbers is among them" {
+  (size, start) = (each(1..=3), each(0..10))
+  (own, other) = each((1, 101), (101, 1))
+  var houses = row(other, 2, 12, 15, 0, 8) + row(own, 2, 20, 45, 0, 8)
+  for index in start..start + size { houses[index].1 = 45 }
+  lines = condensed([30, 60], houses)
+  expect lines.size <= 2 + size
+}
+
 // The flats are at 15 8, apart from those that are across the street.
 fn flats(first: Int, step: Int, count: Int, across: [Int]) -> List<Sample> {
   row(first, step, count, 15, 0, 8).map(((number, x, y)) => {
