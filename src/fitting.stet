@@ -1,6 +1,6 @@
 // Chooses the range for one side of one stretch of a segment.
 import ./geometry { Line }
-import ./houses { House, NumberSet }
+import ./houses { House, NumberSet, are_flats, longest_run }
 import ./numbering { Number, Range }
 import ./outcome { Allowed, is_close }
 
@@ -53,8 +53,10 @@ pub fn Fitter.fit(self, houses: [House], start: F64, end: F64, max_exceptions: I
 
 fn for_each_candidate(houses: [House], visit: fn(Range)) {
   numbers = houses.filter_map(house => if house.is_stray { none } else { some(house.number) })
-  for first in numbers.first_items(end_choices) {
-    for last in reverse numbers.last_items(end_choices) { visit(Range { first, last }) }
+  firsts = numbers.first_items(choices_among(houses.first_items(longest_run + 1)))
+  lasts = numbers.last_items(choices_among(houses.last_items(longest_run + 1)))
+  for first in firsts {
+    for last in reverse lasts { visit(Range { first, last }) }
   }
 
   // These suit houses that are huddled together in no clear order.
@@ -62,6 +64,11 @@ fn for_each_candidate(houses: [House], visit: fn(Range)) {
     visit(Range { first: low, last: high })
     visit(Range { first: high, last: low })
   }
+}
+
+// No cut can take a misplaced run away from flats, so a range has to be able to end beyond it.
+fn choices_among(end: [House]) -> Size {
+  if end.all(house => are_flats(house.front, end[0].front)) { longest_run + 1 } else { end_choices }
 }
 
 // Returns none if the range leaves too many exceptions.

@@ -5,6 +5,12 @@ import ./numbering { Number, Range }
 import ./outcome { Allowed }
 import ./registry { Address }
 
+// This many misplaced numbers in a row don't cost flats their range.
+pub const longest_run = 3
+
+// Numbers that are within this many millimetres along the street are taken to be flats.
+const flat_spread = 5000.0
+
 // A stray is out of sequence. A range may span its number from elsewhere, and may not end at it.
 // Every other house may only be claimed by a range on its own piece and side.
 pub data House { number: Number, position: Point, front: Frontage, is_stray: Bool = false }
@@ -73,7 +79,11 @@ pub fn is_out_of_sequence(
   not (is_same_block_face(before, own) and low <= own.along <= high)
 }
 
-pub fn is_same_block_face(one: Frontage, other: Frontage) -> Bool {
+pub fn are_flats(one: Frontage, other: Frontage) -> Bool {
+  is_same_block_face(one, other) and (one.along - other.along).abs() <= flat_spread
+}
+
+fn is_same_block_face(one: Frontage, other: Frontage) -> Bool {
   one.segment == other.segment and one.side == other.side
 }
 

@@ -4,18 +4,12 @@
 // trial, once with the run as strays that a range may span, and once with it in sequence.
 import ./dividing { cost_of_dividing }
 import ./fitting { Cost, Fitter }
-import ./frontage { Frontage }
 import ./houses {
-  House, NumberSet, in_sequence_among, is_out_of_sequence, is_run, is_same_block_face,
+  House, NumberSet, are_flats, in_sequence_among, is_out_of_sequence, is_run, longest_run,
 }
 import ./numbering { Pattern }
 import ./outcome { Allowed }
 import ./registry { Segment }
-
-const longest_run = 3
-
-// Numbers that are within this many millimetres along the street are taken to be flats.
-const flat_spread = 5000.0
 
 // A trial takes at most this many of a segment's houses, so that the whole of a long segment isn't
 // divided again for each of its runs.
@@ -178,8 +172,4 @@ fn is_worth_trying(
     or (run.size > 1
       and is_run(around.first_items(3), allowed)
       and is_run(around.last_items(3), allowed))
-}
-
-fn are_flats(one: Frontage, other: Frontage) -> Bool {
-  is_same_block_face(one, other) and (one.along - other.along).abs() <= flat_spread
 }
