@@ -155,6 +155,12 @@ test "a segment is divided where the numbering of widely spaced houses turns rou
     == ["1-19 | none", "39-21 | none"]
 }
 
+test "a misplaced house doesn't make a stray of the one before it, at a jump in the numbering" {
+  var houses = row(401, 1, 8, 1, 38, 8) + row(101, 1, 8, 269, 16, 8)
+  houses[2] = (403, 269, 8)
+  expect condensed([382], houses) == ["401-408 | none", "101-108 | none", "403 wrong_place"]
+}
+
 // Evenly spaced houses, for which one piece is enough.
 data Block {
   count: BlockSize,
