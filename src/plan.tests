@@ -341,3 +341,9 @@ test "on one street, a run among flats is spanned and another keeps its range" {
     "1-39 | none", "41-47 | none", "53-57 | none", "49-51 | none", "19 wrong_side", "21 wrong_side",
   ]
 }
+
+test "the last of a few flats isn't taken for a stray between their run and the next block" {
+  var houses = row(1, 1, 6, 15, 0, 8) + row(101, 2, 20, 55, 0, 8)
+  for index in 1..3 { houses[index].1 = 35 }
+  expect condensed([30, 230], houses).first() == "1-6 | none"
+}

@@ -40,7 +40,10 @@ pub fn with_stray_runs(
   segments: [Segment],
   allowed: Allowed,
 ) -> List<House> {
-  runs = [Pattern.odd, :even, :all].flat_map(pattern => short_runs(houses, pattern, allowed))
+  // Those among flats have the most at stake, so they're decided first.
+  runs = [Pattern.odd, :even, :all]
+    .flat_map(pattern => short_runs(houses, pattern, allowed))
+    .sorted_by(run => not run.is_among_flats)
   if runs.is_empty() { return houses }
   var trial = Trial.new(houses, runs, segments, allowed)
 
@@ -92,11 +95,15 @@ fn Trial.decide(edit self, index: Size) {
   for rival in rivals { @set_spanned(rival, true) }
 }
 
-// Flats only give up their range if that saves a row. A rival may have flats of its own, so then
-// the whole cost counts. That can be equal just because an overlapping run has the same houses.
+// Flats only give up their range if that saves a row, and so does a rival. If both may have flats,
+// the whole cost counts, which can be equal just because an overlapping run has the same houses.
 fn should_span(run: Run, spanned: Cost, kept: Cost, has_rival: Bool) -> Bool {
-  if not run.is_among_flats { return spanned < kept }
-  if has_rival { spanned <= kept } else { spanned.rows <= kept.rows }
+  match (run.is_among_flats, has_rival) {
+    (true, false) => spanned.rows <= kept.rows
+    (true, true) => spanned <= kept
+    (false, true) => spanned.rows < kept.rows
+    (false, false) => spanned < kept
+  }
 }
 
 fn Trial.set_spanned(edit self, index: Size, is_spanned: Bool) {
@@ -168,8 +175,12 @@ fn is_worth_trying(
     return flats.size < 4 and flats.any(flat => flat.number % 2 != flats[0].number % 2)
   }
 
-  are_flats(before, after)
-    or (run.size > 1
-      and is_run(around.first_items(3), allowed)
-      and is_run(around.last_items(3), allowed))
+  if are_flats(before, after) { return true }
+
+  // A single house has been judged already, but the one beside it may have taken the blame.
+  if run.size == 1 {
+    return sequence[start - 1].is_stray or sequence[end].is_stray
+  }
+
+  is_run(around.first_items(3), allowed) and is_run(around.last_items(3), allowed)
 }
