@@ -161,6 +161,18 @@ test "a misplaced house doesn't make a stray of the one before it, at a jump in 
   expect condensed([382], houses) == ["401-408 | none", "101-108 | none", "403 wrong_place"]
 }
 
+test "a block's first house ends its range, though it looks as misplaced as the second" {
+  var houses = row(101, 2, 12, 113, -8, 8) + row(201, 1, 8, 513, -57, 8)
+  houses[14] = (203, 0, 8)
+  expect condensed([514], houses).last_items(2) == ["208-201 | none", "203 wrong_place"]
+}
+
+test "the houses after a misplaced one aren't strays, though it's close to the next block" {
+  var houses = row(408, -1, 8, 1, 2, 8) + row(302, 2, 12, 17, 17, -8)
+  houses[16] = (318, 10, 8)
+  expect condensed([205], houses) == ["408-401 | none", "none | 302-324", "318 wrong_side"]
+}
+
 // Evenly spaced houses, for which one piece is enough.
 data Block {
   count: BlockSize,
@@ -305,6 +317,13 @@ test "the last flats of a block aren't taken for strays from the next" {
   for index in 16..18 { houses[index].1 = 45 }
   expect condensed([30, 60], houses)
     == ["1-39 | none", "101-139 | none", "33 wrong_place", "35 wrong_place"]
+}
+
+test "the last odd and even flats of a block aren't taken for strays from the next" {
+  var houses = row(1, 1, 20, 15, 0, 8) + row(101, 2, 20, 45, 0, 8)
+  for index in 16..18 { houses[index].1 = 45 }
+  expect condensed([30, 60], houses)
+    == ["1-20 | none", "101-139 | none", "17 wrong_place", "18 wrong_place"]
 }
 
 test "flats keep their range when the first three numbers of another block are among them" {

@@ -23,6 +23,8 @@ data Run {
   is_spanned: Bool = false,
 }
 
+data Change { run: Size, is_spanned: Bool }
+
 // One street, while its runs are being decided. A house is a stray if it's in a spanned run.
 data Trial {
   houses: List<House>,
@@ -73,37 +75,59 @@ fn Trial.new(
   Trial { houses, runs, spanned_counts, in_sequence, by_segment, segments, allowed }
 }
 
+// Makes whichever of two changes is better, unless both would make things worse.
 fn Trial.decide(edit self, index: Size) {
   run = @runs[index]
 
-  // The houses beside a run may look like a run too, but if it's misplaced then they aren't.
-  var rivals = List<Size>()
-  for other_index, other in @runs {
-    if other.is_spanned and other.members.any(member => run.beside.has(member)) {
-      rivals.push(other_index)
+  // To be in sequence, its houses have to leave every run that they're in.
+  holding = @spanned_with(run.members).filter(other => not @runs[other].beside.is_empty())
+  keep = holding.map(other => Change { run: other, is_spanned: false })
+
+  // The houses beside it may look like a run too, but if it's misplaced then they aren't.
+  rivals = @spanned_with(run.beside)
+  var span = rivals.map(other => Change { run: other, is_spanned: false })
+  if not run.is_spanned { span.push(Change { run: index, is_spanned: true }) }
+
+  var segments = Set<Size>()
+  for other in holding + rivals + [index] {
+    for house in @runs[other].members + @runs[other].beside {
+      segments.add(@houses[house].front.segment)
     }
   }
 
-  @set_spanned(index, false)
-  kept = @cost_near(run)
-  @set_spanned(index, true)
-  for rival in rivals { @set_spanned(rival, false) }
-  spanned = @cost_near(run)
-  if should_span(run, spanned, kept, has_rival: not rivals.is_empty()) { return }
+  now = @cost_near(run, segments)
+  kept = if keep.is_empty() { now } else { @cost_after(keep, run, segments) }
+  spanned = if span.is_empty() { now } else { @cost_after(span, run, segments) }
+  (changes, cost) = if should_span(run, spanned, kept, has_rival: not rivals.is_empty()) {
+    (span, spanned)
+  } else {
+    (keep, kept)
+  }
 
-  @set_spanned(index, false)
-  for rival in rivals { @set_spanned(rival, true) }
+  if cost.rows > now.rows { return }
+  for change in changes { @set_spanned(change.run, change.is_spanned) }
 }
 
-// Flats only give up their range if that saves a row, and so does a rival. If both may have flats,
-// the whole cost counts, which can be equal just because an overlapping run has the same houses.
-fn should_span(run: Run, spanned: Cost, kept: Cost, has_rival: Bool) -> Bool {
-  match (run.is_among_flats, has_rival) {
-    (true, false) => spanned.rows <= kept.rows
-    (true, true) => spanned <= kept
-    (false, true) => spanned.rows < kept.rows
-    (false, false) => spanned < kept
+fn Trial.cost_after(edit self, changes: [Change], run: Run, segments: Set<Size>) -> Cost {
+  for change in changes { @set_spanned(change.run, change.is_spanned) }
+  cost = @cost_near(run, segments)
+  for change in changes { @set_spanned(change.run, not change.is_spanned) }
+  cost
+}
+
+fn Trial.spanned_with(self, houses: [Size]) -> List<Size> {
+  var found = List<Size>()
+  for index, run in @runs {
+    if run.is_spanned and run.members.any(member => houses.has(member)) { found.push(index) }
   }
+
+  found
+}
+
+// Flats only give up their range if that saves a row, and so does a rival, which may have flats.
+fn should_span(run: Run, spanned: Cost, kept: Cost, has_rival: Bool) -> Bool {
+  if run.is_among_flats == has_rival { return spanned < kept }
+  if has_rival { spanned.rows < kept.rows } else { spanned.rows <= kept.rows }
 }
 
 fn Trial.set_spanned(edit self, index: Size, is_spanned: Bool) {
@@ -119,9 +143,9 @@ fn Trial.set_spanned(edit self, index: Size, is_spanned: Bool) {
 }
 
 // Divides each of the run's segments, with those of its houses that are nearest in number.
-fn Trial.cost_near(self, run: Run) -> Cost {
+fn Trial.cost_near(self, run: Run, segments: Set<Size>) -> Cost {
   var total = Cost {}
-  for segment in Set.of((run.members + run.beside).map(index => @houses[index].front.segment)) {
+  for segment in segments {
     indexes = @by_segment[segment]
     middle = indexes.partition_point(index => index < run.members[0])
     nearest = indexes.first_items(max(middle + trial_size / 2, trial_size)).last_items(trial_size)
@@ -163,24 +187,21 @@ fn is_worth_trying(
 ) -> Bool {
   (before, run, after) = (sequence[start - 1].front, sequence[start..end], sequence[end].front)
   if not run.all(house => is_out_of_sequence(before, house.front, after, allowed)) { return false }
-  if run.all(house => house.is_stray) { return false }
   if pattern is :all and (run.size == 1 or not are_flats(before, after)) { return false }
+
+  // Strays have been found one at a time already, but the house beside one may have been blamed.
+  is_beside_stray = sequence[start - 1].is_stray or sequence[end].is_stray
+  if run.all(house => house.is_stray) and not is_beside_stray { return false }
 
   around = sequence[..start].last_items(2) + sequence[end..].first_items(2)
   if pattern is :all {
-    // This finds what the other patterns miss, such as 2 and 3 of the flats 1 to 20, where no even
-    // flat comes before. Unless the flats are both odd and even, it's just the other side's
-    // numbers.
+    // The other patterns miss 2 and 3 of the flats 1 to 20, since no even flat comes before them.
+    // But unless the flats are both odd and even, the run is just the numbers across the street.
     flats = around.filter(house => are_flats(house.front, before))
-    return flats.size < 4 and flats.any(flat => flat.number % 2 != flats[0].number % 2)
+    return flats.any(flat => flat.number % 2 != flats[0].number % 2)
   }
 
   if are_flats(before, after) { return true }
-
-  // A single house has been judged already, but the one beside it may have taken the blame.
-  if run.size == 1 {
-    return sequence[start - 1].is_stray or sequence[end].is_stray
-  }
-
+  if run.size == 1 { return is_beside_stray }
   is_run(around.first_items(3), allowed) and is_run(around.last_items(3), allowed)
 }
