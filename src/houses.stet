@@ -43,12 +43,11 @@ fn mark_strays(edit houses: [House], parity: Int, allowed: Allowed) {
   for step in 1..sequence.size - 1 {
     (own, after) = (sequence[step].front, sequence[step + 1].front)
 
-    // `before` may be at the far end of another run, or misplaced itself. So a stray also has to be
-    // out of line with its nearest numbers, and can't be the first or last house of a run.
+    // `before` may be at the far end of another block, or misplaced itself. So a stray also has to
+    // be out of line with its nearest numbers, and can't be the first or last house of an even row.
     if is_out_of_sequence(before, own, after, allowed)
         and is_out_of_sequence(sequence[step - 1].front, own, after, allowed)
-        and not is_run(sequence[step..].first_items(3), allowed)
-        and not is_run(sequence[..step + 1].last_items(3), allowed) {
+        and not ends_even_row(sequence, step, allowed) {
       houses[indexes[step]].is_stray = true
     } else {
       before = own
@@ -56,8 +55,14 @@ fn mark_strays(edit houses: [House], parity: Int, allowed: Allowed) {
   }
 }
 
+// True if the house is the first or the last of three that are evenly spaced.
+pub fn ends_even_row(sequence: [House], index: Size, allowed: Allowed) -> Bool {
+  is_even_row(sequence[index..].first_items(3), allowed)
+    or is_even_row(sequence[..index + 1].last_items(3), allowed)
+}
+
 // True for three houses on one block face, if a range between the outer two would suit the other.
-pub fn is_run(houses: [House], allowed: Allowed) -> Bool {
+pub fn is_even_row(houses: [House], allowed: Allowed) -> Bool {
   [first, middle, last] = houses else return false
   share = Range { first: first.number, last: last.number }.fraction(middle.number)
   along = first.front.along + (last.front.along - first.front.along) * share

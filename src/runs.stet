@@ -5,7 +5,8 @@
 import ./dividing { cost_of_dividing }
 import ./fitting { Cost, Fitter }
 import ./houses {
-  House, NumberSet, are_flats, in_sequence_among, is_out_of_sequence, is_run, longest_run,
+  House, NumberSet, are_flats, in_sequence_among, ends_even_row, is_out_of_sequence, is_even_row,
+  longest_run,
 }
 import ./numbering { Pattern }
 import ./outcome { Allowed }
@@ -202,6 +203,9 @@ fn is_worth_trying(
   }
 
   if are_flats(before, after) { return true }
-  if run.size == 1 { return is_beside_stray }
-  is_run(around.first_items(3), allowed) and is_run(around.last_items(3), allowed)
+  if run.size == 1 {
+    return is_beside_stray and not ends_even_row(sequence, start, allowed)
+  }
+
+  is_even_row(around.first_items(3), allowed) and is_even_row(around.last_items(3), allowed)
 }
