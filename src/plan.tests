@@ -366,3 +366,17 @@ test "the last of a few flats isn't taken for a stray between their run and the 
   for index in 1..3 { houses[index].1 = 35 }
   expect condensed([30, 230], houses).first() == "1-6 | none"
 }
+
+test "a large block keeps its range, with runs close together for more numbers than a trial takes" {
+  (misplaced, sound) = (each(2, 3), each(1, 2, 3))
+  var houses = row(1, 2, 400, 15, 0, 8), count = 0
+  for index in 130..270 {
+    if index % (misplaced + sound) < misplaced {
+      houses[index].2 = -8
+      count += 1
+    }
+  }
+
+  lines = condensed([30], houses)
+  expect lines[0] == "1-799 | none" and lines.size == 1 + count
+}

@@ -12,7 +12,7 @@ import ./numbering { Pattern }
 import ./outcome { Allowed }
 import ./registry { Segment }
 
-// A trial takes at most this many of a segment's houses, so that the whole of a long segment isn't
+// A trial takes about this many of a segment's houses, so that the whole of a long segment isn't
 // divided again for each of its runs.
 const trial_size = 100
 
@@ -143,19 +143,32 @@ fn Trial.set_spanned(edit self, index: Size, is_spanned: Bool) {
   run.is_spanned = is_spanned
 }
 
-// Divides each of the run's segments, with those of its houses that are nearest in number.
 fn Trial.cost_near(self, run: Run, segments: Set<Size>) -> Cost {
   var total = Cost {}
   for segment in segments {
-    indexes = @by_segment[segment]
-    middle = indexes.partition_point(index => index < run.members[0])
-    nearest = indexes.first_items(max(middle + trial_size / 2, trial_size)).last_items(trial_size)
-    houses = nearest.map(index => @houses[index]).sorted_by(house => house.front.along)
+    houses = @houses_near(run, segment).sorted_by(house => house.front.along)
     fitter = Fitter { line: @segments[segment].line, in_sequence: @in_sequence, allowed: @allowed }
     total = total.plus(cost_of_dividing(fitter, houses))
   }
 
   total
+}
+
+// The segment's houses that are nearest to the run in number. Flats are taken whole, since they all
+// stand to lose their range.
+fn Trial.houses_near(self, run: Run, segment: Size) -> List<House> {
+  indexes = @by_segment[segment]
+  middle = indexes.partition_point(index => index < run.members[0])
+  nearest = indexes.first_items(max(middle + trial_size / 2, trial_size)).last_items(trial_size)
+  if not run.is_among_flats { return nearest.map(index => @houses[index]) }
+
+  places = (run.members + run.beside).map(index => @houses[index].front)
+  indexes
+    .filter(index => {
+      nearest[0] <= index <= nearest[nearest.size - 1]
+        or places.any(place => are_flats(place, @houses[index].front))
+    })
+    .map(index => @houses[index])
 }
 
 // Follows the pattern's numbers up the street. The runs may overlap.
