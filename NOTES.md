@@ -48,6 +48,7 @@ None.
 - Flats at one point are never parted by a cut. Their range spans two or three misplaced numbers in
   a row, which become exceptions, unless a range of their own takes fewer rows. The numbers on either
   side of a run count as flats if they're within 5 m along the street.
-- Among other houses, such a run is spanned where that's better by the search's aims.
+- Among other houses, such a run is spanned if they're evenly spaced around it, and that's better by
+  the search's aims.
 - 12 counts as nonexistent if there's only a 12A.
 - The summary's errors are of the addresses in ranges. Exceptions keep their own positions.

@@ -88,7 +88,8 @@ The proofs cover runs that finish. They don't show that the program never stops 
 **From rows to streets.** Proved: if the input is accepted, every row of both files was read, and
 was filed under the one street with its name and locality. No street has an address that no row gave
 it, so a corner house can't move to a nearer street. No address is filed twice, and a row is left
-out only if the same address is there at the same position. Turning a row's cells into a name, a
+out only if the same address is there at the same position. No address is filed with the unnamed
+segments. Turning a row's cells into a name, a
 number and coordinates is only tested, and so are which spellings count as the same, and that good
 input is accepted.
 
@@ -111,7 +112,8 @@ the distance along the street is measured.
 **From streets to files.** Proved: each street is written once. Each of its pieces gets one row,
 with its segment and the first and last numbers of each side. Each of its addresses gets one row,
 under its own street and locality, in errors.csv if a range serves it and otherwise in
-exceptions.csv. The headers and the other cells are only tested, including the geometry, an
+exceptions.csv. A plain number is spelled the same way in all three. The order of the rows, the
+headers and the other cells are only tested, including the geometry, an
 exception's position, segment, side and reason, the errors and the nonexistent numbers.
 
 **Checked on every run:** no two ranges on a street claim the same number. The check is proved to
@@ -121,14 +123,17 @@ refuse every overlap and nothing else, and the program would stop without writin
 or a second run; and choosing ranges and cuts. The proofs would allow a search that made every
 address an exception, and it isn't promised to find the fewest rows possible. src/plan.tests checks
 that generated streets take one row for each evenly spaced block, and few more for a misplaced
-house.
+house, and that generated flats keep one range around their misplaced runs.
 
 Three sets of tests use geometry of their own:
 - src/frontage.tests and src/tangles.tests check that a visitor can walk from the given side to the
   house without crossing the street, at every corner of a small grid and in generated tangles.
 - src/audit.tests checks every cell and figure of the command's output, for generated towns with
-  crossing streets, localities, respelled names and repeated rows.
+  crossing streets, unnamed segments, localities, respelled names and repeated rows.
 - test/region.py audits the built program's files for a region of 146,000 addresses.
 
 Two million addresses take 25 to 45 seconds and 500 MB. Time grows with the square of the houses on
-one street: 20,000 on a single segment take up to 25 seconds.
+one street: 20,000 on a single segment take up to 25 seconds, or 35 if they're flats with 2,000
+misplaced runs. Each run takes a few milliseconds to decide, so a street whose numbers change sides
+at random takes about half a second for each thousand houses. Half a million unnamed segments take
+about a second.
