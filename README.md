@@ -89,9 +89,8 @@ The proofs cover runs that finish. They don't show that the program never stops 
 was filed under the one street with its name and locality. No street has an address that no row gave
 it, so a corner house can't move to a nearer street. No address is filed twice, and a row is left
 out only if the same address is there at the same position. No address is filed with the unnamed
-segments. Turning a row's cells into a name, a
-number and coordinates is only tested, and so are which spellings count as the same, and that good
-input is accepted.
+segments. Turning a row's cells into a name, a number and coordinates is only tested, and so are
+which spellings count as the same, and that good input is accepted.
 
 **A house's segment and side.** Proved: a house is attached to a segment of its own street, and no
 place on that street is nearer. Its side is that of a nearest straight stretch, with left a quarter
@@ -113,8 +112,8 @@ the distance along the street is measured.
 with its segment and the first and last numbers of each side. Each of its addresses gets one row,
 under its own street and locality, in errors.csv if a range serves it and otherwise in
 exceptions.csv. A plain number is spelled the same way in all three. The order of the rows, the
-headers and the other cells are only tested, including the geometry, an
-exception's position, segment, side and reason, the errors and the nonexistent numbers.
+headers and the other cells are only tested, including the geometry, an exception's position,
+segment, side and reason, the errors and the nonexistent numbers.
 
 **Checked on every run:** no two ranges on a street claim the same number. The check is proved to
 refuse every overlap and nothing else, and the program would stop without writing if it found one.
