@@ -44,7 +44,7 @@ fn best_division(fitter: Fitter, houses: [House]) -> (List<Cut>, List<Step>) {
     right: houses.filter(house => house.front.side == :right),
   }
 
-  cuts = possible_cuts(houses, sides, fitter.line.length(), F64(fitter.allowed))
+  cuts = possible_cuts(houses, sides, fitter.line.length(), F64(fitter.allowed.error))
 
   // Most segments are served whole, and no division can beat that.
   ends: List<Cut> = [cuts[0], cuts[cuts.size - 1]]

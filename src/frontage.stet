@@ -1,10 +1,10 @@
 // Attaches a house to its street.
 import ./geometry {
-  Leg, Point, Side, exact_distance, is_as_near, is_outside_corners, is_preferred,
+  Distance, Leg, Point, Side, exact_distance, is_as_near, is_outside_corners, is_preferred,
   preference_is_transitive, preferred_is_believed,
 }
 import ./registry { Segment }
-import ./squares { Square }
+import ./squares { Square, is_ceiling }
 
 // Where a street comes closest to a house. Lengths are millimetres.
 pub data Frontage {
@@ -12,6 +12,11 @@ pub data Frontage {
   along: F64,
   side: Side?,  // none for a house on the centre line, or straight ahead of its end
   setback: F64,
+  squared_setback: i128,  // rounded up, so that it can be compared with a limit exactly
+}
+
+pub fn Frontage.is_within(self, setback: Distance) -> Bool {
+  @squared_setback <= i128(setback) * setback
 }
 
 data Nearest { segment: Size, leg_index: Size, leg: Leg, squared_distance: Square }
@@ -20,12 +25,13 @@ data Nearest { segment: Size, leg_index: Size, leg: Leg, squared_distance: Squar
 pub fn frontage_of(house: Point, segments: [Segment]) -> Frontage? {
   claim (result is none) == segments.is_empty()
 
-  // The side and the place are those of one leg of the segment. No leg of the street is nearer, and
-  // where legs meet, the house is outside the corner.
+  // The side, the place and the setback are those of one leg of the segment. No leg of the street
+  // is nearer, and where legs meet, the house is outside the corner.
   claim if result is some(front) {
     front.segment < segments.size and any index, own in segments[front.segment].line.legs {
       front.side == own.side_of(house)
         and identical(front.along, segments[front.segment].line.along_to(index, house))
+        and is_ceiling(front.squared_setback, exact_distance(own, house))
         and every segment in segments {
           every leg in segment.line.legs {
             is_as_near(house, own, leg) and is_outside_corners(house, own, leg)
@@ -41,6 +47,7 @@ pub fn frontage_of(house: Point, segments: [Segment]) -> Frontage? {
     along: segments[nearest.segment].line.along_to(nearest.leg_index, house),
     side: nearest.leg.side_of(house),
     setback: F64(nearest.squared_distance.floor).sqrt(),
+    squared_setback: nearest.squared_distance.ceiling(),
   }
 }
 

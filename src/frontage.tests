@@ -2,17 +2,24 @@ import ./geometry { Line }
 import ./samples { at, segment }
 import ./survey { can_walk, distance_to, is_in_line, span, spot_at, spot_of, spots_of }
 
+fn front_at(segment: Size, along: F64, side: Side, setback: Int) -> Frontage {
+  Frontage { segment, along, side, setback: F64(setback), squared_setback: setback * setback }
+}
+
 test "a house is attached to the nearest segment" {
   segments = [segment([(0, 0), (100, 0)]), segment([(200, 0), (100, 0)])]
-  expect frontage_of(at(30, 8), segments)
-    == Frontage { segment: 0, along: 30_000.0, side: :left, setback: 8000.0 }
+  expect frontage_of(at(30, 8), segments) == front_at(0, 30_000.0, :left, 8000)
 
   // This one is drawn westward, so north is on its right.
-  expect frontage_of(at(130, 8), segments)
-    == Frontage { segment: 1, along: 70_000.0, side: :right, setback: 8000.0 }
-  expect frontage_of(at(-3, -4), segments)
-    == Frontage { segment: 0, along: 0.0, side: :right, setback: 5000.0 }
+  expect frontage_of(at(130, 8), segments) == front_at(1, 70_000.0, :right, 8000)
+  expect frontage_of(at(-3, -4), segments) == front_at(0, 0.0, :right, 5000)
   expect frontage_of(at(30, 8), []) is none
+}
+
+test "a setback that's the least bit beyond a limit isn't within it" {
+  slope = Line.through([at(0, 0), Point { x: 1_000_000, y: 1 }]) else panic("it's a line")
+  front = frontage_of(Point { x: 999_999, y: 50_001 }, [Segment { id: "s", line: slope }])
+  expect front?.is_within(50_000) == false and front?.is_within(50_001) == true
 }
 
 test "a house level with a junction goes to the segment that's listed first" {

@@ -12,6 +12,7 @@ const max_coordinate = 1_000_000_000_000
 pub const max_length = 1e15
 
 pub type Coordinate = Int where -max_coordinate <= it <= max_coordinate
+pub type Distance = Coordinate where it >= 0
 pub data Point { x: Coordinate, y: Coordinate }
 
 // As seen by someone who follows a line from its first point to its last.

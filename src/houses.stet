@@ -2,7 +2,7 @@
 import ./frontage { Frontage }
 import ./geometry { Point }
 import ./numbering { Number, Range }
-import ./outcome { Allowed }
+import ./outcome { Allowed, is_far_from_street }
 import ./registry { Address }
 
 // This many misplaced numbers in a row don't cost flats their range.
@@ -21,7 +21,7 @@ pub fn houses_among(addresses: [Address], fronts: [Frontage?], allowed: Allowed)
   for index, address in addresses {
     number = address.number else continue
     front = fronts[index] else continue
-    if front.side is not none and front.setback <= F64(allowed) {
+    if front.side is not none and not is_far_from_street(front, allowed) {
       houses.push(House { number, position: address.position, front })
     }
   }
@@ -68,7 +68,7 @@ pub fn is_even_row(houses: [House], allowed: Allowed) -> Bool {
   along = first.front.along + (last.front.along - first.front.along) * share
   is_same_block_face(first.front, middle.front)
     and is_same_block_face(middle.front, last.front)
-    and (along - middle.front.along).abs() <= F64(allowed)
+    and (along - middle.front.along).abs() <= F64(allowed.error)
 }
 
 // True if the numbers before and after are on one side of one segment, and this one isn't between.
@@ -79,8 +79,8 @@ pub fn is_out_of_sequence(
   allowed: Allowed,
 ) -> Bool {
   if not is_same_block_face(before, after) { return false }
-  low = min(before.along, after.along) - F64(allowed)
-  high = max(before.along, after.along) + F64(allowed)
+  low = min(before.along, after.along) - F64(allowed.error)
+  high = max(before.along, after.along) + F64(allowed.error)
   not (is_same_block_face(before, own) and low <= own.along <= high)
 }
 

@@ -1,4 +1,4 @@
-// street-ranges STREETS ADDRESSES --out FOLDER [--max-error METRES]
+// street-ranges STREETS ADDRESSES --out FOLDER [--max-error METRES] [--max-setback METRES]
 import cli
 import file_trees
 import io
@@ -19,13 +19,16 @@ data Options {
   addresses: cli.File,  // CSV with street, number, x, y and perhaps locality
   out: cli.File,  // a new folder for ranges.csv, exceptions.csv and errors.csv
   max_error: AllowedMetres = 50,  // how far from a house a range may send someone
+  // how far a house may be from its street; --max-error then only holds along the street
+  max_setback: AllowedMetres?,
 }
 
 Options is cli.Cli {
   streets as "STREETS",
   addresses as "ADDRESSES",
   out as "-o --out FOLDER",
-  max_error as "--max-error METRES"
+  max_error as "--max-error METRES",
+  max_setback as "--max-setback METRES"
 }
 
 fn load(options: Options) -> Registry {
@@ -91,7 +94,8 @@ fn main() -> u8 {
     }
   }
 
-  (tables, summary) = condense_all(registry, Allowed(options.max_error.units))
+  allowed = Allowed { error: options.max_error.units, setback: options.max_setback?.units }
+  (tables, summary) = condense_all(registry, allowed)
   save(options.out.path(), tables.files()) catch e {
     return report_error(3, "can't write {options.out.text()}: {e}")
   }

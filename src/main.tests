@@ -88,11 +88,11 @@ test "it prints the totals" with scenarios {
   })
 }
 
-// Runs with the default distance, and returns the summary's lines, without their padding.
-fn summary_of(streets_csv: Str, addresses_csv: Str) -> List<Text> {
+// Returns the summary's lines, without their padding.
+fn summary_of(streets_csv: Str, addresses_csv: Str, options: Str = "") -> List<Text> {
   write_file("streets.csv", streets_csv)
   write_file("addresses.csv", addresses_csv)
-  run = run_command("streets.csv addresses.csv --out out")
+  run = run_command("streets.csv addresses.csv --out out {options}".trim())
   expect run.exit_code == 0
   run.stdout.lines().map(line => line.words().list().join(" "))
 }
@@ -240,6 +240,54 @@ test "--max-error sets the allowed distance" with scenarios {
     expect rows_of("out/errors.csv").size == 2
     for wrong in ["0", "-1", "far"] {
       expect run_command("streets.csv addresses.csv -o other --max-error={wrong}").exit_code == 2
+    }
+  })
+}
+
+const farm_road = "id,street,geometry\na,Farm Road,\"LINESTRING (1000 1000, 2000 1000)\"\n"
+
+test "--max-setback lets houses stand far back, and the errors are still to the house"
+    with scenarios {
+  farms = """
+    street,number,x,y
+    Farm Road,1,1000,1080
+    Farm Road,3,1300,1120
+    Farm Road,5,1530,1040
+    Farm Road,7,1750,1150
+    Farm Road,9,2000,1060
+    Farm Road,2,1500,849.999
+    """
+  with_tool(() => {
+    expect summary_of(farm_road, farms, "--max-setback 150").last_items(2) == [
+      "position error mean 94.0 m, 95% within 150.0 m, largest 150.0 m",
+      "along the street mean 16.0 m, 95% within 50.0 m, largest 50.0 m",
+    ]
+    expect rows_of("out/ranges.csv")
+      == [`,Farm Road,a,1,0,1000,1,9,odd,0,,,,,"LINESTRING (1000 1000, 2000 1000)"`]
+    expect rows_of("out/exceptions.csv")
+      == [",Farm Road,2,1500,849.999,a,500,right,far_from_street"]
+  })
+}
+
+test "--max-setback may be less than --max-error, and takes the same values" with scenarios {
+  houses = """
+    street,number,x,y
+    Farm Road,1,1000,1010
+    Farm Road,3,1250,1020
+    Farm Road,5,1900,1010
+    Farm Road,7,1750,1015
+    Farm Road,9,2000,1010
+    Farm Road,2,1500,970
+    """
+  with_tool(() => {
+    expect summary_of(farm_road, houses, "--max-setback 20")
+      .has("position error mean 13.8 m, 95% within 20.0 m, largest 20.0 m")
+    expect rows_of("out/exceptions.csv") == [
+      ",Farm Road,5,1900,1010,a,900,left,wrong_place",
+      ",Farm Road,2,1500,970,a,500,right,far_from_street",
+    ]
+    for wrong in ["0", "-1", "far", "0.0001", "1000000001"] {
+      expect run_command("streets.csv addresses.csv -o other --max-setback={wrong}").exit_code == 2
     }
   })
 }

@@ -1,11 +1,15 @@
 // Decides whether the ranges serve an address, or it has to be kept as an exception.
 import ./frontage { Frontage }
-import ./geometry { Coordinate, Point }
+import ./geometry { Distance, Point }
 import ./registry { Address }
 import ./routing { RangeTable, Stop }
 
-// The allowed distance, in millimetres.
-pub type Allowed = Coordinate where it >= 0
+// The limits, in millimetres. With a `setback`, `error` only holds along the street. Without one,
+// it's the single allowed distance, which also holds in a straight line.
+pub data Allowed { error: Distance, setback: Distance? = none }
+
+// Places along a street are floats, so one that's exactly at the limit can seem a hair beyond it.
+const nanometre = 1e-6
 
 pub type Reason =
   | unknown_street
@@ -18,21 +22,35 @@ pub type Reason =
 
 pub type Outcome = in_range(Stop) | exception(Reason)
 
-// A stop has to be close both in a straight line and along the street. The other arm of a hairpin
+pub fn is_far_from_street(front: Frontage, allowed: Allowed) -> Bool {
+  if allowed.setback is some(limit) { return not front.is_within(limit) }
+  front.setback > F64(allowed.error)
+}
+
+// Even with a single distance, a stop has to be close along the street. The other arm of a hairpin
 // bend can be near the house, and still be a long way round.
 pub fn is_close(point: Point, along: F64, house: Point, front: Frontage, allowed: Allowed) -> Bool {
-  (along - front.along).abs() <= F64(allowed)
-    and point.squared_distance(house) <= i128(allowed) * allowed
+  error = (along - front.along).abs()
+  if allowed.setback is some(limit) {
+    return error <= F64(allowed.error) + nanometre and front.is_within(limit)
+  }
+
+  error <= F64(allowed.error)
+    and point.squared_distance(house) <= i128(allowed.error) * allowed.error
 }
 
 // The promise to the customer, in its own terms.
 pub spec fn is_right_place(stop: Stop, house: Point, front: Frontage?, allowed: Allowed) -> Bool {
+  own = front else return false
   (dx, dy) = (stop.point.x - house.x, stop.point.y - house.y)
-  front is some(own)
-    and stop.segment == own.segment
+  error = (stop.along - own.along).abs()
+  stop.segment == own.segment
     and own.side == stop.side
-    and dx * dx + dy * dy <= allowed * allowed
-    and (stop.along - own.along).abs() <= F64(allowed)
+    and if allowed.setback is some(limit) {
+      error <= F64(allowed.error) + 1e-6 and own.squared_setback <= limit * limit
+    } else {
+      error <= F64(allowed.error) and dx * dx + dy * dy <= allowed.error * allowed.error
+    }
 }
 
 pub fn outcome_of(
@@ -56,7 +74,7 @@ pub fn outcome_of(
   own = front else return :exception(:unknown_street)
   number = address.number else return :exception(:not_a_plain_number)
   side = own.side else return :exception(:no_side)
-  is_far = own.setback > F64(allowed)
+  is_far = is_far_from_street(own, allowed)
   stop =
     ranges.look_up(number) else return :exception(if is_far { :far_from_street } else { :no_range })
 

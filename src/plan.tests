@@ -1,3 +1,5 @@
+import random
+import ./geometry { Distance }
 import ./numbering { Number, Range }
 import ./samples { at, segment }
 
@@ -13,9 +15,9 @@ fn shown(range: Range?) -> Text {
   if range is some(ends) { "{ends.first}-{ends.last}" } else { "none" }
 }
 
-// The street runs east from 0, with a segment ending at each of `junctions`, and 20 m is allowed.
-// Returns each piece's left and right ranges, and then the exceptions.
-fn condensed(junctions: [Int], samples: [Sample]) -> List<Text> {
+// The street runs east from 0, with a segment ending at each of `junctions`, and an error of 20 m
+// is allowed. Returns each piece's left and right ranges, and then the exceptions.
+fn condensed(junctions: [Int], samples: [Sample], setback: Distance? = none) -> List<Text> {
   var street = Street { locality: "", name: "High Street" }, start = 0
   for end in junctions {
     street.segments.push(segment([(start, 0), (end, 0)]))
@@ -26,7 +28,7 @@ fn condensed(junctions: [Int], samples: [Sample]) -> List<Text> {
     street.addresses.push(Address { label: "{number}", number, position: at(x, y) })
   }
 
-  plan = condense(street, 20_000)
+  plan = condense(street, Allowed { error: 20_000, setback })
   var lines = plan.ranges.pieces.map(piece => "{shown(piece.left)} | {shown(piece.right)}")
   for entry in plan.entries {
     if entry.outcome is :exception(reason) { lines.push("{entry.address.label} {reason.name}") }
@@ -211,11 +213,8 @@ data Misplaced { house: u8, thousandths: Thousandths, is_left: Bool }
 
 type Thousandths = Int where 0 <= it <= 1000
 
-test "a street takes a row for each even block, and a misplaced house only adds a few" (
-  blocks: List<Block>,
-  misplaced: Misplaced?,
-) {
-  if blocks.is_empty() { return }
+// Returns the junctions and the houses of a street with up to four of the blocks.
+fn lay_out(blocks: [Block], misplaced: Misplaced?) -> (List<Int>, List<Sample>) {
   var junctions = List<Int>(), houses = List<Sample>(), length = 0
   for index, block in blocks.first_items(4) {
     houses.append(block.houses(Int(block.hundred) * 400 + index * 100, length))
@@ -224,14 +223,43 @@ test "a street takes a row for each even block, and a misplaced house only adds 
   }
 
   junctions.push_unique(length)
-  var rows = min(blocks.size, 4)
   if misplaced is some(moved) {
     edit house = houses[Int(moved.house) % houses.size]
     house = (house.0, length * moved.thousandths / 1000, if moved.is_left { 8 } else { -8 })
-    rows += 4
   }
 
+  (junctions, houses)
+}
+
+test "a street takes a row for each even block, and a misplaced house only adds a few" (
+  blocks: List<Block>,
+  misplaced: Misplaced?,
+) {
+  if blocks.is_empty() { return }
+  (junctions, houses) = lay_out(blocks, misplaced)
+  rows = min(blocks.size, 4) + if misplaced is none { 0 } else { 4 }
   expect condensed(junctions, houses).size <= rows
+  expect condensed(junctions, houses, setback: 8000).size <= rows
+}
+
+test "within the setback limit, how far back the houses stand makes no difference" (
+  blocks: List<Block>,
+  misplaced: Misplaced?,
+  seed: u64,
+) {
+  if blocks.is_empty() { return }
+  (junctions, houses) = lay_out(blocks, misplaced)
+  var rng = random.new(seed)
+  farms = houses.map(((number, x, y)) => (number, x, y.sign() * (1 + rng.below(150))))
+  expect condensed(junctions, farms, setback: 150_000)
+    == condensed(junctions, houses, setback: 8000)
+}
+
+test "a house exactly at the limit along the street is within it, wherever in its range it is" {
+  (count, offset) = (each(4..=26), each(-20, 20))
+  var houses = row(1, 2, count, 0, 100, 90)
+  for edit house in houses[1..count - 1] { house.1 += offset }
+  expect condensed([100 * (count - 1)], houses, setback: 90_000) == ["1-{2 * count - 1} | none"]
 }
 
 // Where a flat is misplaced to. The flats are at 15 8, on the first of three segments.

@@ -22,6 +22,12 @@ pub fn Square.new(first: i128, second: i128, divisor: i128) -> Square {
   Square { first, second, divisor, floor }
 }
 
+pub fn Square.ceiling(self) -> i128 {
+  claim is_ceiling(result, @value())
+
+  @first.mul_div(@second, @divisor, :ceiling) else panic("no length is longer than the map")
+}
+
 pub spec data Fraction { top: Int, bottom: Int }
 
 pub spec fn Square.value(self) -> Fraction { Fraction { top: @first * @second, bottom: @divisor } }
@@ -29,6 +35,10 @@ pub spec fn Square.value(self) -> Fraction { Fraction { top: @first * @second, b
 // For fractions whose bottoms are positive.
 pub spec fn is_less(one: Fraction, other: Fraction) -> Bool {
   one.top * other.bottom < other.top * one.bottom
+}
+
+pub spec fn is_ceiling(whole: Int, exact: Fraction) -> Bool {
+  (whole - 1) * exact.bottom < exact.top <= whole * exact.bottom
 }
 
 pub fn Square.is_below(self, other: Square) -> Bool {

@@ -2,6 +2,7 @@
 // The model here uses none of the program's geometry or numbering.
 import tasks
 import ./geometry { Line, Point, Side }
+import ./outcome { Allowed }
 import ./plan { condense }
 import ./registry { Address, Segment, Street, read_registry }
 import ./routing { Piece }
@@ -82,7 +83,7 @@ test "any street is condensed, with each number claimed once, near its house and
   scale: Scale,
 ) {
   street = tangle(paths, houses, scale)
-  plan = condense(street, scale.allowed)
+  plan = condense(street, Allowed { error: scale.allowed })
   claims = model_claims(plan.ranges.pieces)
   expect Set.of(claims.map(found => found.0)).size == claims.size
 
@@ -109,7 +110,7 @@ test "the pieces of a segment join up from its start to its end" (
   scale: Scale,
 ) {
   street = tangle(paths, houses, scale)
-  plan = condense(street, scale.allowed)
+  plan = condense(street, Allowed { error: scale.allowed })
   for index, segment in street.segments {
     var reached = segment.line.legs[0].start
     for piece in plan.ranges.pieces.filter(piece => piece.segment == index) {
@@ -137,6 +138,6 @@ test "a damaged file is refused or condensed, with no panic or hang" (
   registry = read_registry(streets.utf8_lossy(), addresses.utf8_lossy()) catch _ { return }
   _ = tasks.isolated(
     limits: tasks.Limits { cpu: :total(1s), memory: 1 << 28 },
-    () => registry.streets.sum(street => condense(street, 50_000).entries.size),
+    () => registry.streets.sum(street => condense(street, Allowed { error: 50_000 }).entries.size),
   )
 }
