@@ -11,9 +11,14 @@ pub data SegmentRow { name: StreetName, segment: Segment }
 pub data AddressRow { name: StreetName, address: Address, line: Int }
   where not name.street.is_empty()
 
-// The address is already in another place, on that line. No one answer would be right for both
-// places, and only the registry knows which is true.
-pub data Conflict { label: Text, street: Text, line: Int }
+// The address is already on that line, and the rows differ. No one answer would be right for both,
+// and only the registry knows which is true.
+pub data Conflict { label: Text, street: Text, line: Int, difference: Difference }
+
+pub table Difference | phrase: Str {
+  position           | "is in another place"
+  gate               | "doesn't have the same gate"
+}
 
 // `street` is none for a locality's unnamed segments.
 data StreetKey { locality: Text, street: Text? }
@@ -79,6 +84,10 @@ pub spec fn is_same_house(one: Address, other: Address) -> Bool {
   house_key(one) is some(key) and house_key(other) == key
 }
 
+spec fn is_same_place(one: Address, other: Address) -> Bool {
+  one.position == other.position and one.gate == other.gate
+}
+
 fn Gatherer.street_index(edit self, name: StreetName) -> Size {
   claim result < @streets.size and is_named(@streets[result], name)
   claim identical(@streets, old @streets)
@@ -103,7 +112,7 @@ pub fn Gatherer.add_segment(edit self, take row: SegmentRow) {
   @streets[street].segments.push(take row.segment)
 }
 
-// Leaves out a row that repeats an address at the same position, and counts it.
+// Leaves out a row that repeats an address with the same position and gate, and counts it.
 pub fn Gatherer.add_address(edit self, take row: AddressRow) {
   claim keeps_rows(old @streets, @streets)
   claim if succeeds { has_address(@streets, old row) }
@@ -115,7 +124,7 @@ pub fn Gatherer.add_address(edit self, take row: AddressRow) {
 
   claim fails == any street in old @streets {
     is_named(street, old row.name) and any address in street.addresses {
-      is_same_house(address, old row.address) and address.position != old row.address.position
+      is_same_house(address, old row.address) and not is_same_place(address, old row.address)
     }
   }
 
@@ -126,8 +135,10 @@ pub fn Gatherer.add_address(edit self, take row: AddressRow) {
   street = @street_index(row.name)
   key = (street, house_key(row.address) else panic("every house has a key"))
   if @seen.get(key) is some(first) {
-    if @streets[street].addresses[first.index].position != row.address.position {
-      fail Conflict { label: row.address.label, street: @streets[street].name, line: first.line }
+    if difference_between(@streets[street].addresses[first.index], row.address)
+        is some(difference) {
+      name = @streets[street].name
+      fail Conflict { label: row.address.label, street: name, line: first.line, difference }
     }
 
     @repeats += 1
@@ -138,12 +149,22 @@ pub fn Gatherer.add_address(edit self, take row: AddressRow) {
   @streets[street].addresses.push(take row.address)
 }
 
-pub fn Gatherer.into_registry(take self) -> Registry {
+fn difference_between(one: Address, other: Address) -> Difference? {
+  if one.position != other.position {
+    :position
+  } else if one.gate != other.gate {
+    :gate
+  } else {
+    none
+  }
+}
+
+pub fn Gatherer.into_registry(take self, has_gate_columns: Bool) -> Registry {
   claim identical(result.streets, old @streets) and result.repeats == old @repeats
   claim are_distinct(result.streets) and has_no_unnamed_address(result.streets)
 
   Gatherer { streets, repeats, .. } = take self
-  Registry { streets, repeats }
+  Registry { streets, repeats, has_gate_columns }
 }
 
 pub spec fn has_segment(streets: [Street], row: SegmentRow) -> Bool {
@@ -156,7 +177,7 @@ pub spec fn has_segment(streets: [Street], row: SegmentRow) -> Bool {
 pub spec fn has_address(streets: [Street], row: AddressRow) -> Bool {
   any street in streets {
     is_named(street, row.name) and any address in street.addresses {
-      is_same_house(address, row.address) and address.position == row.address.position
+      is_same_house(address, row.address) and is_same_place(address, row.address)
     }
   }
 }
@@ -169,7 +190,7 @@ pub spec fn is_same_row(one: AddressRow, other: AddressRow) -> Bool {
   street_key(one.name.locality, one.name.street)
       == street_key(other.name.locality, other.name.street)
     and is_same_house(one.address, other.address)
-    and one.address.position == other.address.position
+    and is_same_place(one.address, other.address)
 }
 
 pub spec fn keeps_rows(before: [Street], after: [Street]) -> Bool {

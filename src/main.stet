@@ -16,7 +16,7 @@ type AllowedMetres = Metres where 0 < it <= 1_000_000_000
 // exception wherever a range would send someone to the wrong place. Coordinates are in metres.
 data Options {
   streets: cli.File,  // CSV with id, street, geometry (a WKT LINESTRING) and perhaps locality
-  addresses: cli.File,  // CSV with street, number, x, y and perhaps locality
+  addresses: cli.File,  // CSV with street, number, x, y and perhaps locality, gate_x, gate_y
   out: cli.File,  // a new folder for ranges.csv, exceptions.csv and errors.csv
   max_error: AllowedMetres = 50,  // how far from a house a range may send someone
   // how far a house may be from its street; --max-error then only holds along the street
@@ -44,7 +44,7 @@ fn condense_all(registry: Registry, allowed: Allowed) -> (Tables, Summary) {
       and identical(plan, condense(street, allowed))
   }
 
-  var tables = Tables.new(), summary = Summary(registry.repeats)
+  var tables = Tables.new(registry.has_gate_columns), summary = Summary(registry.repeats)
   for street in registry.streets {
     plan = condense(street, allowed)
     tables.add(street, plan)

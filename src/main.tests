@@ -292,6 +292,43 @@ test "--max-setback may be less than --max-error, and takes the same values" wit
   })
 }
 
+const gate_header = "street,number,x,y,gate_x,gate_y\n"
+
+test "exceptions.csv ends with the gate columns exactly if the input has them" with scenarios {
+  header = "locality,street,number,x,y,segment,along,side,reason"
+  (input, output) = each(
+    ("street,number,x,y\nAsh Road,1,5,9\n", "\n,Ash Road,1,5,9,,,,unknown_street\n"),
+    (gate_header, ",gate_x,gate_y\n"),
+    (
+      gate_header + "Ash Road,1,5,9,,\nAsh Road,3,5,9,6.50,0\n",
+      ",gate_x,gate_y\n,Ash Road,1,5,9,,,,unknown_street,,\n,Ash Road,3,5,9,,,,unknown_street,6.5,0\n",
+    ),
+  )
+  with_tool(() => {
+    _ = summary_of(farm_road, input)
+    expect read_file("out/exceptions.csv") == header + output
+  })
+}
+
+test "half of a gate, or a gate on just one of two rows, is listed as bad" with scenarios {
+  with_tool(() => {
+    write_file("streets.csv", farm_road)
+    write_file(
+      "addresses.csv",
+      gate_header + """
+        Farm Road,1,1200,1300,1000,1005
+        Farm Road,3,1500,1300,1500,
+        Farm Road,1,1200,1300,,
+        """,
+    )
+    expect run_command("streets.csv addresses.csv -o out") == CommandResult {
+      exit_code: 1,
+      stderr: "street-ranges: addresses.csv:3: gate_y is blank\n"
+        + "street-ranges: addresses.csv:4: 1 Farm Road doesn't have the same gate on line 2\n",
+    }
+  })
+}
+
 test "bad input is listed, and nothing is written" with scenarios {
   with_tool(() => {
     write_file("bad.csv", "street,number,x,y\nA,1,0,0\nA,1,5,5\nA,,0,0\n")

@@ -11,8 +11,9 @@ import ./numbering { Number }
 
 pub data Segment { id: Text, line: Line }
 
-// `label` is the house number as written. A label such as 12A has no `number`.
-pub data Address { label: Text, number: Number?, position: Point }
+// `label` is the house number as written. A label such as 12A has no `number`. `gate` is where
+// the house's drive meets the road.
+pub data Address { label: Text, number: Number?, position: Point, gate: Point? = none }
 
 // All that the files say under one name in one locality. Every later step works on one Street, so
 // an address can't end up on another street, however close that is. A locality's unnamed segments
@@ -26,7 +27,8 @@ pub data Street {
 
 pub data Registry {
   streets: List<Street>,
-  repeats: Int,  // rows that repeated an address at the same position, and were left out
+  repeats: Int,  // rows that repeated an address with the same position and gate, and were left out
+  has_gate_columns: Bool,
 }
 
 pub type Source = streets | addresses
@@ -75,12 +77,22 @@ pub fn read_registry(streets_csv: Str, addresses_csv: Str) -> Registry {
     next_row.calls.size == read_segment.calls.size + read_address.calls.size + 2
   }
 
-  var streets = open_table(:streets, streets_csv, ["id", "street", "geometry"])
-  var addresses = open_table(:addresses, addresses_csv, ["street", "number", "x", "y"])
+  var streets = open_table(:streets, streets_csv, ["id", "street", "geometry"], ["locality"])
+  var addresses = open_table(
+    :addresses,
+    addresses_csv,
+    ["street", "number", "x", "y"],
+    ["locality", "gate_x", "gate_y"],
+  )
   if streets.columns.has("locality") != addresses.columns.has("locality") {
     message = "there's no locality column, but the other file has one"
     if streets.columns.has("locality") { refuse(:addresses, addresses.header_line, message) }
     refuse(:streets, streets.header_line, message)
+  }
+
+  has_gate_columns = addresses.columns.has("gate_x")
+  if has_gate_columns != addresses.columns.has("gate_y") {
+    refuse(:addresses, addresses.header_line, "there's only one of the gate_x and gate_y columns")
   }
 
   var gatherer = Gatherer.new()
@@ -91,14 +103,14 @@ pub fn read_registry(streets_csv: Str, addresses_csv: Str) -> Registry {
     refuse(:streets, 1, "the coordinates look like degrees, but have to be metres on a map grid")
   }
 
-  gatherer.into_registry()
+  gatherer.into_registry(has_gate_columns)
 }
 
 fn refuse(source: Source, line: Int, message: Str) -> never {
   fail BadInput { problems: [Problem { source, line, message }] }
 }
 
-fn open_table(source: Source, text: Str, required: [Str]) -> Table {
+fn open_table(source: Source, text: Str, required: [Str], optional: [Str]) -> Table {
   var rows = csv.reader(text, ',')
   _ = rows.next() catch e { refuse(source, e.line, "{e.kind.message()}") }
   columns = rows.row.map(name => name.trim().lower_ascii())
@@ -106,7 +118,7 @@ fn open_table(source: Source, text: Str, required: [Str]) -> Table {
     if not columns.has(name) { refuse(source, rows.line, "there's no {name} column") }
   }
 
-  for name in required + ["locality"] {
+  for name in required + optional {
     if columns.count(column => column == name) > 1 {
       refuse(source, rows.line, "there's more than one {name} column")
     }
@@ -196,7 +208,7 @@ fn gather_addresses(edit file: Table, edit gatherer: Gatherer) -> List<Problem> 
     }
 
     gatherer.add_address(row) catch e {
-      message = "{e.label} {e.street} is in another place on line {e.line}"
+      message = "{e.label} {e.street} {e.difference.phrase} on line {e.line}"
       problems.push(Problem { source: :addresses, line: file.rows.line, message })
     }
   }
@@ -256,8 +268,16 @@ fn read_address(file: Table) -> AddressRow {
   label = file.required_cell("number")
   position = notation.read_point(file.required_cell("x"), file.required_cell("y"))
     else fail BadRow { message: "x and y have to be metres, between -1e9 and 1e9" }
-  address = Address { label, number: read_number(label), position }
+  address = Address { label, number: read_number(label), position, gate: read_gate(file) }
   AddressRow { name: read_name(file, file.required_cell("street")), address, line: file.rows.line }
+}
+
+fn read_gate(file: Table) -> Point? {
+  (x, y) = (try file.cell("gate_x"), try file.cell("gate_y"))
+  if x.is_empty() and y.is_empty() { return none }
+  gate = notation.read_point(file.required_cell("gate_x"), file.required_cell("gate_y"))
+    else fail BadRow { message: "gate_x and gate_y have to be metres, between -1e9 and 1e9" }
+  gate
 }
 
 fn read_number(label: Str) -> Number? { Number.of(try label.parse_digits(10)) }

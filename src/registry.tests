@@ -47,6 +47,46 @@ test "a repeated address counts once, unless it's in another place" {
     == ["addresses 4: 07 High Street is in another place on line 2"]
 }
 
+const no_gates = "street,number,x,y,gate_x,gate_y\n"
+
+test "a gate is read like a position, and two blank cells mean that there's none" {
+  addresses = " Gate_Y,street,number,x,y,GATE_X\n 1.0004 ,A,1,5,9,2e1\n ,A,3,5,9,\n"
+  registry = read_registry(high_street, addresses)
+  expect registry.streets[1].addresses.map(address => address.gate)
+    == [Point { x: 20_000, y: 1000 }, none]
+}
+
+test "half of a gate is bad input" {
+  expect problems(high_street, no_gates + "A,1,5,9,5,\nA,3,5,9, ,1\nA,5,5,9,east,1\nA,7,,,5,1\n")
+    == [
+      "addresses 2: gate_y is blank",
+      "addresses 3: gate_x is blank",
+      "addresses 4: gate_x and gate_y have to be metres, between -1e9 and 1e9",
+      "addresses 5: x is blank",
+    ]
+  expect problems(high_street, "street,number,x,y,{each("gate_x", "gate_y")}\n")
+    == ["addresses 1: there's only one of the gate_x and gate_y columns"]
+}
+
+test "a gate column has to be there just once, but the streets file's are ignored" {
+  expect problems(high_street, "gate_y," + no_gates)
+    == ["addresses 1: there's more than one gate_y column"]
+  expect problems("id,street,geometry,gate_x,gate_x\n", no_addresses) == []
+}
+
+test "a repeated address counts once only if its gate agrees too" {
+  (first, second) = (each("5,1", "5,2", "6,1", ","), each("5,1", ","))
+  rows = no_gates + "A,7,5,9,{first}\nA,07,5,9,{second}\n"
+  if first == second {
+    expect read_registry(high_street, rows).repeats == 1
+  } else {
+    expect problems(high_street, rows) == ["addresses 3: 07 A doesn't have the same gate on line 2"]
+  }
+
+  expect problems(high_street, no_gates + "A,7,5,9,5,1\nA,7,6,9,5,1\n")
+    == ["addresses 3: 7 A is in another place on line 2"]
+}
+
 test "every bad row is reported" {
   expect problems(
     high_street + "h1,A,x\nh2,A,POINT (0 0)\nh3,A,\"LINESTRING (1 1, 1 1)\"\n",

@@ -14,9 +14,15 @@ const range_columns = "locality,street,segment,part,start,end,"
   + "right_first,right_last,right_pattern,right_nonexistent,geometry"
 
 const exception_columns = "locality,street,number,x,y,segment,along,side,reason"
+const gate_columns = ",gate_x,gate_y"
 const error_columns = "locality,street,number,segment,part,side,x,y,error,error_along"
 
-pub type Tables { ranges: csv.Writer, exceptions: csv.Writer, errors: csv.Writer }
+pub type Tables {
+  ranges: csv.Writer,
+  exceptions: csv.Writer,
+  errors: csv.Writer,
+  has_gate_columns: Bool,
+}
   claim is_plain(@ranges) and is_plain(@exceptions) and is_plain(@errors)
 
 pub data File { name: Text, text: Text }
@@ -26,11 +32,12 @@ type Row = List<Text>
 // What one street adds to each file.
 data Rows { ranges: List<Row> = [], exceptions: List<Row> = [], errors: List<Row> = [] }
 
-pub fn Tables.new() -> Tables {
+pub fn Tables.new(has_gate_columns: Bool) -> Tables {
   Tables {
     ranges: with_header(range_columns),
-    exceptions: with_header(exception_columns),
+    exceptions: with_header(exception_columns + if has_gate_columns { gate_columns } else { "" }),
     errors: with_header(error_columns),
+    has_gate_columns,
   }
 }
 
@@ -44,13 +51,13 @@ fn with_header(columns: Str) -> csv.Writer {
 }
 
 pub fn Tables.add(edit self, street: Street, plan: Plan) {
-  claim if rows_of(street, plan) returns rows {
+  claim if rows_of(street, plan, @has_gate_columns) returns rows {
     adds_rows(old @ranges, @ranges, rows.ranges)
       and adds_rows(old @exceptions, @exceptions, rows.exceptions)
       and adds_rows(old @errors, @errors, rows.errors)
   }
 
-  rows = rows_of(street, plan)
+  rows = rows_of(street, plan, @has_gate_columns)
   write_rows(edit @ranges, rows.ranges)
   write_rows(edit @exceptions, rows.exceptions)
   write_rows(edit @errors, rows.errors)
@@ -99,7 +106,7 @@ fn part_numbers(plan: Plan) -> List<Int> {
   parts
 }
 
-fn rows_of(street: Street, plan: Plan) -> Rows {
+fn rows_of(street: Street, plan: Plan, has_gate_columns: Bool) -> Rows {
   // Each piece has one row.
   claim result.ranges.size == plan.ranges.pieces.size
   claim every index, row in result.ranges { is_range_row(row, street, plan.ranges.pieces[index]) }
@@ -120,7 +127,8 @@ fn rows_of(street: Street, plan: Plan) -> Rows {
   for entry in plan.entries {
     match entry.outcome {
       :in_range(stop) => rows.errors.push(error_row(street, entry, stop, parts[stop.piece]))
-      :exception(reason) => rows.exceptions.push(exception_row(street, entry, reason))
+      :exception(reason) =>
+        rows.exceptions.push(exception_row(street, entry, reason, has_gate_columns))
     }
   }
 
@@ -191,7 +199,7 @@ fn error_row(street: Street, entry: Entry, stop: Stop, part: Int) -> Row {
   row
 }
 
-fn exception_row(street: Street, entry: Entry, reason: Reason) -> Row {
+fn exception_row(street: Street, entry: Entry, reason: Reason, has_gate_columns: Bool) -> Row {
   claim is_address_row(result, street, entry)
 
   var row: Row = [street.locality, street.name, number_cell(entry.address)]
@@ -204,5 +212,11 @@ fn exception_row(street: Street, entry: Entry, reason: Reason) -> Row {
   }
 
   row.push(reason.name)
+  if has_gate_columns { row.append(gate_cells(entry.address)) }
   row
+}
+
+fn gate_cells(address: Address) -> List<Text> {
+  gate = address.gate else return ["", ""]
+  [metres(gate.x), metres(gate.y)]
 }
