@@ -3,7 +3,7 @@ import ./houses { NumberSet }
 import ./numbering { Range }
 import ./plan { Entry, Plan }
 
-// How far from its house an address in a range is placed, in millimetres.
+// How far from its house or gate an address in a range is placed, in millimetres.
 pub data Miss { straight: F64, along: F64 }
 
 // Returns none for an exception, which keeps its own position.
@@ -11,7 +11,7 @@ pub fn miss_of(entry: Entry) -> Miss? {
   :in_range(stop) = entry.outcome else return none
   front = entry.front else panic("an address in a range is on a segment")
   Miss {
-    straight: stop.point.distance(entry.address.position),
+    straight: stop.point.distance(entry.address.destination()),
     along: (stop.along - front.along).abs(),
   }
 }

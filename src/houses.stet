@@ -12,7 +12,8 @@ pub const longest_run = 3
 const flat_spread = 5000.0
 
 // A stray is out of sequence. A range may span its number from elsewhere, and may not end at it.
-// Every other house may only be claimed by a range on its own piece and side.
+// Every other house may only be claimed by a range on its own piece and side. `position` is its
+// gate's, if it has one.
 pub data House { number: Number, position: Point, front: Frontage, is_stray: Bool = false }
 
 // Returns them in order of number. The rest are exceptions, whatever the ranges are.
@@ -22,7 +23,7 @@ pub fn houses_among(addresses: [Address], fronts: [Frontage?], allowed: Allowed)
     number = address.number else continue
     front = fronts[index] else continue
     if front.side is not none and not is_far_from_street(front, allowed) {
-      houses.push(House { number, position: address.position, front })
+      houses.push(House { number, position: address.destination(), front })
     }
   }
 

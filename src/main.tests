@@ -294,6 +294,56 @@ test "--max-setback may be less than --max-error, and takes the same values" wit
 
 const gate_header = "street,number,x,y,gate_x,gate_y\n"
 
+test "a gate stands for its house, and the errors are the gate's" with scenarios {
+  farms = gate_header + """
+    Farm Road,1,1200,1300,1000,1005
+    Farm Road,3,1100,1400,1250,1000
+    Farm Road,5,1700,1250,1500,999
+    Farm Road,7,1750,1012,,
+    Farm Road,9,1800,1500,1992,1006
+    Farm Road,1,1200,1300,1000,1005
+    """
+  with_tool(() => {
+    summary = summary_of(farm_road, farms)
+    expect summary.has("repeated rows left out 1") and summary.has("exceptions 0")
+    expect summary.has("position error mean 5.6 m, 95% within 12.0 m, largest 12.0 m")
+    expect rows_of("out/errors.csv") == [
+      ",Farm Road,1,a,1,left,1000,1000,5,0",
+      ",Farm Road,3,a,1,left,1250,1000,0,0",
+      ",Farm Road,5,a,1,left,1500,1000,1,0",
+      ",Farm Road,7,a,1,left,1750,1000,12,0",
+      ",Farm Road,9,a,1,left,2000,1000,10,8",
+    ]
+  })
+}
+
+test "an exception has its house's position and its gate's place, on its own street"
+    with scenarios {
+  roads = farm_road + """
+    b,Farm Road,"LINESTRING (2000 1000, 3000 1000)"
+    m,Mill Lane,"LINESTRING (1400 1000, 1400 500)"
+    """
+  farms = gate_header + """
+    Farm Road,1,1000,1200,1000,1005
+    Farm Road,3,1200,1200,1200,1005
+    Farm Road,5,1400,1200,1400,998.999
+    Farm Road,7,1600,1200,1600,1005
+    Farm Road,9,1800,1200,1800,1005
+    Farm Road,11,2300,1200,1988,1005
+    Farm Road,13,2400,1200,1995,1000
+    Farm Road,2,1450,960,1403,920
+    """
+  with_tool(() => {
+    expect summary_of(roads, farms)
+      .has("position error mean 6.6 m, 95% within 13.0 m, largest 13.0 m")
+    expect rows_of("out/exceptions.csv") == [
+      ",Farm Road,5,1400,1200,a,400,right,wrong_side,1400,998.999",
+      ",Farm Road,13,2400,1200,a,995,,no_side,1995,1000",
+      ",Farm Road,2,1450,960,a,403,right,far_from_street,1403,920",
+    ]
+  })
+}
+
 test "exceptions.csv ends with the gate columns exactly if the input has them" with scenarios {
   header = "locality,street,number,x,y,segment,along,side,reason"
   (input, output) = each(

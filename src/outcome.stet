@@ -35,7 +35,9 @@ pub fn is_close(point: Point, along: F64, house: Point, front: Frontage, allowed
     return error <= F64(allowed.error) + nanometre and front.is_within(limit)
   }
 
-  error <= F64(allowed.error)
+  // Only a gate on the centre line can be at the limit along the street and in a straight line.
+  slack = if front.is_within(0) { nanometre } else { 0.0 }
+  error <= F64(allowed.error) + slack
     and point.squared_distance(house) <= i128(allowed.error) * allowed.error
 }
 
@@ -49,7 +51,8 @@ pub spec fn is_right_place(stop: Stop, house: Point, front: Frontage?, allowed: 
     and if allowed.setback is some(limit) {
       error <= F64(allowed.error) + 1e-6 and own.squared_setback <= limit * limit
     } else {
-      error <= F64(allowed.error) and dx * dx + dy * dy <= allowed.error * allowed.error
+      error <= F64(allowed.error) + (if own.squared_setback <= 0 { 1e-6 } else { 0.0 })
+        and dx * dx + dy * dy <= allowed.error * allowed.error
     }
 }
 
@@ -63,12 +66,12 @@ pub fn outcome_of(
   claim if result is :in_range(stop) {
     address.number is some(number)
       and identical(ranges.look_up(number), some(stop))
-      and is_right_place(stop, address.position, front, allowed)
+      and is_right_place(stop, address.destination(), front, allowed)
   }
 
   // No exception is kept for an address that the ranges already serve.
   claim if address.number is some(number) and ranges.look_up(number) is some(stop) {
-    if is_right_place(stop, address.position, front, allowed) { result is :in_range(_) }
+    if is_right_place(stop, address.destination(), front, allowed) { result is :in_range(_) }
   }
 
   own = front else return :exception(:unknown_street)
@@ -80,7 +83,7 @@ pub fn outcome_of(
 
   is_on_segment = stop.segment == own.segment
   if is_on_segment and stop.side != side { return :exception(:wrong_side) }
-  if is_on_segment and is_close(stop.point, stop.along, address.position, own, allowed) {
+  if is_on_segment and is_close(stop.point, stop.along, address.destination(), own, allowed) {
     return :in_range(stop)
   }
 

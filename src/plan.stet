@@ -1,7 +1,8 @@
 // Condenses one street.
 import ./dividing { divide }
 import ./fitting { Fitter }
-import ./frontage { Frontage, frontage_of }
+import ./frontage { Frontage }
+import ./gates { attach }
 import ./houses { House, houses_among, in_sequence_among }
 import ./outcome { Allowed, Outcome, is_right_place, outcome_of }
 import ./registry { Address, Segment, Street }
@@ -22,7 +23,7 @@ pub fn condense(street: Street, allowed: Allowed) -> Plan {
 
   // It's attached to its own street, even if it's an exception.
   claim every entry in result.entries {
-    identical(entry.front, frontage_of(entry.address.position, street.segments))
+    identical(entry.front, attach(entry.address, street.segments))
   }
 
   // If it isn't an exception, the routing system finds its place on its own street.
@@ -32,14 +33,14 @@ pub fn condense(street: Street, allowed: Allowed) -> Plan {
         and identical(result.ranges.look_up(number), some(stop))
         and stop.piece < result.ranges.pieces.size
         and is_placed(stop, result.ranges.pieces[stop.piece], number)
-        and is_right_place(stop, entry.address.position, entry.front, allowed)
+        and is_right_place(stop, entry.address.destination(), entry.front, allowed)
     }
   }
 
   // It's only an exception if the ranges have no place for it, or a wrong one.
   claim every entry in result.entries {
     if entry.address.number is some(number) and result.ranges.look_up(number) is some(stop) {
-      if is_right_place(stop, entry.address.position, entry.front, allowed) {
+      if is_right_place(stop, entry.address.destination(), entry.front, allowed) {
         entry.outcome is :in_range(_)
       }
     }
@@ -51,7 +52,7 @@ pub fn condense(street: Street, allowed: Allowed) -> Plan {
   // No stretch of a segment is lost from the network, or is in it twice.
   claim covers_each(result.ranges.pieces, street.segments)
 
-  fronts = street.addresses.map(address => frontage_of(address.position, street.segments))
+  fronts = street.addresses.map(address => attach(address, street.segments))
   houses =
     with_stray_runs(houses_among(street.addresses, fronts, allowed), street.segments, allowed)
 

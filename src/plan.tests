@@ -18,14 +18,16 @@ fn shown(range: Range?) -> Text {
 // The street runs east from 0, with a segment ending at each of `junctions`, and an error of 20 m
 // is allowed. Returns each piece's left and right ranges, and then the exceptions.
 fn condensed(junctions: [Int], samples: [Sample], setback: Distance? = none) -> List<Text> {
-  var street = Street { locality: "", name: "High Street" }, start = 0
+  addresses =
+    samples.map(((number, x, y)) => Address { label: "{number}", number, position: at(x, y) })
+  condensed_addresses(junctions, addresses, setback)
+}
+
+fn condensed_addresses(junctions: [Int], addresses: [Address], setback: Distance?) -> List<Text> {
+  var street = Street { locality: "", name: "High Street", addresses }, start = 0
   for end in junctions {
     street.segments.push(segment([(start, 0), (end, 0)]))
     start = end
-  }
-
-  for (number, x, y) in samples {
-    street.addresses.push(Address { label: "{number}", number, position: at(x, y) })
   }
 
   plan = condense(street, Allowed { error: 20_000, setback })
@@ -255,11 +257,35 @@ test "within the setback limit, how far back the houses stand makes no differenc
     == condensed(junctions, houses, setback: 8000)
 }
 
-test "a house exactly at the limit along the street is within it, wherever in its range it is" {
+test "gates get the ranges that houses in their places would, wherever their own houses are" (
+  blocks: List<Block>,
+  misplaced: Misplaced?,
+  has_setback: Bool,
+  seed: u64,
+) {
+  if blocks.is_empty() { return }
+  (junctions, houses) = lay_out(blocks, misplaced)
+  var rng = random.new(seed)
+  farms = houses.map(((number, x, y)) => {
+    position = at(rng.below(9000) - 1000, rng.below(2000) - 1000)
+    Address { label: "{number}", number, position, gate: at(x, y) }
+  })
+
+  setback: Distance? = if has_setback { 8000 } else { none }
+  expect condensed_addresses(junctions, farms, setback) == condensed(junctions, houses, setback)
+}
+
+test "a house or gate exactly at the limit along the street is within it, anywhere in its range" {
   (count, offset) = (each(4..=26), each(-20, 20))
   var houses = row(1, 2, count, 0, 100, 90)
   for edit house in houses[1..count - 1] { house.1 += offset }
   expect condensed([100 * (count - 1)], houses, setback: 90_000) == ["1-{2 * count - 1} | none"]
+
+  farms = houses.map(((number, x, y)) => {
+    Address { label: "{number}", number, position: at(x, y), gate: at(x, 0) }
+  })
+
+  expect condensed_addresses([100 * (count - 1)], farms, none) == ["1-{2 * count - 1} | none"]
 }
 
 // Where a flat is misplaced to. The flats are at 15 8, on the first of three segments.

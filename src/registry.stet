@@ -15,6 +15,13 @@ pub data Segment { id: Text, line: Line }
 // the house's drive meets the road.
 pub data Address { label: Text, number: Number?, position: Point, gate: Point? = none }
 
+// The place that a range has to lead to. A gate stands for its house.
+pub fn Address.destination(self) -> Point {
+  claim if @gate is some(gate) { result == gate } else { result == @position }
+
+  @gate else @position
+}
+
 // All that the files say under one name in one locality. Every later step works on one Street, so
 // an address can't end up on another street, however close that is. A locality's unnamed segments
 // make one Street, whose name is empty and which has no addresses.
