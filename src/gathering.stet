@@ -27,7 +27,7 @@ type HouseKey = plain(Number) | other(Text)
 data FirstSeen { line: Int, index: Size }
 
 // Names are the same if they differ only in case, spacing or how an accent is encoded.
-fn name_key(name: Str) -> Text { unicode.name_key(unicode.words(name).list().join(" ")) }
+pub fn name_key(name: Str) -> Text { unicode.name_key(unicode.words(name).list().join(" ")) }
 
 // The keys are never none. They're optional so that a claim needn't show that `name_key` returns.
 fn street_key(locality: Str, street: Str) -> StreetKey? {

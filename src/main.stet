@@ -1,16 +1,15 @@
 // street-ranges STREETS ADDRESSES --out FOLDER [--max-error METRES] [--max-setback METRES]
+//   [--limits FILE]
 import cli
 import file_trees
 import io
 import system
+import ./localities { AllowedMetres, Limits, read_limits }
 import ./outcome { Allowed }
 import ./plan { condense }
-import ./registry { BadInput, Registry, read_registry }
+import ./registry { BadInput, Problem, Registry, read_registry }
 import ./summary { Summary }
 import ./tables { File, Tables }
-
-type Metres = Decimal(3)
-type AllowedMetres = Metres where 0 < it <= 1_000_000_000
 
 // Condenses address points into house number ranges along each side of their streets, with an
 // exception wherever a range would send someone to the wrong place. Coordinates are in metres.
@@ -21,6 +20,7 @@ data Options {
   max_error: AllowedMetres = 50,  // how far from a house a range may send someone
   // how far a house may be from its street; --max-error then only holds along the street
   max_setback: AllowedMetres?,
+  limits: cli.File?,  // CSV with locality, max_error and max_setback, in place of those options
 }
 
 Options is cli.Cli {
@@ -28,25 +28,42 @@ Options is cli.Cli {
   addresses as "ADDRESSES",
   out as "-o --out FOLDER",
   max_error as "--max-error METRES",
-  max_setback as "--max-setback METRES"
+  max_setback as "--max-setback METRES",
+  limits as "--limits FILE"
 }
 
-fn load(options: Options) -> Registry {
-  read_registry(io.read_text(options.streets.path()), io.read_text(options.addresses.path()))
+// Fails with the bad rows of all the files together.
+fn load(options: Options) -> (Registry, Limits) {
+  streets = io.read_text(options.streets.path())
+  addresses = io.read_text(options.addresses.path())
+  general = Allowed { error: options.max_error.units, setback: options.max_setback?.units }
+  var limits = Limits { general, listed: Map() }, problems = List<Problem>()
+  if options.limits is some(file) {
+    text = io.read_text(file.path())
+    { limits.listed = read_limits(text, streets, addresses) } catch e { problems = e.problems }
+  }
+
+  registry = read_registry(streets, addresses) catch e {
+    fail BadInput { problems: e.problems + problems }
+  }
+
+  if not problems.is_empty() { fail BadInput { problems } }
+  (registry, limits)
 }
 
-fn condense_all(registry: Registry, allowed: Allowed) -> (Tables, Summary) {
-  // Each street is written once, with its own plan, and all to the same tables.
+fn condense_all(registry: Registry, limits: Limits) -> (Tables, Summary) {
+  // Each street is written once, with its own plan for its own locality's limits, and all to the
+  // same tables.
   claim Tables.new.calls.size == 1
   claim Tables.add.calls.size == registry.streets.size
   claim before Tables.add(_, street, plan) {
     identical(registry.streets.get(Tables.add.calls.size), some(street))
-      and identical(plan, condense(street, allowed))
+      and identical(plan, condense(street, limits.allowed_in(street.locality)))
   }
 
   var tables = Tables.new(registry.has_gate_columns), summary = Summary(registry.repeats)
   for street in registry.streets {
-    plan = condense(street, allowed)
+    plan = condense(street, limits.allowed_in(street.locality))
     tables.add(street, plan)
     summary.add(street, plan)
   }
@@ -77,6 +94,7 @@ fn report_bad_input(bad: BadInput, options: Options) -> u8 {
     file = match problem.source {
       :streets => options.streets.text()
       :addresses => options.addresses.text()
+      :limits => options.limits?.text() else panic("a limits file was read")
     }
 
     _ = report_error(1, "{file}:{problem.line}: {problem.message}")
@@ -87,15 +105,14 @@ fn report_bad_input(bad: BadInput, options: Options) -> u8 {
 
 fn main() -> u8 {
   options = cli.read<Options>("street-ranges") catch e { return cli.report(e) }
-  registry = load(options) catch e {
+  (registry, limits) = load(options) catch e {
     return match e {
       BadInput(bad) => report_bad_input(bad, options)
       io.Error(reason) => report_error(2, "{reason}")
     }
   }
 
-  allowed = Allowed { error: options.max_error.units, setback: options.max_setback?.units }
-  (tables, summary) = condense_all(registry, allowed)
+  (tables, summary) = condense_all(registry, limits)
   save(options.out.path(), tables.files()) catch e {
     return report_error(3, "can't write {options.out.text()}: {e}")
   }

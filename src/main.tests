@@ -379,6 +379,88 @@ test "half of a gate, or a gate on just one of two rows, is listed as bad" with 
   })
 }
 
+const three_high_streets = """
+  id,locality,street,geometry
+  t,Town,High Street,"LINESTRING (1000 1000, 1100 1000)"
+  v,Long Vale,High Street,"LINESTRING (1000 3000, 2000 3000)"
+  h,Hill,High Street,"LINESTRING (1000 5000, 1100 5000)"
+  """
+
+const town_and_country = """
+  locality,street,number,x,y
+  Town,High Street,1,1000,1008
+  Town,High Street,3,1050,1012
+  Town,High Street,5,1100,1008
+  Long Vale,High Street,1,1000,3100
+  Long Vale,High Street,3,1525,3060
+  Long Vale,High Street,5,2000,3140
+  Hill,High Street,1,1000,5025
+  Hill,High Street,3,1050,5040
+  Hill,High Street,5,1100,5030
+
+  """
+
+const limits_header = "locality,max_error,max_setback\n"
+
+test "--limits gives each locality its own limits" with scenarios {
+  with_tool(() => {
+    write_file("limits.csv", limits_header + "TOWN,10,\nlong  vale,,150\n")
+    expect summary_of(three_high_streets, town_and_country, "--max-error 30 --limits limits.csv")
+      .has("position error mean 53.7 m, 95% within 140.0 m, largest 140.0 m")
+    expect rows_of("out/exceptions.csv") == [
+      "Town,High Street,3,1050,1012,t,50,left,far_from_street",
+      "Hill,High Street,3,1050,5040,h,50,left,far_from_street",
+    ]
+  })
+}
+
+test "bad limits are listed after any other bad rows, and nothing is written" with scenarios {
+  command = "streets.csv addresses.csv -o out --max-error 30 --limits limits.csv"
+  unknown = "street-ranges: limits.csv:3: no segment or address has the locality Long Vail\n"
+  with_tool(() => {
+    write_file("streets.csv", three_high_streets)
+    write_file("addresses.csv", town_and_country)
+    write_file("limits.csv", limits_header + "Town,10,\nLong Vail,,150\n")
+    expect run_command(command) == CommandResult { exit_code: 1, stderr: unknown }
+
+    write_file("addresses.csv", town_and_country + "Hill,High Street,,0,0\n")
+    expect run_command(command) == CommandResult {
+      exit_code: 1,
+      stderr: "street-ranges: addresses.csv:11: number is blank\n" + unknown,
+    }
+
+    expect run_command("streets.csv addresses.csv -o out --limits x")
+      == CommandResult { exit_code: 2, stderr: "street-ranges: \"x\": no such file or folder\n" }
+    expect read_file("out/ranges.csv") is none
+  })
+}
+
+test "a limit in the file is refused or taken just as the option's would be" with scenarios {
+  value = each(
+    "12",
+    "+11.999",
+    "1.2e1",
+    "12.0000",
+    ".001",
+    "12.",
+    "1e9",
+    "0",
+    "-1",
+    "12.0001",
+    "1000000000.001",
+    "inf",
+    "12m",
+  )
+  (option, row) = each(("max-error", ",{value},"), ("max-setback", ",,{value}"))
+  with_tool(() => {
+    write_file("limits.csv", limits_header + row)
+    by_option = run_command("streets.csv addresses.csv -o one --{option}={value}")
+    by_file = run_command("streets.csv addresses.csv -o other --limits limits.csv")
+    expect [(0, 0), (2, 1)].has((Int(by_option.exit_code), Int(by_file.exit_code)))
+    expect by_file.stdout == by_option.stdout
+  })
+}
+
 test "bad input is listed, and nothing is written" with scenarios {
   with_tool(() => {
     write_file("bad.csv", "street,number,x,y\nA,1,0,0\nA,1,5,5\nA,,0,0\n")

@@ -38,15 +38,15 @@ pub data Registry {
   has_gate_columns: Bool,
 }
 
-pub type Source = streets | addresses
+pub type Source = streets | addresses | limits
 pub data Problem { source: Source, line: Int, message: Text }
 pub data BadInput { problems: List<Problem> }
 
-type BadRow { message: Text }
+pub data BadRow { message: Text }
 
 // A file that's being read. It keeps its own header, since a `csv.named_reader` would stop for good
 // at a row of the wrong length, and would refuse a name that's repeated among the ignored columns.
-type Table { rows: csv.Reader, columns: List<Text>, header_line: Int }
+pub type Table { pub rows: csv.Reader, columns: List<Text>, header_line: Int }
 
 // Fails with every bad row, so that they can all be mended in one go.
 pub fn read_registry(streets_csv: Str, addresses_csv: Str) -> Registry {
@@ -117,7 +117,7 @@ fn refuse(source: Source, line: Int, message: Str) -> never {
   fail BadInput { problems: [Problem { source, line, message }] }
 }
 
-fn open_table(source: Source, text: Str, required: [Str], optional: [Str]) -> Table {
+pub fn open_table(source: Source, text: Str, required: [Str], optional: [Str]) -> Table {
   var rows = csv.reader(text, ',')
   _ = rows.next() catch e { refuse(source, e.line, "{e.kind.message()}") }
   columns = rows.row.map(name => name.trim().lower_ascii())
@@ -224,7 +224,7 @@ fn gather_addresses(edit file: Table, edit gatherer: Gatherer) -> List<Problem> 
 }
 
 // Returns false at the end, or where the file is no longer CSV.
-fn next_row(source: Source, edit rows: csv.Reader, edit problems: List<Problem>) -> Bool {
+pub fn next_row(source: Source, edit rows: csv.Reader, edit problems: List<Problem>) -> Bool {
   claim csv.Reader.next.calls.size == 1
 
   rows.next() catch e {
@@ -234,7 +234,7 @@ fn next_row(source: Source, edit rows: csv.Reader, edit problems: List<Problem>)
 }
 
 // The current row's cell, or none if there's no such column.
-fn Table.cell(self, column: Str) -> Str? {
+pub fn Table.cell(self, column: Str) -> Str? {
   if @rows.row.size != @columns.size {
     fail BadRow { message: "{csv.ErrorKind.wrong_cell_count.message()}" }
   }
