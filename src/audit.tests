@@ -13,6 +13,17 @@ const step = 10.0
 
 pub data Output { ranges: Text, exceptions: Text, errors: Text, summary: Text }
 
+// In millimetres.
+pub data TrueLimits { error: F64, setback: F64? }
+
+// How far a stop is beyond the limits, which is negative if it's well within them. A setback
+// doesn't depend on the stop, so it's left to `is_far`.
+fn TrueLimits.excess(self, straight: F64, along: F64) -> F64 {
+  (if @setback is none { max(straight, along) } else { along }) - @error
+}
+
+fn TrueLimits.is_far(self, setback: F64) -> Bool { setback > (@setback else @error) + 1e-6 }
+
 type Row = Map<Text, Text>
 
 // Where the written ranges send a number.
@@ -41,6 +52,11 @@ fn whole(text: Str) -> Int {
 
 fn spot_in(row: Row) -> Spot { Spot { x: millimetres(row["x"]), y: millimetres(row["y"]) } }
 
+fn gate_in(row: Row) -> Spot? {
+  if (try row.get("gate_x")) + row["gate_y"] == "" { return none }
+  Spot { x: millimetres(row["gate_x"]).round(), y: millimetres(row["gate_y"]).round() }
+}
+
 fn line_in(row: Row) -> List<Spot> {
   row["geometry"].trim_prefix("LINESTRING (").trim_suffix(")").split(',').map(pair => {
     [x, y] = pair.words().list() else panic("not a point")
@@ -53,13 +69,20 @@ fn TrueHouse.written(self) -> Text {
   if @is_plain { "{@number}" } else { @label }
 }
 
+fn TrueHouse.target(self) -> Spot { @gate else @spot }
+
 // Returns the counts that the summary should have, by their labels.
-pub fn audit(town: Town, allowed: F64, output: Output) -> Map<Text, Int> {
+pub fn audit(
+  town: Town,
+  output: Output,
+  limits_of: fn(TrueStreet) -> TrueLimits,
+) -> Map<Text, Int> {
   (pieces, exceptions) = (rows_in(output.ranges), rows_in(output.exceptions))
   errors = rows_in(output.errors)
   var totals = Totals {}
   totals.count("repeated rows left out", town.repeats)
   for street in town.streets {
+    allowed = limits_of(street)
     stops = audit_pieces(street, rows_for(pieces, street), edit totals)
     listed = rows_for(exceptions + errors, street)
     expect listed.map(row => row["number"]).sorted()
@@ -173,51 +196,82 @@ fn TrueStreet.line(self, id: Str) -> List<Spot> {
   @segments.first_where(segment => segment.id == id)?.line else panic("it's on another street")
 }
 
+// True if that's the address's side, given that it's attached to that place on `own`.
+fn is_true_side(
+  lines: [List<Spot>],
+  own: [Spot],
+  along: F64,
+  house: TrueHouse,
+  side: Side?,
+) -> Bool {
+  if house.gate is none or distance_to(lines, house.target()) > 1000.0 + 1e-6 {
+    return is_side_at(lines, own, along, house.target(), side)
+  }
+
+  places = nearest_places(lines, own, house.spot)
+  nearest = lines.count(line => not nearest_places(lines, line, house.spot).is_empty())
+  may_be_elsewhere = places.is_empty() or nearest > 1
+  (side is none and may_be_elsewhere)
+    or places.any(place => is_side_at(lines, own, place, house.spot, side))
+}
+
+fn is_side_at(lines: [List<Spot>], own: [Spot], along: F64, spot: Spot, side: Side?) -> Bool {
+  kerb = side else return is_in_line(lines, spot)
+  not is_in_line(lines, spot) and can_walk(lines, own, along, kerb, spot, step)
+}
+
 fn audit_error(
   street: TrueStreet,
   house: TrueHouse,
   row: Row,
   stop: Stop,
-  allowed: F64,
+  allowed: TrueLimits,
   edit totals: Totals,
 ) {
   expect (row["segment"], row["part"], row["side"]) == (stop.segment, stop.part, stop.side.name)
   expect span(spot_in(row), stop.spot) <= rounding
-  straight = span(stop.spot, house.spot)
+  straight = span(stop.spot, house.target())
   expect (millimetres(row["error"]) - straight).abs() <= rounding
 
   // Several places may be equally near the house, and any of them will do.
   (lines, own) = (street.lines(), street.line(stop.segment))
-  places = nearest_places(lines, own, house.spot)
-    .filter(place => can_walk(lines, own, place, stop.side, house.spot, step))
-  expect not places.is_empty() and not is_in_line(lines, house.spot)
+  places = nearest_places(lines, own, house.target())
+    .filter(place => is_true_side(lines, own, place, house, stop.side))
+  expect not places.is_empty()
   along = places
       .map(place => (place - stop.along).abs())
       .first_where(error => (millimetres(row["error_along"]) - error).abs() <= rounding)
     else panic("error_along isn't the way from the stop to the house")
 
-  expect max(straight, along) <= allowed + rounding
+  expect allowed.excess(straight, along) <= rounding
+  expect allowed.setback is none or not allowed.is_far(distance_to(lines, house.target()))
   totals.straight.push(straight)
   totals.along.push(along)
 }
 
-fn audit_exception(street: TrueStreet, house: TrueHouse, row: Row, stop: Stop?, allowed: F64) {
-  expect spot_in(row) == house.spot
+fn audit_exception(
+  street: TrueStreet,
+  house: TrueHouse,
+  row: Row,
+  stop: Stop?,
+  allowed: TrueLimits,
+) {
+  expect spot_in(row) == house.spot and gate_in(row) == house.gate
   if street.segments.is_empty() {
     expect row["segment"] + row["along"] + row["side"] == "" and row["reason"] == "unknown_street"
     return
   }
 
   (lines, own, along) = (street.lines(), street.line(row["segment"]), millimetres(row["along"]))
-  expect nearest_places(lines, own, house.spot).any(place => (place - along).abs() <= rounding)
+  expect nearest_places(lines, own, house.target()).any(place => (place - along).abs() <= rounding)
   side = Side.from_name(row["side"])
-  expect row["side"].is_empty() == is_in_line(lines, house.spot)
-  expect row["side"].is_empty()
-    or (side is some(kerb) and can_walk(lines, own, along, kerb, house.spot, step))
+  expect row["side"] == (side?.name else "") and is_true_side(lines, own, along, house, side)
+  is_far = allowed.is_far(distance_to(lines, house.target()))
 
   // It isn't an exception for nothing.
   if stop is some(near) and near.segment == row["segment"] and near.side == side {
-    expect max(span(near.spot, house.spot), (near.along - along).abs()) > allowed - rounding
+    expect allowed.excess(span(near.spot, house.target()), (near.along - along).abs()) > -rounding
+      or (is_far and allowed.setback is not none)
   }
 
   expect row["reason"]
@@ -227,7 +281,7 @@ fn audit_exception(street: TrueStreet, house: TrueHouse, row: Row, stop: Stop?, 
       "no_side"
     } else if stop is some(across) and across.segment == row["segment"] and across.side != side {
       "wrong_side"
-    } else if distance_to(lines, house.spot) > allowed + 1e-6 {
+    } else if is_far {
       "far_from_street"
     } else if stop is none {
       "no_range"

@@ -2,9 +2,9 @@
 import server/scenarios {
   CommandResult, check_all_or_nothing, check_concurrent, read_file, run_command, write_file,
 }
-import ./audit { Output, audit }
+import ./audit { Output, TrueLimits, audit }
 import ./outcome { Reason }
-import ./towns { Town, make_town }
+import ./towns { Town, TrueStreet, make_town }
 
 const streets = """
   id,street,geometry
@@ -512,19 +512,24 @@ table Allowance | metres: Int {
   boundless     | 500
 }
 
-fn audit_run(town: Town, allowance: Allowance, out: Str) -> Map<Text, Int> {
+fn output_of(town: Town, options: Str, out: Str) -> Output {
   write_file("streets.csv", town.streets_csv)
   write_file("addresses.csv", town.addresses_csv)
-  run = run_command("streets.csv addresses.csv -o {out} --max-error {allowance.metres}")
+  run = run_command("streets.csv addresses.csv -o {out} {options}")
   expect run.exit_code == 0
-  output = Output {
+  Output {
     ranges: read_file("{out}/ranges.csv") else panic("no ranges"),
     exceptions: read_file("{out}/exceptions.csv") else panic("no exceptions"),
     errors: read_file("{out}/errors.csv") else panic("no errors"),
     summary: run.stdout,
   }
+}
 
-  audit(town, F64(allowance.metres * 1000), output)
+fn Allowance.millimetres(self) -> F64 { F64(@metres * 1000) }
+
+fn audit_run(town: Town, allowance: Allowance, out: Str) -> Map<Text, Int> {
+  output = output_of(town, "--max-error {allowance.metres}", out)
+  audit(town, output, _ => TrueLimits { error: allowance.millimetres(), setback: none })
 }
 
 test "in any town, the files and the summary pass an audit" (seed: u64, allowance: Allowance)
@@ -534,10 +539,11 @@ test "in any town, the files and the summary pass an audit" (seed: u64, allowanc
 
 test "the audited towns have every kind of outcome, and most addresses are in ranges"
     with scenarios {
+  has_gates = each(false, true)
   with_tool(() => {
     var totals = Map<Text, Int>()
     for seed in 0..30 {
-      for label, count in audit_run(make_town(u64(seed)), :usual, "out{seed}") {
+      for label, count in audit_run(make_town(u64(seed), has_gates), :usual, "out{seed}") {
         totals.get_or_insert(label, 0) += count
       }
     }
@@ -545,5 +551,74 @@ test "the audited towns have every kind of outcome, and most addresses are in ra
     expect Reason.all.all(reason => totals.has(reason.name))
     expect totals["divided"] > 0 and totals["nonexistent numbers"] > 0
     expect totals["in ranges"] > totals["exceptions"]
+  })
+}
+
+table Locality | spelling: Str {
+  ash          | "ASH"
+  ash_mill     | "Ash  mill"
+  blank        | ""
+}
+
+fn locality_of(spelling: Str) -> Locality {
+  if spelling.is_empty() { :blank } else if spelling.size == 3 { :ash } else { :ash_mill }
+}
+
+data Choice { error: Allowance?, setback: Allowance? }
+
+// Writes the limits of those localities that the town has, and runs with them.
+fn output_with(town: Town, general: Choice, listed: Map<Locality, Choice>, out: Str) -> Output {
+  var text = Text(limits_header), options = "--limits limits.csv"
+  for locality, choice in listed {
+    if not town.streets.any(street => locality_of(street.locality) == locality) { continue }
+    cells = [choice.error, choice.setback].map(limit => limit.map(own => "{own.metres}") else "")
+    text += "{locality.spelling},{cells.join(",")}\n"
+  }
+
+  write_file("limits.csv", text)
+  if general.error is some(limit) { options += " --max-error {limit.metres}" }
+  if general.setback is some(limit) { options += " --max-setback {limit.metres}" }
+  output_of(town, options, out)
+}
+
+fn true_limits(street: TrueStreet, general: Choice, listed: Map<Locality, Choice>) -> TrueLimits {
+  choices = [listed.get(locality_of(street.locality)) else general, general]
+  TrueLimits {
+    error: choices.filter_map(choice => choice.error).first()?.millimetres() else 50_000.0,
+    setback: choices.filter_map(choice => choice.setback).first()?.millimetres(),
+  }
+}
+
+test "with any gates and limits, the files and the summary pass an audit" (
+  seed: u64,
+  has_gates: Bool,
+  general: Choice,
+  listed: Map<Locality, Choice>,
+) with scenarios {
+  town = make_town(seed, has_gates)
+  with_tool(() => {
+    output = output_with(town, general, listed, "out")
+    _ = audit(town, output, street => true_limits(street, general, listed))
+  })
+}
+
+fn Output.rows_outside(self, locality: Locality) -> List<Text> {
+  [@ranges, @exceptions, @errors]
+    .flat_map(file => file.lines()[1..].map(row => Text(row)))
+    .filter(row => locality_of(row.cut(',').0) != locality)
+}
+
+test "one locality's limits don't change another's rows" (
+  seed: u64,
+  general: Choice,
+  listed: Map<Locality, Choice>,
+  changed: (Locality, Choice),
+) with scenarios {
+  town = make_town(seed, has_gates: true)
+  var relisted = copy listed
+  relisted[changed.0] = changed.1
+  with_tool(() => {
+    expect output_with(town, general, listed, "before").rows_outside(changed.0)
+      == output_with(town, general, relisted, "after").rows_outside(changed.0)
   })
 }

@@ -195,8 +195,11 @@ test "a segment that's too long to measure in millimetres is refused" {
     == ["streets 2: geometry is longer than 1e12 metres"]
 }
 
-test "in any town, each row reaches the street that it names, however that's spelled" (seed: u64) {
-  town = make_town(seed)
+test "in any town, each row reaches the street that it names, however that's spelled" (
+  seed: u64,
+  has_gates: Bool,
+) {
+  town = make_town(seed, has_gates)
   registry = read_registry(town.streets_csv, town.addresses_csv)
   expect registry.streets.size == town.streets.size and registry.repeats == town.repeats
   for truth in town.streets {
@@ -208,6 +211,10 @@ test "in any town, each row reaches the street that it names, however that's spe
       == Map.of(truth.segments, segment => (segment.id, segment.line))
     expect Map.of(street.addresses, address => (address.label, spot_of(address.position)))
       == Map.of(truth.houses, house => (house.label, house.spot))
+    expect Map.of(
+      street.addresses,
+      address => (address.label, address.gate.map(gate => spot_of(gate))),
+    ) == Map.of(truth.houses, house => (house.label, house.gate))
   }
 }
 

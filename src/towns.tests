@@ -4,7 +4,7 @@
 import csv
 import random { Rng }
 import unicode
-import ./survey { Spot, length_of, spot_at }
+import ./survey { Spot, distance_to, length_of, nearest_places, spot_at }
 
 // In millimetres.
 const cell = 5000
@@ -26,7 +26,7 @@ const names: List<List<Text>> = [
 ]
 
 pub data TrueSegment { id: Text, line: List<Spot> }
-pub data TrueHouse { label: Text = "", number: Int, is_plain: Bool, spot: Spot }
+pub data TrueHouse { label: Text = "", number: Int, is_plain: Bool, spot: Spot, gate: Spot? = none }
 
 // The locality, the name and each label are as they were first spelled.
 pub data TrueStreet {
@@ -41,7 +41,7 @@ pub data Town { streets: List<TrueStreet>, repeats: Int, streets_csv: Text, addr
 
 data Spellings { locality: List<Text>, name: List<Text> }
 
-pub fn make_town(seed: u64) -> Town {
+pub fn make_town(seed: u64, has_gates: Bool = false) -> Town {
   var rng = random.new(seed)
   has_localities = rng.below(3) > 0
   var spellings = List<Spellings>()
@@ -53,12 +53,13 @@ pub fn make_town(seed: u64) -> Town {
   var streets = List<TrueStreet>()
   var segment_rows = List<(Size, Size)>(), address_rows = List<(Size, Size)>(), repeats = 0
   for index in 0..1 + rng.below(6) {
-    street = if spellings[index].name == unnamed {
+    var street = if spellings[index].name == unnamed {
       make_ramps(edit rng, index)
     } else {
       make_street(edit rng, index)
     }
 
+    if has_gates { add_gates(edit rng, edit street) }
     for segment in 0..street.segments.size { segment_rows.push((index, segment)) }
     for house in 0..street.houses.size {
       address_rows.push((index, house))
@@ -83,16 +84,24 @@ pub fn make_town(seed: u64) -> Town {
     add_row(edit streets_csv, name + [segment.id, "LINESTRING ({pairs})"], skipped)
   }
 
-  add_row(edit addresses_csv, ["locality", "street", "number", "y", "x"], skipped)
+  var columns: List<Text> = ["locality", "street", "number", "y", "x"]
+  if has_gates { columns.append(["gate_y", "gate_x"]) }
+  add_row(edit addresses_csv, columns, skipped)
   for (index, position) in address_rows {
     name = spell_name(edit rng, spellings[index], edit streets[index])
     edit house = streets[index].houses[position]
     label = spell_label(edit rng, edit house)
-    cells: List<Text> = [label, "{house.spot.y / 1000.0}", "{house.spot.x / 1000.0}"]
+    var cells = [label] + y_and_x(house.spot)
+    if has_gates { cells.append(y_and_x(house.gate)) }
     add_row(edit addresses_csv, name + cells, skipped)
   }
 
   Town { streets, repeats, streets_csv, addresses_csv }
+}
+
+fn y_and_x(place: Spot?) -> List<Text> {
+  spot = place else return ["", ""]
+  ["{spot.y / 1000.0}", "{spot.x / 1000.0}"]
 }
 
 fn add_row(edit text: Text, cells: List<Text>, skipped: Size) {
@@ -180,6 +189,24 @@ fn add_houses(
     number += if rng.below(6) == 0 { 4 } else { 2 }
     if rng.below(4) == 0 { spacing = F64(rng.below(12) * cell) }
     along += spacing
+  }
+}
+
+// Some houses move away and leave a gate behind, and some get one within about a metre of the
+// street.
+fn add_gates(edit rng: Rng, edit street: TrueStreet) {
+  lines = street.segments.map(segment => segment.line)
+  for edit house in street.houses {
+    kind = rng.below(3)
+    if kind == 0 {
+      house.gate = house.spot
+      house.spot = anywhere(edit rng)
+    } else if kind == 1 and lines.min_by(line => distance_to([line], house.spot)) is some(own) {
+      along = nearest_places([own], own, house.spot)[0]
+      gate = spot_at(own, along, [-1001.0, -1000.0, 0.0, 0.0, 1000.0, 1001.0][rng.below(6)])
+      house.gate = Spot { x: gate.x.round(), y: gate.y.round() }
+      if rng.below(4) == 0 { house.spot = anywhere(edit rng) }
+    }
   }
 }
 
