@@ -2,7 +2,8 @@
 """Runs the built program on a made-up region, and audits its files as the customer would.
 
 The audit shares nothing with the program. It reads the files, and does its own geometry in floats.
-An argument sets the number of streets, which have about 125 addresses each.
+An argument sets the number of streets, which have about 125 addresses each. A second run has some
+of those streets, and as many in the country, with gates and limits of their own.
 """
 import csv
 import math
@@ -16,11 +17,13 @@ import unicodedata
 from collections import defaultdict, namedtuple
 
 ALLOWED = 50
+COUNTRY, COUNTRY_ERROR, COUNTRY_SETBACK = "Long Vale", 60, 150
 ROUNDING = 0.005  # The program rounds points to the millimetre, and this script doesn't.
 LOCALITIES = ["Ash", "Birch", "Sainte-Cécile"]
 
 # `key` is "locality/name". The lines run one after another, whichever way the file draws them.
-Street = namedtuple("Street", "key lines is_reversed houses is_gentle")
+# `gates` is by house number.
+Street = namedtuple("Street", "key lines is_reversed houses is_gentle gates", defaults=[{}])
 Stop = namedtuple("Stop", "piece line side point along")
 
 
@@ -87,6 +90,30 @@ def locate(street, segment, house):
     return along, "left" if is_left else "right", distance
 
 
+def attach(street, segment, number, house):
+    """Like `locate`, but at any gate, and with all the sides that would be right."""
+    gate = street.gates.get(number)
+    along, side, setback = locate(street, segment, gate or house)
+    if not gate or setback > 1:
+        return along, {side}, setback
+
+    distances = [frontage(line, house)[0] for line in street.lines]
+    closest = [f"{street.key}/{n}" for n, d in enumerate(distances) if d <= min(distances) + 1e-6]
+    sides = {locate(street, segment, house)[1] if other == segment else "" for other in closest}
+    return along, sides, setback
+
+
+def is_country(street):
+    return street.key.startswith(COUNTRY)
+
+
+def excess(street, straight, along, setback):
+    """How far a stop is beyond its street's limits. It's negative if it's well within them."""
+    if is_country(street):
+        return max(along - COUNTRY_ERROR, setback - COUNTRY_SETBACK)
+    return max(straight, along) - ALLOWED
+
+
 def make_street(rng, key, segment_count, longest, sharpest=0.3):
     """Curved segments, drawn either way, with uneven spacing, gaps and some misplaced houses."""
     point = (rng.uniform(4e5, 4.5e5), rng.uniform(5.4e6, 5.45e6))
@@ -115,6 +142,26 @@ def make_street(rng, key, segment_count, longest, sharpest=0.3):
     return Street(key, lines, is_reversed, houses, sharpest <= 0.3)
 
 
+def make_country_road(rng, key):
+    """The farms stand 15 to 140 m back. Half have a gate, which may be on the centre line."""
+    road = make_street(rng, key, rng.randint(1, 9), 12, sharpest=0.1)
+    farms, gates, numbers = [], {}, [1, 2]
+    for line in road.lines:
+        for side, sign in enumerate([1, -1]):
+            count = int(length(line) / rng.choice([30, 60, 120]))
+            for index in range(count):
+                label = str(numbers[side])
+                along = length(line) * (index + rng.uniform(0.3, 0.7)) / count
+                back = sign * rng.uniform(15, 140) * rng.choices([1, -1, 9], [98, 1, 1])[0]
+                if rng.random() < 0.5:
+                    gate = place(line, along, rng.choice([0, -0.5 * sign, 5 * sign]))
+                    gates[label] = (round(gate[0], 2), round(gate[1], 2))
+                    along = rng.uniform(0, length(line))
+                farms.append((label, tuple(round(value, 2) for value in place(line, along, back))))
+                numbers[side] += 2
+    return road._replace(houses=farms, gates=gates, is_gentle=False)
+
+
 def respell(rng, name):
     decomposed = unicodedata.normalize("NFD", name)
     return rng.choice([name, name.upper(), decomposed.lower(), f" {name.replace(' ', '  ')} "])
@@ -131,39 +178,46 @@ def write_inputs(rng, streets):
                 names = street.key.replace("/", ",")
                 file.write(f'{street.key}/{index},{names},"LINESTRING ({pairs})"\n')
 
-    rows = [(street.key, house) for street in streets for house in street.houses]
+    has_gates = any(street.gates for street in streets)
+    rows = [(street, house) for street in streets for house in street.houses]
     repeats = rng.sample(rows, len(rows) // 100)
     rows += repeats
     rng.shuffle(rows)
     with open("addresses.csv", "w", encoding="utf-8") as file:
-        file.write("locality,street,number,x,y\n")
-        for key, (label, (x, y)) in rows:
-            locality, name = (respell(rng, part) for part in key.split("/"))
-            file.write(f"{locality},{name},{label},{x},{y}\n")
+        file.write(f"locality,street,number,x,y{',gate_x,gate_y' if has_gates else ''}\n")
+        for street, (label, (x, y)) in rows:
+            locality, name = (respell(rng, part) for part in street.key.split("/"))
+            gate = ",{},{}".format(*street.gates.get(label, ("", ""))) if has_gates else ""
+            file.write(f"{locality},{name},{label},{x},{y}{gate}\n")
     return len(repeats)
 
 
-def read_by_street(name):
+def read_by_street(out, name):
     rows = defaultdict(list)
-    with open(f"out/{name}.csv", encoding="utf-8") as file:
+    with open(f"{out}/{name}.csv", encoding="utf-8") as file:
         for row in csv.DictReader(file):
             rows[f"{row['locality']}/{row['street']}"].append(row)
     return rows
 
 
 def audit_exception(street, row, house, stop):
-    along, side, setback = locate(street, row["segment"], house)
-    assert abs(along - float(row["along"])) <= ROUNDING and row["side"] == side, row
+    along, sides, setback = attach(street, row["segment"], row["number"], house)
+    side, gate = row["side"], street.gates.get(row["number"])
+    assert abs(along - float(row["along"])) <= ROUNDING and side in sides, row
+    written = tuple(float(row[name]) for name in ["gate_x", "gate_y"] if row.get(name))
+    assert written == (gate or ()), row
     is_on_segment = stop and stop.piece["segment"] == row["segment"]
     if is_on_segment and stop.side == side:
-        error = max(math.dist(stop.point, house), abs(stop.along - along))
-        assert error > ALLOWED - ROUNDING, f"a range serves {row}"
+        errors = math.dist(stop.point, gate or house), abs(stop.along - along)
+        assert excess(street, *errors, setback) > -ROUNDING, f"a range serves {row}"
 
     if not row["number"].isdigit():
         reason = "not_a_plain_number"
+    elif not side:
+        reason = "no_side"
     elif is_on_segment and stop.side != side:
         reason = "wrong_side"
-    elif setback > ALLOWED:
+    elif setback > (COUNTRY_SETBACK if is_country(street) else ALLOWED):
         reason = "far_from_street"
     else:
         reason = "wrong_place" if stop else "no_range"
@@ -210,33 +264,25 @@ def audit(street, pieces, exception_rows, error_rows):
         house, (piece, line, side, stop, stop_along) = real[row["number"]], stops[row["number"]]
         assert (row["segment"], row["part"], row["side"]) == (piece["segment"], piece["part"], side)
         assert not street.is_gentle or nearest(line, house)[1] == side, row
-        along, true_side, _ = locate(street, row["segment"], house)
-        assert side == true_side, row
-        assert abs(stop_along - along) <= ALLOWED + ROUNDING, row
+        along, sides, setback = attach(street, row["segment"], row["number"], house)
+        straight = math.dist(stop, street.gates.get(row["number"], house))
+        assert side in sides, row
+        assert excess(street, straight, abs(stop_along - along), setback) <= ROUNDING, row
         assert abs(abs(stop_along - along) - float(row["error_along"])) <= ROUNDING, row
         assert math.dist(stop, (float(row["x"]), float(row["y"]))) <= ROUNDING, row
-        assert math.dist(stop, house) <= ALLOWED + ROUNDING, row
-        assert abs(math.dist(stop, house) - float(row["error"])) <= ROUNDING, row
+        assert abs(straight - float(row["error"])) <= ROUNDING, row
     return nonexistent
 
 
-def main():
-    rng = random.Random(1)
-    count = int(sys.argv[1]) if len(sys.argv) > 1 else 1000
-    keys = [f"{LOCALITIES[n % 3]}/Street {n // 3}" for n in range(count)]
-    streets = [make_street(rng, key, rng.randint(1, 9), 4) for key in keys]
-    streets.append(make_street(rng, "Ash/Many Blocks", 400, 4))
-    streets.append(make_street(rng, "Ash/Long Segments", 3, 300))
-    for n in range(count // 25):
-        streets.append(make_street(rng, f"Birch/Switchback {n}", 6, 4, sharpest=math.pi))
+def check_run(rng, streets, out, *options):
     repeats = write_inputs(rng, streets)
 
     began = time.monotonic()
-    command = [os.environ["PROGRAM"], "streets.csv", "addresses.csv", "--out", "out"]
+    command = [os.environ["PROGRAM"], "streets.csv", "addresses.csv", "--out", out, *options]
     summary = subprocess.run(command, check=True, stdout=subprocess.PIPE, text=True).stdout
     print(f"{summary}took {time.monotonic() - began:.1f} s")
 
-    tables = [read_by_street(name) for name in ["ranges", "exceptions", "errors"]]
+    tables = [read_by_street(out, name) for name in ["ranges", "exceptions", "errors"]]
     assert all(rows.keys() <= {street.key for street in streets} for rows in tables)
     nonexistent = sum(audit(street, *(rows[street.key] for rows in tables)) for street in streets)
     assert f" nonexistent numbers {nonexistent:,} " in " ".join(summary.split())
@@ -249,6 +295,23 @@ def main():
     pieces, exceptions, served = (sum(map(len, rows.values())) for rows in tables)
     assert exceptions < 0.06 * (served + exceptions), "too many exceptions"
     assert pieces < 0.08 * (served + exceptions), "too many pieces"
+
+
+def main():
+    rng = random.Random(1)
+    count = int(sys.argv[1]) if len(sys.argv) > 1 else 1000
+    keys = [f"{LOCALITIES[n % 3]}/Street {n // 3}" for n in range(count)]
+    streets = [make_street(rng, key, rng.randint(1, 9), 4) for key in keys]
+    streets.append(make_street(rng, "Ash/Many Blocks", 400, 4))
+    streets.append(make_street(rng, "Ash/Long Segments", 3, 300))
+    for n in range(count // 25):
+        streets.append(make_street(rng, f"Birch/Switchback {n}", 6, 4, sharpest=math.pi))
+    check_run(rng, streets, "out")
+
+    with open("limits.csv", "w") as file:
+        file.write(f"locality,max_error,max_setback\n{COUNTRY},{COUNTRY_ERROR},{COUNTRY_SETBACK}\n")
+    roads = [make_country_road(rng, f"{COUNTRY}/Road {n}") for n in range(count // 4)]
+    check_run(rng, streets[:count // 4] + roads, "mixed", "--limits", "limits.csv")
 
 
 main()
