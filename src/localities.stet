@@ -53,6 +53,10 @@ fn read_rows(limits_csv: Str, known: Set<Text>?) -> Map<Text, LimitsRow> {
   var file = open_table(:limits, limits_csv, ["locality", "max_error", "max_setback"], [])
   var listed = Map<Text, LimitsRow>(), lines = Map<Text, Int>(), problems = List<Problem>()
   while next_row(:limits, edit file.rows, edit problems) {
+    invariant every key, _ in listed { lines.has(key) }
+    invariant every read_row(_, _, _) returned row { listed.get(row.key) == row }
+    invariant if problems.is_empty() { next_row.calls.size == listed.size }
+
     row = read_row(file, known, edit lines) catch e {
       problems.push(Problem { source: :limits, line: file.rows.line, message: e.message })
       continue
@@ -67,6 +71,9 @@ fn read_rows(limits_csv: Str, known: Set<Text>?) -> Map<Text, LimitsRow> {
 
 // `lines` has the line on which each locality so far was read.
 fn read_row(file: Table, known: Set<Text>?, edit lines: Map<Text, Int>) -> LimitsRow {
+  claim every key, _ in old lines { lines.has(key) }
+  claim if succeeds { lines.has(result.key) and not (old lines).has(result.key) }
+
   locality = file.cell("locality") else panic("open_table found the column")
   key = name_key(locality)
   named = if locality.is_empty() { "a blank locality" } else { "the locality {locality}" }
