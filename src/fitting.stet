@@ -86,7 +86,7 @@ fn Fitter.cost_of(
       claimed += 1
       if not house.is_stray { claimed_in_sequence += 1 }
       along = start + (end - start) * range.fraction(house.number)
-      if is_close(@line.point_at(along), along, house.position, house.front, @allowed) {
+      if is_close(() => @line.point_at(along), along, house.position, house.front, @allowed) {
         error += (along - house.front.along).abs().round().to_int() else panic("it's close")
         continue
       }

@@ -28,17 +28,22 @@ pub fn is_far_from_street(front: Frontage, allowed: Allowed) -> Bool {
 }
 
 // Even with a single distance, a stop has to be close along the street. The other arm of a hairpin
-// bend can be near the house, and still be a long way round.
-pub fn is_close(point: Point, along: F64, house: Point, front: Frontage, allowed: Allowed) -> Bool {
+// bend can be near the house, and still be a long way round. The stop's `point` is only worked out
+// if it's needed, since the search spends most of its time here.
+pub fn is_close(
+  point: fn() -> Point,
+  along: F64,
+  house: Point,
+  front: Frontage,
+  allowed: Allowed,
+) -> Bool {
   error = (along - front.along).abs()
-  if allowed.setback is some(limit) {
-    return error <= F64(allowed.error) + nanometre and front.is_within(limit)
-  }
+  if not (error <= F64(allowed.error) + nanometre) { return false }
+  if allowed.setback is some(limit) { return front.is_within(limit) }
 
   // Only a gate on the centre line can be at the limit along the street and in a straight line.
-  slack = if front.is_within(0) { nanometre } else { 0.0 }
-  error <= F64(allowed.error) + slack
-    and point.squared_distance(house) <= i128(allowed.error) * allowed.error
+  (error <= F64(allowed.error) or front.is_within(0))
+    and point().squared_distance(house) <= i128(allowed.error) * allowed.error
 }
 
 // The promise to the customer, in its own terms.
@@ -83,7 +88,7 @@ pub fn outcome_of(
 
   is_on_segment = stop.segment == own.segment
   if is_on_segment and stop.side != side { return :exception(:wrong_side) }
-  if is_on_segment and is_close(stop.point, stop.along, address.destination(), own, allowed) {
+  if is_on_segment and is_close(() => stop.point, stop.along, address.destination(), own, allowed) {
     return :in_range(stop)
   }
 
