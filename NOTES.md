@@ -1,7 +1,12 @@
 # Notes
 
 ## Open questions
-None.
+- Should a gate that's snapped exactly to a junction take its house's segment? Today it gets the
+  segment that a house there would, often just the first in the file. If its own house is beside the
+  other one, it's a `no_side` exception.
+- Should a snapped gate take its house's side even if the house is nearest to the other arm of a
+  hairpin on the same segment? Today it does, as the ticket says, though that may be across the road
+  from the drive.
 
 ## Rules that must always hold
 1. Every real address resolves to exactly one range or exception.
@@ -28,8 +33,9 @@ None.
 - With a setback limit, `--max-error` only holds along the street. A house beyond the end of its
   street is set back by its distance from that end. Exactly at either limit is within it.
 - A gate that's 1 m or less from its street takes its house's side, if the house is nearest to the
-  same segment, and otherwise has none. A gate at a junction gets its segment as a house there
-  would, whichever segment its own house is beside.
+  same segment, and otherwise has none.
+- With a setback limit, or for a gate on the centre line, a nanometre beyond the limit along the
+  street counts as at it.
 - Addresses that share a gate count as flats.
 - A limits file needs all three columns. Its blank locality isn't a default for the others, and is a
   bad row if every street and address has a locality.

@@ -27,21 +27,70 @@ That prints:
 `--max-error` is the allowed distance in metres, 50 by default. It's measured from the place on the
 street that a range gives to the house itself, so a house that's set back farther is an exception.
 
+`--max-setback` splits that distance in two. A range then has to lead to the house's own segment and
+side, within `--max-error` along the street, and the house has to be within `--max-setback` of its
+street. Exactly at a limit is within it, and either may be the larger. The straight line to the
+house is no longer limited, but is still reported.
+
 The exit code is 1 for bad input, whose rows are listed, 2 for a wrong option or a file that can't
 be read, and 3 for output that can't be written. A file's list of bad rows ends at a broken quote.
 
+## Town and country
+`--limits` gives each locality its own limits. Here the town's houses have to be within 20 m of
+where they're placed. The farms may stand 150 m back, and keep the default of 50 m along the road.
+Two that are farther back have gates. example/valley/limits.csv has:
+
+    locality,max_error,max_setback
+    Ashby,20,
+    Long Vale,,150
+
+Run it in that folder:
+
+    ../../out/street-ranges streets.csv addresses.csv --out /tmp/valley --limits limits.csv
+
+That prints:
+
+    addresses                       15
+      in ranges                     14
+      exceptions                     1
+        far_from_street              1
+    segments                         2
+      divided                        0
+      pieces in all                  2
+    ranges                           4
+      numbers claimed               15
+      nonexistent numbers            0
+    position error          mean 39.6 m, 95% within 143.2 m, largest 143.2 m
+      along the street      mean 13.6 m, 95% within 30.0 m, largest 30.0 m
+
+Every farm is in a range. The exception is a town house that's 45 m from its street.
+
 ## Input
-Two UTF-8 CSV files with headers. Coordinates are metres on a map grid such as UTM, not degrees,
-with x to the east and y to the north. Other columns are ignored.
+Two or three UTF-8 CSV files with headers. Coordinates are metres on a map grid such as UTM, not
+degrees, with x to the east and y to the north. Other columns are ignored.
 
 | File | Columns |
 |-|-|
 | streets | `id`, `street`, and `geometry` such as `"LINESTRING (0 0, 100 0)"` |
-| addresses | `street`, `number`, `x`, `y` |
+| addresses | `street`, `number`, `x`, `y`, and perhaps `gate_x` and `gate_y` |
+| limits | `locality`, `max_error`, `max_setback` |
 
-If a name is used in several towns, give both files a `locality` column too. A segment's `street`
-may be blank, as for a ramp. It's then written whole, with no numbers, and no address is attached to
-it.
+If a name is used in several towns, give the streets and the addresses a `locality` column too. A
+segment's `street` may be blank, as for a ramp. It's then written whole, with no numbers, and no
+address is attached to it.
+
+**A gate** is where a house's drive meets the road, and two blank cells mean that there's none. It
+stands for its house: the segment, the side, the distance along, the setback, both limits and both
+errors are the gate's. But a gate that's 1 m or less from its street takes the side that the house
+alone would have, if the house alone would be attached to the same segment, and otherwise has no
+side. A gate exactly at a junction gets its segment without regard to its house, so move it a little
+way along the right one. Rows that repeat an address have to agree on its gate.
+
+**A row of the limits file** holds for every street in its locality, and a blank locality means the
+streets that have none. A blank limit, or a locality that isn't listed, takes the command line's
+value or its default. If neither gives a setback limit, the single allowed distance applies. A row
+is bad if it has a value that the option would refuse, repeats a locality, or names one that's in
+neither of the other files.
 
 Segments meet only where they share a point, to the millimetre, and ends that are only close aren't
 joined. If two miss each other at a turn that's sharper than a right angle, a house beyond the tip
@@ -58,15 +107,16 @@ side has a `first` number at the start and a `last` at the end, so numbers that 
 larger one first. Its `pattern` is `odd`, `even` or `all`, which also follows from those two
 numbers, and `nonexistent` counts the numbers in it that no address has.
 
-**exceptions.csv** has each address that no range serves, with its own position, and its segment
-and side where it has them. **Look here first,** since a range may span an exception's number.
+**exceptions.csv** has each address that no range serves, with its own position, and its segment and
+side where it has them. **Look here first,** since a range may span an exception's number. If the
+input has the gate columns, this file ends with them too, and its `x` and `y` are still the house's.
 
 | Reason | Meaning |
 |-|-|
 | `unknown_street` | No segment has the street's name. |
 | `not_a_plain_number` | The number is one like 12A or 12-14. |
-| `no_side` | The house is on the centre line, or straight ahead of its end. |
-| `far_from_street` | The house is farther from its street than the allowed distance. |
+| `no_side` | The house is on the centre line, or straight ahead of its end, or its gate has no side. |
+| `far_from_street` | The house or gate is beyond the setback limit, or the single allowed distance. |
 | `no_range` | No range has its number, as for a lone house on a long segment. |
 | `wrong_side` | The range with its number is across the street. |
 | `wrong_place` | The range with its number is on another segment, or puts it too far away. |
@@ -78,41 +128,52 @@ on another segment isn't spanned. The range is divided around it, and flats at o
 cut can part, may then all be exceptions. Their positions are still right, but it takes more rows.
 
 **errors.csv** has every other address, with the `x` and `y` that its range gives, and how far that
-is from the house in a straight line (`error`) and along the street (`error_along`). The first
-number is placed at the piece's start, the last at its end, the others evenly between, and a lone
-number halfway.
+is from the house or gate in a straight line (`error`) and along the street (`error_along`). The
+first number is placed at the piece's start, the last at its end, the others evenly between, and a
+lone number halfway.
 
 ## What's proved, and what's tested
 The proofs cover runs that finish. They don't show that the program never stops with a panic.
 
-**From rows to streets.** Proved: if the input is accepted, every row of both files was read, and
-was filed under the one street with its name and locality. No street has an address that no row gave
-it, so a corner house can't move to a nearer street. No address is filed twice, and a row is left
-out only if the same address is there at the same position. No address is filed with the unnamed
-segments. Turning a row's cells into a name, a number and coordinates is only tested, and so are
-which spellings count as the same, and that good input is accepted.
+**From rows to streets.** Proved: if the input is accepted, every street and address row was read,
+and was filed under the one street with its name and locality. No street has an address that no row
+gave it, so a corner house can't move to a nearer street. No address is filed twice, and a row is
+left out only if the same address is there with the same position and gate. No address is filed with
+the unnamed segments. Turning a row's cells into a name, a number, a position and a gate is only
+tested, and so are which spellings count as the same, and that good input is accepted.
+
+**A locality's limits.** Proved: if the limits file is accepted, every row was read and kept under
+its own locality, and no locality has two. Each street is condensed by itself, with its own
+locality's limits, and the general ones for any that are missing. So no other locality's limits come
+into it. Only tested: reading a cell or an option as a limit, handing the limits on to the run,
+which localities count as the same or as unknown, and that a good file is accepted.
 
 **A house's segment and side.** Proved: a house is attached to a segment of its own street, and no
 place on that street is nearer. Its side is that of a nearest straight stretch, with left a quarter
 turn anticlockwise. If the nearest place is a bend, or a junction of that street's segments, the
-house is on the outside of it, however sharp it is. All of that is exact, with no rounding. Only
-tested: how far along its segment a house is, which of two equally good segments it gets, and its
-side where a segment ends partway along a straight stretch of another.
+house is on the outside of it, however sharp it is. The setback that's compared with a setback limit
+is its distance from that nearest place. All of that is exact, with no rounding. It holds for a gate
+in place of its house, except that a gate within 1 m of its street has its house's side or none, as
+described above. Only tested: how far along its segment a house is, which of two equally good
+segments it gets, and its side where a segment ends partway along a straight stretch of another.
 
 **Looking up a number.** Proved: each address has one outcome. It's in a range exactly when its
-number leads to the house's own segment and side, and to a point within the allowed distance, both
-in a straight line and along the street. That point is as far along its piece's line as the number
-is through its range, to a millimetre each way, and the distance along the segment is the same share
-of the way from the piece's `start` to its `end`. The piece's line begins and ends at those two
-places on the segment, and the pieces cover each segment with no gap or overlap. Only tested: that a
-piece has the segment's bends in between, and the house's own distance along the segment, from which
-the distance along the street is measured.
+number leads to the house's own segment and side, and to a point within the limits. With a setback
+limit, those are the error along the street and the setback. Without one, it's the allowed distance,
+both in a straight line and along the street. A gate stands for its house in all of that. So that
+rounding can't put a place at the limit beyond it, a nanometre more is allowed along the street
+where there's a setback limit or the gate is on the centre line. That point is as far along its
+piece's line as the number is through its range, to a millimetre each way, and the distance along
+the segment is the same share of the way from the piece's `start` to its `end`. The piece's line
+begins and ends at those two places on the segment, and the pieces cover each segment with no gap or
+overlap. Only tested: that a piece has the segment's bends in between, and the house's own distance
+along the segment, from which the distance along the street is measured.
 
 **From streets to files.** Proved: each street is written once. Each of its pieces gets one row,
 with its segment and the first and last numbers of each side. Each of its addresses gets one row,
 under its own street and locality, in errors.csv if a range serves it and otherwise in
 exceptions.csv. A plain number is spelled the same way in all three. The order of the rows, the
-headers and the other cells are only tested, including the geometry, an exception's position,
+headers and the other cells are only tested, including the geometry, an exception's position, gate,
 segment, side and reason, the errors and the nonexistent numbers.
 
 **Checked on every run:** no two ranges on a street claim the same number. The check is proved to
@@ -122,17 +183,20 @@ refuse every overlap and nothing else, and the program would stop without writin
 or a second run; and choosing ranges and cuts. The proofs would allow a search that made every
 address an exception, and it isn't promised to find the fewest rows possible. src/plan.tests checks
 that generated streets take one row for each evenly spaced block, and few more for a misplaced
-house, and that generated flats keep one range around their misplaced runs.
+house, and that generated flats keep one range around their misplaced runs. It also checks that
+set-back houses and gates get just the ranges that houses beside the street would.
 
 Three sets of tests use geometry of their own:
 - src/frontage.tests and src/tangles.tests check that a visitor can walk from the given side to the
   house without crossing the street, at every corner of a small grid and in generated tangles.
 - src/audit.tests checks every cell and figure of the command's output, for generated towns with
-  crossing streets, unnamed segments, localities, respelled names and repeated rows.
-- test/region.py audits the built program's files for a region of 146,000 addresses.
+  crossing streets, unnamed segments, localities, respelled names, repeated rows, gates and limits.
+- test/region.py audits the built program's files for a region of 146,000 addresses, and for 58,000
+  in town and country.
 
-Two million addresses take 25 to 45 seconds and 500 MB. Time grows with the square of the houses on
-one street: 20,000 on a single segment take up to 25 seconds, or 35 if they're flats with 2,000
-misplaced runs. Each run takes a few milliseconds to decide, so a street whose numbers change sides
-at random takes about half a second for each thousand houses. Half a million unnamed segments take
-about a second.
+Two million addresses take 25 to 80 seconds, depending on the machine, and 550 MB. A `--max-error`
+that few houses can meet, such as 1 m with a setback limit, takes about four times as long. Time
+grows with the square of the houses on one street: 20,000 on a single segment take up to 25 seconds,
+or 35 if they're flats with 2,000 misplaced runs. Each run takes a few milliseconds to decide, so a
+street whose numbers change sides at random takes about half a second for each thousand houses. Half
+a million unnamed segments take about a second.

@@ -35,6 +35,7 @@ fn with_tool(scene: fn()) {
 const readme: [u8] = embed "../README.md"
 const example_streets: [u8] = embed "../example/streets.csv"
 const example_addresses: [u8] = embed "../example/addresses.csv"
+const valley = embed "../example/valley/"
 
 // The lines of a file, after its header.
 fn rows_of(path: Str) -> List<Text> {
@@ -502,6 +503,19 @@ test "the example prints what README.md says" with scenarios {
     run = run_command("streets.csv addresses.csv --out out --max-error 30")
     indented = run.stdout.lines().map(line => "    {line}\n").join("")
     expect readme.contains("That prints:\n\n{indented}\n")
+  })
+}
+
+test "the example of town and country prints what README.md says" with scenarios {
+  with_tool(() => {
+    for (name, bytes) in valley { write_file(name, bytes) }
+    run = run_command("streets.csv addresses.csv --out out --limits limits.csv")
+    for text in [run.stdout, read_file("limits.csv") else panic("it's in the example")] {
+      expect readme.contains("\n\n{text.lines().map(line => "    {line}\n").join("")}\n")
+    }
+
+    expect rows_of("out/exceptions.csv")
+      == ["Ashby,High Street,4,60,-45,h1,60,right,far_from_street,,"]
   })
 }
 

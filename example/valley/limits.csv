@@ -1,0 +1,3 @@
+locality,max_error,max_setback
+Ashby,20,
+Long Vale,,150
