@@ -1,12 +1,9 @@
 # Notes
 
 ## Open questions
-- Should a gate that's snapped exactly to a junction take its house's segment? Today it gets the
-  segment that a house there would, often just the first in the file. If its own house is beside the
-  other one, it's a `no_side` exception.
-- Should a snapped gate take its house's side even if the house is nearest to the other arm of a
-  hairpin on the same segment? Today it does, as the ticket says, though that may be across the road
-  from the drive.
+- With `--drop-letters`, should 12A go with the range that claims 12 even if that's across the
+  street, on another segment or beyond the limits? The ticket makes no exception for those, but
+  rule 2 forbids them. So today such a 12A stays an exception, as a plain 12 in its place would.
 
 ## Rules that must always hold
 1. Every real address resolves to exactly one range or exception.
@@ -20,11 +17,16 @@
 8. An address, or its gate, is only ever attached to a segment of its own named street.
 9. A plain number is spelled the same way in all three files.
 10. One locality's limits never change another locality's rows.
-11. With no gate columns, `--max-setback` or `--limits`, only the single allowed distance decides
-    the files and the summary, and exceptions.csv has no gate columns.
+11. With no gate columns, `--max-setback`, `--limits` or `--drop-letters`, only the single allowed
+    distance decides the files and the summary, and exceptions.csv has no gate columns.
+12. ranges.csv, and every row of an address that isn't lettered, are the same with `--drop-letters`
+    as without it.
+13. Without `--drop-letters`, every lettered address is an exception.
 
 ## Other rules
 - The routing system looks for an exception first, so a range may span an exception's number.
+- With `--drop-letters`, it's taken to look for 12 in the ranges alone if 12A has no exception. So
+  12A can be in a range while 12 is an exception, or doesn't exist.
 - It places a range's numbers evenly from end to end, and a lone number halfway.
 - It takes the pattern from a range's two ends: two odd ends mean odd numbers, two even ends mean
   even numbers, and one of each means every number. So a side numbered 1, 2, 3, 4, 5 takes one more
@@ -33,7 +35,8 @@
 - With a setback limit, `--max-error` only holds along the street. A house beyond the end of its
   street is set back by its distance from that end. Exactly at either limit is within it.
 - A gate that's 1 m or less from its street takes its house's side, if the house is nearest to the
-  same segment, and otherwise has none.
+  same segment, and otherwise has none. That holds even if the house is nearest to the other arm of
+  a hairpin.
 - With a setback limit, or for a gate on the centre line, a nanometre beyond the limit along the
   street counts as at it.
 - Addresses that share a gate count as flats.
@@ -51,6 +54,11 @@
   spelling, and the streets file is read first.
 - 007 is the number 7, and is written as 7. A number that isn't plain is written as its first row
   spells it, and 12a is 12A. A number above 999,999,999 isn't a plain number.
+- A lettered number is a plain number, perhaps one ordinary space, and one letter from A to Z in
+  either case. Two spaces, a tab or a no-break space won't do. An address's first row decides.
+- 12A, 12 A and 012A are three addresses, with or without `--drop-letters`.
+- A lettered address that no range serves keeps the reason `not_a_plain_number`, or
+  `unknown_street`, whatever is wrong with the range.
 - A row that repeats an address with the same position and gate is left out, and counted. The same
   address at two positions, with two gates, or with a gate on just one row is bad input, since no
   one answer would be right for both.
@@ -72,5 +80,5 @@
   either side of a run count as flats if they're within 5 m along the street.
 - Among other houses, such a run is spanned if they're evenly spaced around it, and that's better by
   the search's aims.
-- 12 counts as nonexistent if there's only a 12A.
+- 12 counts as nonexistent if there's only a 12A, even one that's in a range.
 - The summary's errors are of the addresses in ranges. Exceptions keep their own positions.
