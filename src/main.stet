@@ -1,5 +1,5 @@
 // street-ranges STREETS ADDRESSES --out FOLDER [--max-error METRES] [--max-setback METRES]
-//   [--limits FILE]
+//   [--limits FILE] [--drop-letters]
 import cli
 import file_trees
 import io
@@ -20,7 +20,8 @@ data Options {
   max_error: AllowedMetres = 50,  // how far from a house a range may send someone
   // how far a house may be from its street; --max-error then only holds along the street
   max_setback: AllowedMetres?,
-  limits: cli.File?,  // CSV with locality, max_error and max_setback, in place of those options
+  limits: cli.File?,   // CSV with locality, max_error and max_setback, in place of those options
+  drop_letters: Bool,  // let 12A go with the range that has 12, if that leads to the right place
 }
 
 Options is cli.Cli {
@@ -51,19 +52,19 @@ fn load(options: Options) -> (Registry, Limits) {
   (registry, limits)
 }
 
-fn condense_all(registry: Registry, limits: Limits) -> (Tables, Summary) {
+fn condense_all(registry: Registry, limits: Limits, drops_letters: Bool) -> (Tables, Summary) {
   // Each street is written once, with its own plan for its own locality's limits, and all to the
   // same tables.
   claim Tables.new.calls.size == 1
   claim Tables.add.calls.size == registry.streets.size
   claim before Tables.add(_, street, plan) {
     identical(registry.streets.get(Tables.add.calls.size), some(street))
-      and identical(plan, condense(street, limits.allowed_in(street.locality)))
+      and identical(plan, condense(street, limits.allowed_in(street.locality), drops_letters))
   }
 
   var tables = Tables.new(registry.has_gate_columns), summary = Summary(registry.repeats)
   for street in registry.streets {
-    plan = condense(street, limits.allowed_in(street.locality))
+    plan = condense(street, limits.allowed_in(street.locality), drops_letters)
     tables.add(street, plan)
     summary.add(street, plan)
   }
@@ -112,7 +113,7 @@ fn main() -> u8 {
     }
   }
 
-  (tables, summary) = condense_all(registry, limits)
+  (tables, summary) = condense_all(registry, limits, options.drop_letters)
   save(options.out.path(), tables.files()) catch e {
     return report_error(3, "can't write {options.out.text()}: {e}")
   }

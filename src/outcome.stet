@@ -1,6 +1,7 @@
 // Decides whether the ranges serve an address, or it has to be kept as an exception.
 import ./frontage { Frontage }
 import ./geometry { Distance, Point }
+import ./numbering { Number }
 import ./registry { Address }
 import ./routing { RangeTable, Stop }
 
@@ -66,21 +67,36 @@ pub fn outcome_of(
   front: Frontage?,
   ranges: RangeTable,
   allowed: Allowed,
+  drops_letters: Bool,
 ) -> Outcome {
   // An address is left to a range only if the routing system then finds the right place.
   claim if result is :in_range(stop) {
-    address.number is some(number)
+    address.sought_number(drops_letters) is some(number)
       and identical(ranges.look_up(number), some(stop))
       and is_right_place(stop, address.destination(), front, allowed)
   }
 
   // No exception is kept for an address that the ranges already serve.
-  claim if address.number is some(number) and ranges.look_up(number) is some(stop) {
+  claim if address.sought_number(drops_letters) is some(number)
+      and ranges.look_up(number) is some(stop) {
     if is_right_place(stop, address.destination(), front, allowed) { result is :in_range(_) }
   }
 
   own = front else return :exception(:unknown_street)
-  number = address.number else return :exception(:not_a_plain_number)
+  number = address.sought_number(drops_letters) else return :exception(:not_a_plain_number)
+  outcome = outcome_at(number, address.destination(), own, ranges, allowed)
+  if outcome is :in_range(_) or address.number is not none { return outcome }
+  :exception(:not_a_plain_number)
+}
+
+// What becomes of a house that's looked up by that number.
+fn outcome_at(
+  number: Number,
+  house: Point,
+  own: Frontage,
+  ranges: RangeTable,
+  allowed: Allowed,
+) -> Outcome {
   side = own.side else return :exception(:no_side)
   is_far = is_far_from_street(own, allowed)
   stop =
@@ -88,7 +104,7 @@ pub fn outcome_of(
 
   is_on_segment = stop.segment == own.segment
   if is_on_segment and stop.side != side { return :exception(:wrong_side) }
-  if is_on_segment and is_close(() => stop.point, stop.along, address.destination(), own, allowed) {
+  if is_on_segment and is_close(() => stop.point, stop.along, house, own, allowed) {
     return :in_range(stop)
   }
 

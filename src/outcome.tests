@@ -18,10 +18,8 @@ fn outcome_on(
   }
 
   address = Address { label: "", number, position }
-  match outcome_of(address, frontage_of(position, segments), ranges, Allowed {
-    error: 20_000,
-    setback,
-  }) {
+  allowed = Allowed { error: 20_000, setback }
+  match outcome_of(address, frontage_of(position, segments), ranges, allowed, false) {
     :in_range(_) => "in range"
     :exception(reason) => reason.name
   }

@@ -16,7 +16,7 @@ pub data Plan { ranges: RangeTable, entries: List<Entry> }
 
 // The search for ranges only proposes. The table refuses an overlap, and each address is then
 // looked up as the routing system would, so a mistake in the search can't misdirect anyone.
-pub fn condense(street: Street, allowed: Allowed) -> Plan {
+pub fn condense(street: Street, allowed: Allowed, drops_letters: Bool = false) -> Plan {
   // Each address has exactly one outcome.
   claim result.entries.size == street.addresses.size
   claim every index, entry in result.entries { entry.address == street.addresses[index] }
@@ -29,7 +29,7 @@ pub fn condense(street: Street, allowed: Allowed) -> Plan {
   // If it isn't an exception, the routing system finds its place on its own street.
   claim every entry in result.entries {
     if entry.outcome is :in_range(stop) {
-      entry.address.number is some(number)
+      entry.address.sought_number(drops_letters) is some(number)
         and identical(result.ranges.look_up(number), some(stop))
         and stop.piece < result.ranges.pieces.size
         and is_placed(stop, result.ranges.pieces[stop.piece], number)
@@ -39,7 +39,8 @@ pub fn condense(street: Street, allowed: Allowed) -> Plan {
 
   // It's only an exception if the ranges have no place for it, or a wrong one.
   claim every entry in result.entries {
-    if entry.address.number is some(number) and result.ranges.look_up(number) is some(stop) {
+    if entry.address.sought_number(drops_letters) is some(number)
+        and result.ranges.look_up(number) is some(stop) {
       if is_right_place(stop, entry.address.destination(), entry.front, allowed) {
         entry.outcome is :in_range(_)
       }
@@ -67,7 +68,8 @@ pub fn condense(street: Street, allowed: Allowed) -> Plan {
   var entries = List<Entry>()
   for index, address in street.addresses {
     front = fronts[index]
-    entries.push(Entry { address, front, outcome: outcome_of(address, front, ranges, allowed) })
+    outcome = outcome_of(address, front, ranges, allowed, drops_letters)
+    entries.push(Entry { address, front, outcome })
   }
 
   Plan { ranges, entries }

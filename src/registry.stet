@@ -22,6 +22,11 @@ pub fn Address.destination(self) -> Point {
   @gate else @position
 }
 
+// The number that the routing system looks for in the ranges, if the address has no exception.
+pub fn Address.sought_number(self, drops_letters: Bool) -> Number? {
+  if drops_letters and @number is none { read_lettered(@label) } else { @number }
+}
+
 // All that the files say under one name in one locality. Every later step works on one Street, so
 // an address can't end up on another street, however close that is. A locality's unnamed segments
 // make one Street, whose name is empty and which has no addresses.
@@ -288,6 +293,12 @@ fn read_gate(file: Table) -> Point? {
 }
 
 fn read_number(label: Str) -> Number? { Number.of(try label.parse_digits(10)) }
+
+// Reads the 12 of 12A or 12 a.
+fn read_lettered(label: Str) -> Number? {
+  if not (try label.bytes.last()).is_letter() { return none }
+  read_number(label[..label.size - 1].trim_suffix(" "))
+}
 
 // Read as metres, longitudes and latitudes would put a whole town within any allowed distance, and
 // every range would seem right. They show as a map near 0 0 with most segments under a metre long.
