@@ -75,6 +75,7 @@ fn TrueHouse.target(self) -> Spot { @gate else @spot }
 pub fn audit(
   town: Town,
   output: Output,
+  drops_letters: Bool,
   limits_of: fn(TrueStreet) -> TrueLimits,
 ) -> Map<Text, Int> {
   (pieces, exceptions) = (rows_in(output.ranges), rows_in(output.exceptions))
@@ -89,7 +90,9 @@ pub fn audit(
       == street.houses.map(house => house.written()).sorted()
     for house in street.houses {
       row = listed.first_where(row => row["number"] == house.written()) else panic("it's listed")
-      stop = if house.is_plain { stops.get(house.number) } else { none }
+
+      // A town's numbers are all plain or lettered.
+      stop = if house.is_plain or drops_letters { stops.get(house.number) } else { none }
       totals.count("addresses")
       if row.has("reason") {
         audit_exception(street, house, row, stop, allowed)

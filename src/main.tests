@@ -1,4 +1,5 @@
 // These tests run the real main on a simulated machine.
+import csv
 import server/scenarios {
   CommandResult, check_all_or_nothing, check_concurrent, read_file, run_command, write_file,
 }
@@ -737,7 +738,10 @@ fn Allowance.millimetres(self) -> F64 { F64(@metres * 1000) }
 
 fn audit_run(town: Town, allowance: Allowance, out: Str) -> Map<Text, Int> {
   output = output_of(town, "--max-error {allowance.metres}", out)
-  audit(town, output, _ => TrueLimits { error: allowance.millimetres(), setback: none })
+  audit(town, output, drops_letters: false, _ => TrueLimits {
+    error: allowance.millimetres(),
+    setback: none,
+  })
 }
 
 test "in any town, the files and the summary pass an audit" (seed: u64, allowance: Allowance)
@@ -775,7 +779,13 @@ fn locality_of(spelling: Str) -> Locality {
 data Choice { error: Allowance?, setback: Allowance? }
 
 // Writes the limits of those localities that the town has, and runs with them.
-fn output_with(town: Town, general: Choice, listed: Map<Locality, Choice>, out: Str) -> Output {
+fn output_with(
+  town: Town,
+  general: Choice,
+  listed: Map<Locality, Choice>,
+  out: Str,
+  drops_letters: Bool = false,
+) -> Output {
   var text = Text(limits_header), options = "--limits limits.csv"
   for locality, choice in listed {
     if not town.streets.any(street => locality_of(street.locality) == locality) { continue }
@@ -786,6 +796,7 @@ fn output_with(town: Town, general: Choice, listed: Map<Locality, Choice>, out: 
   write_file("limits.csv", text)
   if general.error is some(limit) { options += " --max-error {limit.metres}" }
   if general.setback is some(limit) { options += " --max-setback {limit.metres}" }
+  if drops_letters { options += " --drop-letters" }
   output_of(town, options, out)
 }
 
@@ -806,7 +817,7 @@ test "with any gates and limits, the files and the summary pass an audit" (
   town = make_town(seed, has_gates)
   with_tool(() => {
     output = output_with(town, general, listed, "out")
-    _ = audit(town, output, street => true_limits(street, general, listed))
+    _ = audit(town, output, drops_letters: false, street => true_limits(street, general, listed))
   })
 }
 
@@ -828,5 +839,42 @@ test "one locality's limits don't change another's rows" (
   with_tool(() => {
     expect output_with(town, general, listed, "before").rows_outside(changed.0)
       == output_with(town, general, relisted, "after").rows_outside(changed.0)
+  })
+}
+
+fn is_lettered(row: Str) -> Bool {
+  cells = csv.rows(row, ',') catch _ { panic("the output isn't CSV") }
+  cells[0][2].upper_ascii().ends_with("A")
+}
+
+test "--drop-letters passes an audit, and only moves lettered addresses into ranges" (
+  seed: u64,
+  has_gates: Bool,
+  general: Choice,
+  listed: Map<Locality, Choice>,
+) with scenarios {
+  town = make_town(seed, has_gates)
+  with_tool(() => {
+    before = output_with(town, general, listed, "before")
+    after = output_with(town, general, listed, "after", drops_letters: true)
+    _ = audit(town, after, drops_letters: true, street => true_limits(street, general, listed))
+
+    expect after.ranges == before.ranges
+    expect after.errors.lines().filter(row => not is_lettered(row)) == before.errors.lines()
+    kept = after.exceptions.lines()
+    expect kept == before.exceptions.lines().filter(row => kept.has(row) or not is_lettered(row))
+  })
+}
+
+test "the audited towns have lettered addresses both in ranges and out of them" with scenarios {
+  with_tool(() => {
+    var served = 0, excepted = 0
+    for seed in 0..30 {
+      output = output_of(make_town(u64(seed)), "--drop-letters", "out{seed}")
+      served += output.errors.lines().count(row => is_lettered(row))
+      excepted += output.exceptions.lines().count(row => is_lettered(row))
+    }
+
+    expect served >= 20 and excepted >= 20
   })
 }
