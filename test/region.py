@@ -3,7 +3,8 @@
 
 The audit shares nothing with the program. It reads the files, and does its own geometry in floats.
 An argument sets the number of streets, which have about 125 addresses each. A second run has some
-of those streets, and as many in the country, with gates and limits of their own.
+of those streets, and as many in the country, with gates and limits of their own. A third has the
+second's town streets, with --drop-letters.
 """
 import csv
 import math
@@ -232,7 +233,7 @@ def audit_figures(summary, label, errors):
         assert abs(one - other) <= 0.05 + ROUNDING, line
 
 
-def audit(street, pieces, exception_rows, error_rows):
+def audit(street, drops_letters, pieces, exception_rows, error_rows):
     """Checks one street, and returns how many nonexistent numbers its ranges imply."""
     real, stops, nonexistent, total_length = dict(street.houses), {}, 0, 0
     for piece in pieces:
@@ -254,6 +255,9 @@ def audit(street, pieces, exception_rows, error_rows):
                 nonexistent += missing
     lost = total_length - sum(map(length, street.lines))
     assert abs(lost) < ROUNDING * len(pieces), "pieces are lost"
+
+    if drops_letters:
+        stops.update({f"{number}A": stop for number, stop in stops.items()})
 
     listed = [row["number"] for row in exception_rows + error_rows]
     assert sorted(listed) == sorted(real), "each address has to be listed exactly once"
@@ -284,7 +288,9 @@ def check_run(rng, streets, out, *options):
 
     tables = [read_by_street(out, name) for name in ["ranges", "exceptions", "errors"]]
     assert all(rows.keys() <= {street.key for street in streets} for rows in tables)
-    nonexistent = sum(audit(street, *(rows[street.key] for rows in tables)) for street in streets)
+    drops_letters = "--drop-letters" in options
+    nonexistent = sum(
+        audit(street, drops_letters, *(rows[street.key] for rows in tables)) for street in streets)
     assert f" nonexistent numbers {nonexistent:,} " in " ".join(summary.split())
     assert f" repeated rows left out {repeats:,} " in " ".join(summary.split())
     for label, column in [("position error", "error"), ("along the street", "error_along")]:
@@ -312,6 +318,7 @@ def main():
         file.write(f"locality,max_error,max_setback\n{COUNTRY},{COUNTRY_ERROR},{COUNTRY_SETBACK}\n")
     roads = [make_country_road(rng, f"{COUNTRY}/Road {n}") for n in range(count // 4)]
     check_run(rng, streets[:count // 4] + roads, "mixed", "--limits", "limits.csv")
+    check_run(rng, streets[:count // 4], "lettered", "--drop-letters")
 
 
 main()
