@@ -82,6 +82,11 @@ pub fn outcome_of(
     if is_right_place(stop, address.destination(), front, allowed) { result is :in_range(_) }
   }
 
+  // The reason for a number that isn't plain doesn't depend on the ranges.
+  claim if address.number is none and result is :exception(reason) {
+    reason == if front is none { :unknown_street } else { :not_a_plain_number }
+  }
+
   own = front else return :exception(:unknown_street)
   number = address.sought_number(drops_letters) else return :exception(:not_a_plain_number)
   outcome = outcome_at(number, address.destination(), own, ranges, allowed)

@@ -53,7 +53,37 @@ pub fn condense(street: Street, allowed: Allowed, drops_letters: Bool = false) -
   // No stretch of a segment is lost from the network, or is in it twice.
   claim covers_each(result.ranges.pieces, street.segments)
 
-  fronts = street.addresses.map(address => attach(address, street.segments))
+  // Dropping letters changes no range or cut. All it can do is put a lettered address in a range.
+  claim identical(result.ranges, choose_ranges(street, fronts_of(street), allowed))
+  claim every entry in result.entries {
+    if entry.address.number is not none or entry.outcome is :exception(_) {
+      identical(
+        entry.outcome,
+        outcome_of(entry.address, entry.front, result.ranges, allowed, drops_letters: false),
+      )
+    }
+  }
+
+  fronts = fronts_of(street)
+  ranges = choose_ranges(street, fronts, allowed)
+  var entries = List<Entry>()
+  for index, address in street.addresses {
+    front = fronts[index]
+    outcome = outcome_of(address, front, ranges, allowed, drops_letters)
+    entries.push(Entry { address, front, outcome })
+  }
+
+  Plan { ranges, entries }
+}
+
+fn fronts_of(street: Street) -> List<Frontage?> {
+  street.addresses.map(address => attach(address, street.segments))
+}
+
+fn choose_ranges(street: Street, fronts: [Frontage?], allowed: Allowed) -> RangeTable {
+  claim every piece in result.pieces { is_on(piece, street.segments) }
+  claim covers_each(result.pieces, street.segments)
+
   houses =
     with_stray_runs(houses_among(street.addresses, fronts, allowed), street.segments, allowed)
 
@@ -65,14 +95,7 @@ pub fn condense(street: Street, allowed: Allowed, drops_letters: Bool = false) -
     if not ranges.add(piece) { panic("no range claims an end of another") }
   }
 
-  var entries = List<Entry>()
-  for index, address in street.addresses {
-    front = fronts[index]
-    outcome = outcome_of(address, front, ranges, allowed, drops_letters)
-    entries.push(Entry { address, front, outcome })
-  }
-
-  Plan { ranges, entries }
+  ranges
 }
 
 fn propose_pieces(segments: [Segment], houses: [House], allowed: Allowed) -> List<Piece> {

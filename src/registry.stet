@@ -24,7 +24,21 @@ pub fn Address.destination(self) -> Point {
 
 // The number that the routing system looks for in the ranges, if the address has no exception.
 pub fn Address.sought_number(self, drops_letters: Bool) -> Number? {
+  claim if @number is not none or not drops_letters {
+    result == @number
+  } else {
+    every number: Number { (result == number) == is_lettered(@label, number) }
+  }
+
   if drops_letters and @number is none { read_lettered(@label) } else { @number }
+}
+
+// The label is the number's digits, perhaps a space, and one letter.
+spec fn is_lettered(label: [u8], number: Number) -> Bool {
+  letter = label.last() else return false
+  rest = label[..label.size - 1]
+  digits = if rest.last() == ' ' { rest[..rest.size - 1] } else { rest }
+  letter is 'A'..='Z' | 'a'..='z' and digits.parse_digits(10) == number
 }
 
 // All that the files say under one name in one locality. Every later step works on one Street, so
