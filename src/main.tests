@@ -698,6 +698,10 @@ test "the example prints what README.md says" with scenarios {
     run = run_command("streets.csv addresses.csv --out out --max-error 30")
     indented = run.stdout.lines().map(line => "    {line}\n").join("")
     expect readme.contains("That prints:\n\n{indented}\n")
+
+    _ = run_command("streets.csv addresses.csv --out lettered --max-error 30 --drop-letters")
+    expect rows_of("lettered/errors.csv").has(",High Street,6A,h1,1,right,50,0,26.249,8")
+    expect rows_of("lettered/exceptions.csv").size == 2
   })
 }
 
@@ -842,9 +846,9 @@ test "one locality's limits don't change another's rows" (
   })
 }
 
-fn is_lettered(row: Str) -> Bool {
-  cells = csv.rows(row, ',') catch _ { panic("the output isn't CSV") }
-  cells[0][2].upper_ascii().ends_with("A")
+fn is_lettered(row: Str, column: Int = 2) -> Bool {
+  cells = csv.rows(row, ',') catch _ { panic("the row isn't CSV") }
+  cells[0][column].upper_ascii().ends_with("A")
 }
 
 test "--drop-letters passes an audit, and only moves lettered addresses into ranges" (
@@ -863,6 +867,17 @@ test "--drop-letters passes an audit, and only moves lettered addresses into ran
     expect after.errors.lines().filter(row => not is_lettered(row)) == before.errors.lines()
     kept = after.exceptions.lines()
     expect kept == before.exceptions.lines().filter(row => kept.has(row) or not is_lettered(row))
+  })
+}
+
+test "lettered addresses have no say in the ranges" (seed: u64, has_gates: Bool) with scenarios {
+  town = make_town(seed, has_gates)
+  column = Int(town.addresses_csv.starts_with("locality")) + 1
+  plain_rows = town.addresses_csv.lines().filter(row => not is_lettered(row, column))
+  plain_town = Town { ..town, addresses_csv: plain_rows.join("\n") }
+  with_tool(() => {
+    expect output_of(town, "--drop-letters", "all").ranges
+      == output_of(plain_town, "--drop-letters", "plain").ranges
   })
 }
 
