@@ -65,6 +65,23 @@ That prints:
 
 Every farm is in a range. The exception is a town house that's 45 m from its street.
 
+## Numbers with a letter
+A number such as 12A is normally an exception. Use `--drop-letters` if your routing system, when it
+finds no exception for 12A, drops the letter and looks for 12 in the ranges alone. A lettered number
+is a plain number, perhaps one space, and one letter from A to Z in either case. So 12A, 12a, 12 A
+and 012A are lettered, but 12AB, A12 and 12-14 aren't.
+
+12A then goes with the range that claims 12, and counts under `in ranges`. Its row in errors.csv
+keeps the letter, has the place that the range gives for 12, and measures both errors to 12A's own
+house or gate. There needn't be a plain 12, and if there isn't, 12 still counts as nonexistent.
+
+**A range still never leads to the wrong place.** 12A stays an exception, with the same row and
+reason as without the option, if no range claims 12, or if the place for 12 is across the street
+from it, on another segment or beyond the limits. Lettered addresses have no say in choosing ranges
+and cuts, so ranges.csv and the rows of all other addresses don't change.
+
+In the first example, the option puts 6A in the range from 2 to 10, which leaves two exceptions.
+
 ## Input
 Two or three UTF-8 CSV files with headers. Coordinates are metres on a map grid such as UTM, not
 degrees, with x to the east and y to the north. Other columns are ignored.
@@ -114,7 +131,7 @@ input has the gate columns, this file ends with them too, and its `x` and `y` ar
 | Reason | Meaning |
 |-|-|
 | `unknown_street` | No segment has the street's name. |
-| `not_a_plain_number` | The number is one like 12A or 12-14. |
+| `not_a_plain_number` | The number is one like 12-14, or one like 12A that isn't in a range. |
 | `no_side` | The house is on the centre line, or straight ahead of its end, or its gate has no side. |
 | `far_from_street` | The house or gate is beyond the setback limit, or the single allowed distance. |
 | `no_range` | No range has its number, as for a lone house on a long segment. |
@@ -169,6 +186,13 @@ begins and ends at those two places on the segment, and the pieces cover each se
 overlap. Only tested: that a piece has the segment's bends in between, and the house's own distance
 along the segment, from which the distance along the street is measured.
 
+**Lettered numbers.** Proved: with `--drop-letters`, exactly the numbers described above are looked
+up without their letter, and all that's said of looking up a number holds for them. Without it, no
+number that isn't plain is in a range. The option changes no range or cut, no plain number's
+outcome, and no reason of an address that stays an exception. Only tested: handing the option on to
+the run, that the cells of those rows don't change, and that lettered addresses have no say in
+choosing ranges.
+
 **From streets to files.** Proved: each street is written once. Each of its pieces gets one row,
 with its segment and the first and last numbers of each side. Each of its addresses gets one row,
 under its own street and locality, in errors.csv if a range serves it and otherwise in
@@ -190,9 +214,10 @@ Three sets of tests use geometry of their own:
 - src/frontage.tests and src/tangles.tests check that a visitor can walk from the given side to the
   house without crossing the street, at every corner of a small grid and in generated tangles.
 - src/audit.tests checks every cell and figure of the command's output, for generated towns with
-  crossing streets, unnamed segments, localities, respelled names, repeated rows, gates and limits.
-- test/region.py audits the built program's files for a region of 146,000 addresses, and for 58,000
-  in town and country.
+  crossing streets, unnamed segments, localities, respelled names, repeated rows, gates and limits,
+  with and without `--drop-letters`.
+- test/region.py audits the built program's files for a region of 146,000 addresses, for 58,000 in
+  town and country, and for 33,000 with `--drop-letters`.
 
 Two million addresses take 25 to 80 seconds, depending on the machine, and 550 MB. A `--max-error`
 that few houses can meet, such as 1 m with a setback limit, takes about four times as long. Time
