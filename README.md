@@ -152,63 +152,76 @@ lone number halfway.
 ## What's proved, and what's tested
 The proofs cover runs that finish. They don't show that the program never stops with a panic.
 
-**From rows to streets.** Proved: if the input is accepted, every street and address row was read,
-and was filed under the one street with its name and locality. No street has an address that no row
-gave it, so a corner house can't move to a nearer street. No address is filed twice, and a row is
-left out only if the same address is there with the same position and gate. No address is filed with
-the unnamed segments. Turning a row's cells into a name, a number, a position and a gate is only
-tested, and so are which spellings count as the same, and that good input is accepted.
+**Every rule below relies on these steps, which are only tested:**
+- Reading the options and the cells, and handing them on to the run. That includes names, numbers,
+  positions, gates, limits, and each segment's line with its bends.
+- Deciding which spellings are the same street, locality or address. Two spellings that aren't
+  matched are two streets, and no proof would notice.
+- Saving the files, also through a kill, a power cut or a second run.
 
-**A locality's limits.** Proved: if the limits file is accepted, every row was read and kept under
-its own locality, and no locality has two. Each street is condensed by itself, with its own
-locality's limits, and the general ones for any that are missing. So no other locality's limits come
-into it. Only tested: reading a cell or an option as a limit, handing the limits on to the run,
-which localities count as the same or as unknown, and that a good file is accepted.
+**From rows to streets.** Proved, if the input is accepted:
+- Every segment and address is kept under the one street with its name and locality. A street has
+  no other addresses, so a corner house can't move to a nearer street.
+- No address is kept twice. A row is left out only if it repeats an address, with the same position
+  and gate.
+- An unnamed segment gets no address.
+- Each street is condensed with its own locality's limits, or the general ones where it has none.
+  No row of the limits file is skipped, and no locality has two.
 
-**A house's segment and side.** Proved: a house is attached to a segment of its own street, and no
-place on that street is nearer. Its side is that of a nearest straight stretch, with left a quarter
-turn anticlockwise. If the nearest place is a bend, or a junction of that street's segments, the
-house is on the outside of it, however sharp it is. The setback that's compared with a setback limit
-is its distance from that nearest place. All of that is exact, with no rounding. It holds for a gate
-in place of its house, except that a gate within 1 m of its street has its house's side or none, as
-described above. Only tested: how far along its segment a house is, which of two equally good
-segments it gets, and its side where a segment ends partway along a straight stretch of another.
+Only tested: that good input is accepted, and that a limit for an unknown locality is refused.
 
-**Looking up a number.** Proved: each address has one outcome. It's in a range exactly when its
-number leads to the house's own segment and side, and to a point within the limits. With a setback
-limit, those are the error along the street and the setback. Without one, it's the allowed distance,
-both in a straight line and along the street. A gate stands for its house in all of that. So that
-rounding can't put a place at the limit beyond it, a nanometre more is allowed along the street
-where there's a setback limit or the gate is on the centre line. That point is as far along its
-piece's line as the number is through its range, to a millimetre each way, and the distance along
-the segment is the same share of the way from the piece's `start` to its `end`. The piece's line
-begins and ends at those two places on the segment, and the pieces cover each segment with no gap or
-overlap. Only tested: that a piece has the segment's bends in between, and the house's own distance
-along the segment, from which the distance along the street is measured.
+**A house's segment and side.** Proved, with no rounding:
+- A house is attached to the nearest segment of its own street. Its setback is its distance from
+  the nearest place on that segment.
+- Its side is the left or right of the street at that place. If that's a bend, or a point where the
+  street's segments meet, the house is on the outside of the turn, however sharp it is.
+- A gate stands for its house, here and below. But a gate within 1 m of its street has its house's
+  side or none, as described under Input.
 
-**Lettered numbers.** Proved: with `--drop-letters`, exactly the numbers described above are looked
-up without their letter, and all that's said of looking up a number holds for them. Without it, no
-number that isn't plain is in a range. The option changes no range or cut, no plain number's
-outcome, and no reason of an address that stays an exception. Only tested: handing the option on to
-the run, that the cells of those rows don't change, and that lettered addresses have no say in
-choosing ranges.
+Only tested: which of two equally good segments a house gets, and its side where one segment ends
+partway along a straight stretch of another. Ends that are only close don't meet, so a house beyond
+them can get the wrong side.
 
-**From streets to files.** Proved: each street is written once. Each of its pieces gets one row,
-with its segment and the first and last numbers of each side. Each of its addresses gets one row,
-under its own street and locality, in errors.csv if a range serves it and otherwise in
-exceptions.csv. A plain number is spelled the same way in all three. The order of the rows, the
-headers and the other cells are only tested, including the geometry, an exception's position, gate,
-segment, side and reason, the errors and the nonexistent numbers.
+**Looking up a number.** Proved:
+- Each address is either in a range or an exception. One with a plain number is in a range exactly
+  when that number leads to its own segment and side, within the limits.
+- With a setback limit, the limits hold for the setback and for the error along the street. Without
+  one, the allowed distance holds both in a straight line and along the street. Up to a nanometre
+  more is allowed along the street, for rounding.
+- A number is placed as far along its piece as it is through its range, to a millimetre in x and y.
+- A segment's pieces cover it with no gap or overlap, and each piece's line begins and ends at the
+  right places on the segment.
+
+Only tested: that a piece's line has the segment's bends in between, and how far along its segment a
+house is. The error along the street is measured from there.
+
+**Lettered numbers.** Proved:
+- With `--drop-letters`, a lettered number is looked up without its letter, by the rules above. No
+  other number that isn't plain is ever in a range, and without the option, none is.
+- The option changes no range or cut, and nothing about where a plain number leads. An address that
+  stays an exception keeps its reason.
+
+Only tested: that lettered addresses have no say in choosing ranges and cuts.
+
+**From streets to files.** Proved:
+- Each piece gets one row in ranges.csv, with its locality, street and segment, and the first and
+  last numbers of each side.
+- Each address gets one row, with its locality, street and number. That's in errors.csv if a range
+  serves it, and otherwise in exceptions.csv.
+- A plain number is spelled the same way in all three files.
+
+Only tested: the summary, the headers, the order of the rows, and every other cell. Those include a
+piece's `start`, `end`, geometry, patterns and nonexistent numbers, and an address's position, gate,
+segment, side, reason and errors.
 
 **Checked on every run:** no two ranges on a street claim the same number. The check is proved to
 refuse every overlap and nothing else, and the program would stop without writing if it found one.
 
-**Also only tested:** the options; the summary; saving the files, also through a kill, a power cut
-or a second run; and choosing ranges and cuts. The proofs would allow a search that made every
-address an exception, and it isn't promised to find the fewest rows possible. src/plan.tests checks
-that generated streets take one row for each evenly spaced block, and few more for a misplaced
-house, and that generated flats keep one range around their misplaced runs. It also checks that
-set-back houses and gates get just the ranges that houses beside the street would.
+**How well it condenses is only tested.** The proofs would allow every address to be an exception,
+and the fewest rows possible aren't promised. src/plan.tests checks that generated streets take one
+row for each evenly spaced block, and few more for a misplaced house. It checks that generated flats
+at one point keep one range around their misplaced runs, and that set-back houses and gates get just
+the ranges that houses beside the street would.
 
 Three sets of tests use geometry of their own:
 - src/frontage.tests and src/tangles.tests check that a visitor can walk from the given side to the
