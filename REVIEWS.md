@@ -69,3 +69,66 @@ numbers are both odd.**
   question in NOTES.md, and the program does as it says there.
 - **An empty `--out` folder is replaced, not filled.** One that a group shared, with mode 2775, came
   back as 755, and a shell that was in it saw no files. Should README.md say so?
+
+## 2027-01-09, a second look, at 54d940a
+Three more bugs, all in how well flats are condensed when a number is misplaced along its own side
+of the street. I found no range that misdirects anyone, no lost data and no panic. The code hasn't
+changed since the review above, so its bugs are still open.
+
+### What I tried
+- Layouts with known answers: terraces, numbers that go up one side and down the other, rings, a
+  turning circle, long buildings, and flats at a bend, at a junction or past the street's end.
+- 4,000 generated streets, each also with its lines reversed, its numbers reversed and larger
+  limits. None took more than two extra rows.
+- 12,000 streets with up to six scattered mistakes. Then I moved one or two flats along the street
+  in small steps, which found the bugs.
+- 2,480 exact T junctions, whose sides README.md calls only tested. All were right.
+- 25,000 tangles with legs from 1 mm to 100,000 km and more, at the edges of the map, the numbers
+  and the limits. Every address had one row, and no number was claimed twice.
+- Lone CRs, Latin-1, line breaks in cells, a repeated header, files with no rows, other kinds of
+  WKT, addresses in degrees, a full or closed standard output, and signals during the search.
+- Towers and villages of 2,000 numbered at random, 20,000 houses with up to 30% misplaced, and
+  100,000 segments with one name. The last was the slowest that I timed, at 34 seconds.
+
+### Bugs, worst first
+All three use one segment, `a,Mill Lane,"LINESTRING (1000 1000, 1400 1000)"`, and no options. Every
+position that they write is right. As above, I count ten times too many exceptions as a fault.
+
+**1. Two misplaced numbers in a row cost flats at one point over half of their range, if one is far
+away and the other is near.**
+- Input: the odd flats 1 to 99 at 1200 1010, but with 49 at 1320 1010 and 51 at 1240 1010.
+- Right: the range 1 to 99 on a short piece at the flats, and at most two exceptions. NOTES.md says
+  that their range "spans two or three misplaced numbers in a row, which become exceptions, unless a
+  range of their own takes fewer rows". That's what I get with 51 at x = 1251 or 1320.
+- Got: the range 99 to 1, stretched from 199.9 to 320.1 m, and 28 `wrong_place` exceptions. It's the
+  same with 51 at x = 1210 or 1250.
+
+**2. One misplaced flat costs a building that's numbered by floor all of its odd or even flats.**
+- Input: ten floors of six flats, 101 to 106, and so on up to 1001 to 1006. On every floor, door d
+  is at x = 1185 + 5d, y = 1010. But 702 is at 1350 1010.
+- Right: the range 101 to 1006 and one exception, since README.md says that a range can span a
+  misplaced number. That's what I get if 703 is there instead, or if 702 is at 1350 990. With no
+  misplaced flat there are no exceptions, so this isn't the first bug of the review above.
+- Got: the ranges 101 to 1005, odd, and 702 to 702, and the other 29 even flats as `no_range`
+  exceptions. Of the 60 flats, 32 cause ten or more exceptions when they're the one that's moved:
+  doors 1, 2, 5 and 6 of floors 2 to 9.
+
+**3. One number that's misplaced by a little less than `--max-error` does the same kind of harm to
+flats that stand well back.**
+- Input: flats 1 to 100 at 1200 1040, but with 50 at 1245 1040.
+- Right: the range 1 to 100 on a short piece at the flats, and one exception, 50. That's what I get
+  when 50 is farther off, at x = 1251.
+- Got: the range 100 to 1, stretched from 199.9 to 245.1 m, and 34 `wrong_place` exceptions. There
+  are 15 with 50 at x = 1235, and 40 at x = 1250. Flats that are only 10 m back get 14 with
+  `--max-error 20`, if 50 is 20 m along from them.
+
+### For the owner to decide
+- **One mistyped number can make a range claim thousands that don't exist.** On a 40 m segment, the
+  houses 1, 3, 5, 7 and 9 and a last one entered as 90210 get the range 1 to 90210, with 90,204
+  nonexistent numbers. One exception would leave none, but NOTES.md puts the fewest rows first. The
+  count is reported. Should there be a limit on what one saved row may cost?
+- **Names that most people would call the same don't match.** Like the Turkish ones above, each
+  becomes `unknown_street`, and a range can then send its number across the street. I saw it with
+  `ΟΔΟΣ ΑΘΗΝΑΣ` for `Οδός Αθηνάς`, since Greek capitals drop their accents, and with `St.John's Road`
+  or a curly apostrophe for `St. John's Road`. A test shows that accents and missing spaces are meant
+  to count, but NOTES.md says that names match "whatever their case and spacing". Which should hold?
