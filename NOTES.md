@@ -1,9 +1,7 @@
 # Notes
 
 ## Open questions
-- With `--drop-letters`, should 12A go with the range that claims 12 even if that's across the
-  street, on another segment or beyond the limits? The ticket makes no exception for those, but
-  rule 2 forbids them. So today such a 12A stays an exception, as a plain 12 in its place would.
+None.
 
 ## Rules that must always hold
 1. Every real address resolves to exactly one range or exception.
@@ -22,6 +20,7 @@
 12. ranges.csv, and every row of an address that isn't lettered, are the same with `--drop-letters`
     as without it.
 13. Without `--drop-letters`, every lettered address is an exception.
+14. A name in capitals is the same street or locality as in small letters.
 
 ## Other rules
 - The routing system looks for an exception first, so a range may span an exception's number.
@@ -50,10 +49,11 @@
 - A segment whose street is blank is written whole, with no numbers. A locality's unnamed segments
   come together in the file's order, where a street that began on the first one's row would come,
   and spell the locality as that row does. An address with a blank street is a bad row.
-- Names match whatever their case and spacing, but "St" isn't "Street". Output uses a street's first
-  spelling, and the streets file is read first.
+- Output uses a street's first spelling, and the streets file is read first.
+- Every mark on a Greek letter in a name counts as an accent, so the old breathings are ignored too.
+  An iota under a letter is an iota after it, as in capitals.
 - 007 is the number 7, and is written as 7. A number that isn't plain is written as its first row
-  spells it, and 12a is 12A. A number above 999,999,999 isn't a plain number.
+  spells it, and 12a is 12A, but 12İ isn't 12I. A number above 999,999,999 isn't a plain number.
 - A lettered number is a plain number, perhaps one ordinary space, and one letter from A to Z in
   either case. Two spaces, a tab or a no-break space won't do. An address's first row decides.
 - 12A, 12 A and 012A are three addresses, with or without `--drop-letters`.

@@ -96,6 +96,13 @@ If a name is used in several towns, give the streets and the addresses a `locali
 segment's `street` may be blank, as for a ramp. It's then written whole, with no numbers, and no
 address is attached to it.
 
+**Names** of streets and localities match in all three files whatever their case, and however many
+spaces are between their words. I, İ, ı and i count as one letter, accents on Greek letters are
+ignored, the diaeresis too, and ’ counts as '. **Any other accent, other punctuation or a missing
+space makes a different name,** so Rue Emile isn't Rue Émile, and St John's Road and St.John's Road
+aren't St. John's Road. An address under such a name is an `unknown_street` exception, and a range
+on the street that was meant may still claim its number.
+
 **A gate** is where a house's drive meets the road, and two blank cells mean that there's none. It
 stands for its house: the segment, the side, the distance along, the setback, both limits and both
 errors are the gate's. But a gate that's 1 m or less from its street takes the side that the house

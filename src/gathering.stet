@@ -26,8 +26,32 @@ data StreetKey { locality: Text, street: Text? }
 type HouseKey = plain(Number) | other(Text)
 data FirstSeen { line: Int, index: Size }
 
-// Names are the same if they differ only in case, spacing or how an accent is encoded.
-pub fn name_key(name: Str) -> Text { unicode.name_key(unicode.words(name).list().join(" ")) }
+// Labels are the same if they differ only in case, spacing or how an accent is encoded.
+fn label_key(label: Str) -> Text { unicode.name_key(unicode.words(label).list().join(" ")) }
+
+// Names match as labels do, and also across what Turkish and Greek change in their capitals. So I,
+// İ, ı and i are one letter, and Greek letters have no accents. A curly apostrophe is a plain one.
+pub fn name_key(name: Str) -> Text {
+  folded = label_key(name)
+  if folded.is_ascii() { return folded }
+
+  var key = "", letter: Char = ' '
+  for char in unicode.nfd(folded).chars {
+    if unicode.category(char) is not :nonspacing_mark {
+      letter = if char == 'ı' { 'i' } else if char == '’' { '\'' } else { char }
+      key.push_char(letter)
+    } else if not is_ignored_accent(char, letter) {
+      key.push_char(char)
+    }
+  }
+
+  key
+}
+
+fn is_ignored_accent(accent: Char, letter: Char) -> Bool {
+  is_dot_above = accent == '\u{307}'
+  (letter == 'i' and is_dot_above) or unicode.script(letter) is :greek
+}
 
 // The keys are never none. They're optional so that a claim needn't show that `name_key` returns.
 fn street_key(locality: Str, street: Str) -> StreetKey? {
@@ -42,7 +66,7 @@ fn street_key(locality: Str, street: Str) -> StreetKey? {
 fn house_key(address: Address) -> HouseKey? {
   claim every number: Number { (result == :plain(number)) == (address.number == number) }
 
-  if address.number is some(number) { :plain(number) } else { :other(name_key(address.label)) }
+  if address.number is some(number) { :plain(number) } else { :other(label_key(address.label)) }
 }
 
 pub type Gatherer {
