@@ -159,6 +159,45 @@ test "two houses up a spur keep their own range" with scenarios {
   })
 }
 
+// Each piece's `start` and `end`, and the first and last numbers on its left.
+fn left_ranges() -> List<Text> {
+  rows_of("out/ranges.csv").map(row => row.split(',').list()[4..8].join(","))
+}
+
+test "a mistyped number doesn't stretch a range over thousands that don't exist" with scenarios {
+  var houses = "street,number,x,y\n"
+  for index, number in [1, 3, 90210, 7, 9] {
+    houses += "Mill Lane,{number},{1000 + 10 * index},1010\n"
+  }
+
+  with_tool(() => {
+    expect summary_of(short_lane, houses).has("nonexistent numbers 1")
+    expect left_ranges() == ["0,40,1,9"]
+    expect rows_of("out/exceptions.csv") == [",Mill Lane,90210,1020,1010,a,20,left,no_range"]
+  })
+}
+
+test "a range may claim 1,000 nonexistent numbers in a row, in its own pattern, but no more"
+    with scenarios {
+  (first, last, is_one_range) = each(
+    (1, 2003, true),
+    (1, 2005, false),
+    (2004, 2, true),
+    (2006, 2, false),
+    (1, 1002, true),
+    (1, 1004, false),
+  )
+  houses = "street,number,x,y\nMill Lane,{first},1010,1010\nMill Lane,{last},1030,1010\n"
+  with_tool(() => {
+    expect summary_of(short_lane, houses).has("exceptions 0")
+    if is_one_range {
+      expect left_ranges() == ["0,40,{first},{last}"]
+    } else {
+      expect left_ranges() == ["0,20,{first},{first}", "20,40,{last},{last}"]
+    }
+  })
+}
+
 test "a plain number is written without its leading zeros" with scenarios {
   lane = """
     id,street,geometry
