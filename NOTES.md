@@ -21,6 +21,7 @@ None.
     as without it.
 13. Without `--drop-letters`, every lettered address is an exception.
 14. A name in capitals is the same street or locality as in small letters.
+15. No range claims more than 1,000 nonexistent numbers in a row.
 
 ## Other rules
 - The routing system looks for an exception first, so a range may span an exception's number.

@@ -4,6 +4,7 @@ import ./fitting { Fitter }
 import ./frontage { Frontage }
 import ./gates { attach }
 import ./houses { House, houses_among, in_sequence_among }
+import ./numbering { Number, Range }
 import ./outcome { Allowed, Outcome, is_right_place, outcome_of }
 import ./registry { Address, Segment, Street }
 import ./routing { Piece, RangeTable, covers, is_placed }
@@ -52,6 +53,9 @@ pub fn condense(street: Street, allowed: Allowed, drops_letters: Bool = false) -
 
   // No stretch of a segment is lost from the network, or is in it twice.
   claim covers_each(result.ranges.pieces, street.segments)
+
+  // No range claims more than 1,000 nonexistent numbers in a row.
+  claim every piece in result.ranges.pieces { skips_few(piece, street.addresses) }
 
   // Dropping letters changes no range or cut. All it can do is put a lettered address in a range.
   claim identical(result.ranges, choose_ranges(street, fronts_of(street), allowed))
@@ -137,4 +141,21 @@ spec fn covers_each(pieces: [Piece], segments: [Segment]) -> Bool {
 
 spec fn is_on(piece: Piece, segments: [Segment]) -> Bool {
   piece.segment < segments.size and piece.is_part_of(segments[piece.segment].line)
+}
+
+spec fn skips_few(piece: Piece, addresses: [Address]) -> Bool {
+  has_real_numbers(piece.left, addresses) and has_real_numbers(piece.right, addresses)
+}
+
+// Of any 1,001 numbers in a row in the range's own pattern, an address has at least one.
+spec fn has_real_numbers(side: Range?, addresses: [Address]) -> Bool {
+  range = side else return true
+  span = if range.first % 2 == range.last % 2 { 2000 } else { 1000 }
+  every from: Number {
+    if range.has(from) and from + span <= range.high() {
+      any address in addresses {
+        address.number is some(real) and range.has(real) and from <= real <= from + span
+      }
+    }
+  }
 }
