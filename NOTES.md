@@ -81,5 +81,6 @@ None.
   either side of a run count as flats if they're within 5 m along the street.
 - Among other houses, such a run is spanned if they're evenly spaced around it, and that's better by
   the search's aims.
+- An exception's number is real, so it ends a stretch of nonexistent numbers in a range that has it.
 - 12 counts as nonexistent if there's only a 12A, even one that's in a range.
 - The summary's errors are of the addresses in ranges. Exceptions keep their own positions.

@@ -131,6 +131,10 @@ side has a `first` number at the start and a `last` at the end, so numbers that 
 larger one first. Its `pattern` is `odd`, `even` or `all`, which also follows from those two
 numbers, and `nonexistent` counts the numbers in it that no address has.
 
+A range claims at most 1,000 nonexistent numbers in a row, counted in its own pattern, even if that
+takes more rows. So 1 to 2003 may have just two houses, but 1 to 2005 may not, and a 90210 that was
+typed for 5 gets a row of its own.
+
 **exceptions.csv** has each address that no range serves, with its own position, and its segment and
 side where it has them. **Look here first,** since a range may span an exception's number. If the
 input has the gate columns, this file ends with them too, and its `x` and `y` are still the house's.

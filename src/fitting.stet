@@ -1,4 +1,5 @@
 // Chooses the range for one side of one stretch of a segment.
+import ./gaps { has_long_gap, largest_group, longest_gap }
 import ./geometry { Line }
 import ./houses { House, NumberSet, are_flats, longest_run }
 import ./numbering { Number, Range }
@@ -32,6 +33,7 @@ pub data Fit { range: Range?, cost: Cost }
 pub data Fitter {
   line: read Line,
   in_sequence: read NumberSet,  // the numbers of the whole street's houses, apart from strays
+  real: [Number],               // every plain number of the street, in order
   allowed: Allowed,
 }
 
@@ -59,11 +61,23 @@ fn for_each_candidate(houses: [House], visit: fn(Range)) {
     for last in reverse lasts { visit(Range { first, last }) }
   }
 
-  // These suit houses that are huddled together in no clear order.
-  if (numbers.min(), numbers.max()) is (some(low), some(high)) {
-    visit(Range { first: low, last: high })
-    visit(Range { first: high, last: low })
+  for_each_span(numbers, visit)
+
+  // No range reaches across a long gap, such as the one before a mistyped number.
+  (some(low), some(high)) = (numbers.min(), numbers.max()) else return
+  if high - low - numbers.size < longest_gap { return }
+  sorted = numbers.sorted()
+  for step in 1..=2 {
+    group = largest_group(sorted, step)
+    if group.size < numbers.size { for_each_span(group, visit) }
   }
+}
+
+// These suit houses that are huddled together in no clear order.
+fn for_each_span(numbers: [Number], visit: fn(Range)) {
+  (some(low), some(high)) = (numbers.min(), numbers.max()) else return
+  visit(Range { first: low, last: high })
+  visit(Range { first: high, last: low })
 }
 
 // No cut can take a misplaced run away from flats, so a range has to be able to end beyond it.
@@ -71,7 +85,7 @@ fn choices_among(end: [House]) -> Size {
   if end.all(house => are_flats(house.front, end[0].front)) { longest_run + 1 } else { end_choices }
 }
 
-// Returns none if the range leaves too many exceptions.
+// Returns none if the range leaves too many exceptions, or claims what it may not.
 fn Fitter.cost_of(
   self,
   range: Range,
@@ -100,5 +114,7 @@ fn Fitter.cost_of(
   // apart: each ends at such houses of its own, and of two that overlap, one has an end of the
   // other.
   if @in_sequence.count_in(range) > claimed_in_sequence { return none }
-  Cost { rows: exceptions, exceptions, nonexistent: range.size() - claimed, error }
+  nonexistent = range.size() - claimed
+  if nonexistent > longest_gap and has_long_gap(range, @real) { return none }
+  Cost { rows: exceptions, exceptions, nonexistent, error }
 }

@@ -2,6 +2,7 @@
 import ./dividing { divide }
 import ./fitting { Fitter }
 import ./frontage { Frontage }
+import ./gaps { has_long_gap, real_numbers_among }
 import ./gates { attach }
 import ./houses { House, houses_among, in_sequence_among }
 import ./numbering { Number, Range }
@@ -15,8 +16,8 @@ pub data Entry { address: Address, front: Frontage?, outcome: Outcome }
 // `entries` has the street's addresses, in the order they were read.
 pub data Plan { ranges: RangeTable, entries: List<Entry> }
 
-// The search for ranges only proposes. The table refuses an overlap, and each address is then
-// looked up as the routing system would, so a mistake in the search can't misdirect anyone.
+// The search for ranges only proposes. An overlap or a long gap is refused, and each address is
+// then looked up as the routing system would, so a mistake in the search can't misdirect anyone.
 pub fn condense(street: Street, allowed: Allowed, drops_letters: Bool = false) -> Plan {
   // Each address has exactly one outcome.
   claim result.entries.size == street.addresses.size
@@ -87,14 +88,21 @@ fn fronts_of(street: Street) -> List<Frontage?> {
 fn choose_ranges(street: Street, fronts: [Frontage?], allowed: Allowed) -> RangeTable {
   claim every piece in result.pieces { is_on(piece, street.segments) }
   claim covers_each(result.pieces, street.segments)
+  claim every piece in result.pieces { skips_few(piece, street.addresses) }
 
+  real = real_numbers_among(street.addresses)
   houses =
-    with_stray_runs(houses_among(street.addresses, fronts, allowed), street.segments, allowed)
+    with_stray_runs(houses_among(street.addresses, fronts, allowed), street.segments, real, allowed)
 
   var ranges = RangeTable.new()
-  proposed = propose_pieces(street.segments, houses, allowed)
+  proposed = propose_pieces(street.segments, houses, real, allowed)
   for index, piece in proposed {
     invariant identical(ranges.pieces, proposed[..index])
+    invariant every added in ranges.pieces { skips_few(added, street.addresses) }
+
+    if skips_many(piece.left, real) or skips_many(piece.right, real) {
+      panic("no range with a long gap is proposed")
+    }
 
     if not ranges.add(piece) { panic("no range claims an end of another") }
   }
@@ -102,7 +110,16 @@ fn choose_ranges(street: Street, fronts: [Frontage?], allowed: Allowed) -> Range
   ranges
 }
 
-fn propose_pieces(segments: [Segment], houses: [House], allowed: Allowed) -> List<Piece> {
+fn skips_many(side: Range?, real: [Number]) -> Bool {
+  side is some(range) and has_long_gap(range, real)
+}
+
+fn propose_pieces(
+  segments: [Segment],
+  houses: [House],
+  real: [Number],
+  allowed: Allowed,
+) -> List<Piece> {
   claim every piece in result { is_on(piece, segments) }
   claim covers_each(result, segments)
 
@@ -118,7 +135,7 @@ fn propose_pieces(segments: [Segment], houses: [House], allowed: Allowed) -> Lis
     invariant every piece in pieces { piece.segment < index }
     invariant covers_each(pieces, segments[..index])
 
-    fitter = Fitter { line: segment.line, in_sequence, allowed }
+    fitter = Fitter { line: segment.line, in_sequence, real, allowed }
     parts = divide(index, fitter, by_segment[index])
     prove identical(pieces_on(pieces + parts, index), parts)
     prove every earlier in 0..index {

@@ -244,6 +244,22 @@ test "a street takes a row for each even block, and a misplaced house only adds 
   expect condensed(junctions, houses, setback: 8000).size <= rows
 }
 
+test "a mistyped number adds few rows, and no range reaches out to it" (
+  blocks: List<Block>,
+  house: u8,
+  is_odd: Bool,
+) {
+  if blocks.is_empty() { return }
+  var (junctions, houses) = lay_out(blocks, none)
+  mistyped = 900_000 + Int(is_odd)
+  houses[Int(house) % houses.size].0 = mistyped
+  lines = condensed(junctions, houses)
+  expect lines.size <= min(blocks.size, 4) + 2
+  for cell in lines.flat_map(line => line.words().list()) {
+    expect not cell.contains("{mistyped}") or ["{mistyped}", "{mistyped}-{mistyped}"].has(cell)
+  }
+}
+
 test "within the setback limit, how far back the houses stand makes no difference" (
   blocks: List<Block>,
   misplaced: Misplaced?,
@@ -355,6 +371,20 @@ fn flats(first: Int, step: Int, count: Int, across: [Int]) -> List<Sample> {
   row(first, step, count, 15, 0, 8).map(((number, x, y)) => {
     (number, x, if across.has(number) { -y } else { y })
   })
+}
+
+test "an exception's number ends a gap, but not if it's outside the range's pattern" {
+  ends: List<Sample> = [(1, 5, 8), (3001, 15, 8)]
+  expect condensed([20], ends + [(1501, 10, 90)]) == ["1-3001 | none", "1501 far_from_street"]
+  expect condensed([20], ends + [(1500, 10, 90)])
+    == ["1-1 | none", "3001-3001 | none", "1500 far_from_street"]
+}
+
+test "of flats with a long gap in their numbers, the larger group has the range" {
+  step = each(1, 2)
+  (few, many) = each((1, 5001), (5001, 1))
+  lines = condensed([30], row(few, step, 10, 15, 0, 8) + row(many, step, 20, 15, 0, 8))
+  expect lines[0] == "{many}-{many + 19 * step} | none" and lines.size == 1 + 10
 }
 
 test "flats only give way to a run if that saves a row" {

@@ -8,7 +8,7 @@ import ./houses {
   House, NumberSet, are_flats, in_sequence_among, ends_even_row, is_out_of_sequence, is_even_row,
   longest_run,
 }
-import ./numbering { Pattern }
+import ./numbering { Number, Pattern }
 import ./outcome { Allowed }
 import ./registry { Segment }
 
@@ -34,6 +34,7 @@ data Trial {
   in_sequence: NumberSet,
   by_segment: List<List<Size>>,
   segments: [Segment],
+  real: [Number],
   allowed: Allowed,
 }
 
@@ -41,6 +42,7 @@ data Trial {
 pub fn with_stray_runs(
   take houses: List<House>,
   segments: [Segment],
+  real: [Number],
   allowed: Allowed,
 ) -> List<House> {
   // Those among flats have the most at stake, so they're decided first.
@@ -48,7 +50,7 @@ pub fn with_stray_runs(
     .flat_map(pattern => short_runs(houses, pattern, allowed))
     .sorted_by(run => not run.is_among_flats)
   if runs.is_empty() { return houses }
-  var trial = Trial.new(houses, runs, segments, allowed)
+  var trial = Trial.new(houses, runs, segments, real, allowed)
 
   // No cut parts flats, so they only get their range if it can span all of their runs at once.
   for index, run in runs { trial.set_spanned(index, run.is_among_flats) }
@@ -61,6 +63,7 @@ fn Trial.new(
   take houses: List<House>,
   take runs: List<Run>,
   segments: [Segment],
+  real: [Number],
   allowed: Allowed,
 ) -> Trial {
   var by_segment = List.filled(segments.size, List<Size>())
@@ -73,7 +76,7 @@ fn Trial.new(
 
   spanned_counts = houses.map(house => Int(house.is_stray))
   in_sequence = in_sequence_among(houses)
-  Trial { houses, runs, spanned_counts, in_sequence, by_segment, segments, allowed }
+  Trial { houses, runs, spanned_counts, in_sequence, by_segment, segments, real, allowed }
 }
 
 // Makes whichever of two changes is better, unless both would make things worse.
@@ -147,7 +150,8 @@ fn Trial.cost_near(self, run: Run, segments: Set<Size>) -> Cost {
   var total = Cost {}
   for segment in segments {
     houses = @houses_near(run, segment).sorted_by(house => house.front.along)
-    fitter = Fitter { line: @segments[segment].line, in_sequence: @in_sequence, allowed: @allowed }
+    line = @segments[segment].line
+    fitter = Fitter { line, in_sequence: @in_sequence, real: @real, allowed: @allowed }
     total = total.plus(cost_of_dividing(fitter, houses))
   }
 

@@ -1,0 +1,25 @@
+// A number that's close to a multiple of 1,000, so that many gaps are close to the limit.
+data NearLimit { thousands: Few, units: Few }
+
+type Few = Int where 0 <= it <= 5
+
+fn NearLimit.number(self) -> Number { 1000 * @thousands + @units }
+
+test "a gap is long just when it has over 1,000 of the range's numbers" (
+  first: NearLimit,
+  last: NearLimit,
+  others: List<NearLimit>,
+) {
+  range = Range { first: first.number(), last: last.number() }
+  real = Set.of(others.map(other => other.number()) + [range.first, range.last])
+  var in_a_row = 0, most = 0
+  for number in range.low()..=range.high() {
+    if range.has(number) {
+      in_a_row = if real.has(number) { 0 } else { in_a_row + 1 }
+    }
+
+    most = max(most, in_a_row)
+  }
+
+  expect has_long_gap(range, real.keys().sorted()) == (most > 1000)
+}
