@@ -164,6 +164,41 @@ fn left_ranges() -> List<Text> {
   rows_of("out/ranges.csv").map(row => row.split(',').list()[4..8].join(","))
 }
 
+// Ten floors, with flats from 101 up. Door d is at `x + spacing * d`, unless it's given a place.
+fn floors_of(doors: Int, x: Int, spacing: Int, misplaced: [(Int, Str)] = []) -> Text {
+  var text = "street,number,x,y\n"
+  for floor in 1..=10 {
+    for door in 1..=doors {
+      number = 100 * floor + door
+      own = "{x + spacing * door},1010"
+      text += "Mill Lane,{number},{misplaced.first_where(flat => flat.0 == number)?.1 else own}\n"
+    }
+  }
+
+  text
+}
+
+test "a building from 101 to 1005 keeps its even flats, for one more row" with scenarios {
+  with_tool(() => {
+    expect summary_of(short_lane, floors_of(5, 1011, 3))
+      .has("position error mean 15.7 m, 95% within 25.0 m, largest 27.9 m")
+    expect left_ranges() == ["0,40,101,1004"]
+    expect rows_of("out/exceptions.csv") == [",Mill Lane,1005,1026,1010,a,26,left,no_range"]
+  })
+}
+
+test "the flats 1 to 99 take one more row when they're scattered over a metre" with scenarios {
+  var flats = "street,number,x,y\n"
+  for number in 1..=99 {
+    flats += "Mill Lane,{number},1020.{(37 * number % 100).zero_pad(2)},1010\n"
+  }
+
+  with_tool(() => {
+    summary = summary_of(short_lane, flats)
+    expect summary.has("exceptions 1") and summary.has("pieces in all 1")
+  })
+}
+
 test "a mistyped number doesn't stretch a range over thousands that don't exist" with scenarios {
   var houses = "street,number,x,y\n"
   for index, number in [1, 3, 90210, 7, 9] {
