@@ -30,7 +30,7 @@ None.
 - It places a range's numbers evenly from end to end, and a lone number halfway.
 - It takes the pattern from a range's two ends: two odd ends mean odd numbers, two even ends mean
   even numbers, and one of each means every number. So a side numbered 1, 2, 3, 4, 5 takes one more
-  row, since 1 to 5 would mean 1, 3, 5.
+  row, since 1 to 5 would mean 1, 3, 5. So does a building from 101 to 1005.
 - With no setback limit, one allowed distance is measured to the house itself, or to its gate.
 - With a setback limit, `--max-error` only holds along the street. A house beyond the end of its
   street is set back by its distance from that end. Exactly at either limit is within it.

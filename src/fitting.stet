@@ -76,6 +76,17 @@ fn for_each_candidate(houses: [House], visit: fn(Range)) {
 // These suit houses that are huddled together in no clear order.
 fn for_each_span(numbers: [Number], visit: fn(Range)) {
   (some(low), some(high)) = (numbers.min(), numbers.max()) else return
+  visit_both_ways(low, high, visit)
+
+  // Two odd ends would leave out the even numbers, so one of them may have to give way.
+  if low % 2 != high % 2 { return }
+  others = numbers.filter(number => number % 2 != low % 2)
+  (some(other_low), some(other_high)) = (others.min(), others.max()) else return
+  visit_both_ways(low, other_high, visit)
+  visit_both_ways(other_low, high, visit)
+}
+
+fn visit_both_ways(low: Number, high: Number, visit: fn(Range)) {
   visit(Range { first: low, last: high })
   visit(Range { first: high, last: low })
 }

@@ -182,7 +182,7 @@ test "a building from 101 to 1005 keeps its even flats, for one more row" with s
   with_tool(() => {
     expect summary_of(short_lane, floors_of(5, 1011, 3))
       .has("position error mean 15.7 m, 95% within 25.0 m, largest 27.9 m")
-    expect left_ranges() == ["0,40,101,1004"]
+    expect left_ranges() == ["0,40,1004,101"]
     expect rows_of("out/exceptions.csv") == [",Mill Lane,1005,1026,1010,a,26,left,no_range"]
   })
 }
