@@ -3,7 +3,6 @@
 import random
 import ./geometry { Point }
 import ./numbering { Number }
-import ./outcome { Allowed }
 import ./plan { condense }
 import ./registry { Address, Street }
 import ./samples { segment }
@@ -70,7 +69,7 @@ fn Building.has_odd_one_out(self) -> Bool {
 }
 
 // The pieces and exceptions of a street of one segment, whose length is in metres.
-fn rows_for(length: Int, addresses: [Address]) -> Int {
+fn rows_of(length: Int, addresses: [Address]) -> Int {
   segments = [segment([(0, 0), (length, 0)])]
   street = Street { locality: "", name: "Mill Lane", segments, addresses }
   plan = condense(street, Allowed { error: max_error })
@@ -81,11 +80,25 @@ test "a building on a short street takes one row, and one more if its ends are a
   drawn: Building,
 ) {
   building = Building { ..drawn, setback: 10_000, width: drawn.width * 3 / 4 }
-  expect rows_for(40, building.flats(1000)) == 1 + Int(building.has_odd_one_out())
+  expect rows_of(40, building.flats(1000)) == 1 + Int(building.has_odd_one_out())
 }
 
 test "a building on a long street takes three pieces, and one more row if its ends are alike" (
   building: Building,
 ) {
-  expect rows_for(400, building.flats(180_000)) == 3 + Int(building.has_odd_one_out())
+  expect rows_of(400, building.flats(180_000)) == 3 + Int(building.has_odd_one_out())
+}
+
+test "flats that are scattered over more gaps than the search's window keep their range" {
+  building = Building {
+    floors: 7,
+    doors: 9,
+    numbering: :consecutive,
+    layout: :scattered,
+    setback: 2000,
+    width: 85,
+    seed: 0,
+  }
+
+  expect rows_of(400, building.flats(180_000)) == 4
 }

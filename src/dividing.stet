@@ -3,7 +3,7 @@
 // The routing system stores both sides of a piece in one row, so a cut goes through both. This is a
 // shortest-path search over the places to cut, for the lowest `Cost`.
 import ./fitting { Cost, Fitter }
-import ./houses { House }
+import ./houses { House, widest_building }
 import ./numbering { Range }
 import ./routing { Piece, covers }
 
@@ -14,8 +14,9 @@ const clearance = 100.0
 // begins. That allows pieces of any length, without trying every pair of cuts on a long segment.
 const window = 32
 
-// A place to cut, and how many houses on each side come before it.
-data Cut { along: F64, left: Size, right: Size }
+// A place to cut, and how many houses on each side come before it. `gap` is the distance between
+// the houses around it.
+data Cut { along: F64, gap: F64, needs_care: Bool, left: Size, right: Size }
 
 // The best way found to reach a cut. Its last piece begins at the cut `start`.
 data Step { start: Size, left: Range?, right: Range?, total: Cost }
@@ -64,29 +65,46 @@ fn possible_cuts(houses: [House], sides: Sides, length: F64, allowed: F64) -> Li
 
   narrow = 4.0 * clearance
   wide = max(allowed / 2.0, narrow)
-  var places = List<F64>()
+  var cuts: List<Cut> = [Cut { along: 0.0, gap: length, needs_care: false, left: 0, right: 0 }]
   for index, house in houses {
     along = house.front.along
     is_first = index == 0
     is_last = index == houses.size - 1
     gap_before = along - if is_first { 0.0 } else { houses[index - 1].front.along }
     gap_after = if is_last { length - along } else { houses[index + 1].front.along - along }
-    if gap_before > wide or (is_first and gap_before > narrow) { places.push(along - clearance) }
-    if gap_after > wide or (is_last and gap_after > narrow) { places.push(along + clearance) }
-    if gap_after > narrow and not is_last { places.push(along + gap_after / 2.0) }
+    if gap_before > wide or (is_first and gap_before > narrow) {
+      cuts.push(sides.cut_at(along - clearance, gap_before, house))
+    }
+
+    if gap_after > wide or (is_last and gap_after > narrow) {
+      cuts.push(sides.cut_at(along + clearance, gap_after, house))
+    }
+
+    if gap_after > narrow and not is_last {
+      cuts.push(sides.cut_at(along + gap_after / 2.0, gap_after, house))
+    }
   }
 
-  var cuts: List<Cut> = [Cut { along: 0.0, left: 0, right: 0 }]
-  for along in places {
-    cuts.push(Cut {
-      along,
-      left: sides.left.partition_point(house => house.front.along < along),
-      right: sides.right.partition_point(house => house.front.along < along),
-    })
-  }
+  needs_care = houses.last()?.needs_care == true
+  cuts.push(Cut {
+    along: length,
+    gap: length,
+    needs_care,
+    left: sides.left.size,
+    right: sides.right.size,
+  })
 
-  cuts.push(Cut { along: length, left: sides.left.size, right: sides.right.size })
   cuts
+}
+
+fn Sides.cut_at(self, along: F64, gap: F64, beside: House) -> Cut {
+  Cut {
+    along,
+    gap,
+    needs_care: beside.needs_care,
+    left: @left.partition_point(house => house.front.along < along),
+    right: @right.partition_point(house => house.front.along < along),
+  }
 }
 
 // Returns a step for each cut.
@@ -94,7 +112,7 @@ fn search(fitter: Fitter, sides: Sides, cuts: [Cut]) -> List<Step> {
   var steps: List<Step> = [Step { start: 0, left: none, right: none, total: Cost {} }]
   for end in 1..cuts.size {
     var best: Step? = none
-    for start in starts_to_try(steps, end == cuts.size - 1) {
+    for start in starts_to_try(steps, cuts) {
       (from, to, before) = (cuts[start], cuts[end], steps[start].total)
       spare = if best is some(step) { step.total.rows - before.rows - 1 } else { Int.max_value() }
       left = fitter.fit(sides.left[from.left..to.left], from.along, to.along, spare) else continue
@@ -116,8 +134,9 @@ fn search(fitter: Fitter, sides: Sides, cuts: [Cut]) -> List<Step> {
   steps
 }
 
-// The latest come first. Their pieces are short and quick to fit, and set a limit for the rest.
-fn starts_to_try(steps: [Step], is_last: Bool) -> List<Size> {
+// For the next cut that has no step. The latest come first. Their pieces are short and quick to
+// fit, and set a limit for the rest.
+fn starts_to_try(steps: [Step], cuts: [Cut]) -> List<Size> {
   var starts = List<Size>()
   recent = max(steps.size - window, 0)
   for index in reverse recent..steps.size { starts.push(index) }
@@ -125,7 +144,23 @@ fn starts_to_try(steps: [Step], is_last: Bool) -> List<Size> {
     if step.start < recent { starts.push_unique(step.start) }
   }
 
-  if is_last { starts.push_unique(0) }
+  end = cuts[steps.size]
+  if end.needs_care {
+    for start in building_starts(cuts[..recent], end) { starts.push_unique(start) }
+  }
+
+  if steps.size == cuts.size - 1 { starts.push_unique(0) }
+  starts
+}
+
+// Flats in no clear order can fill the window with cuts that no range ends at, so nothing in it
+// leads back to where their building begins. That's likely to be in one of the widest gaps.
+fn building_starts(earlier: [Cut], end: Cut) -> List<Size> {
+  too_early = earlier.partition_point(cut => cut.along < end.along - widest_building)
+  var starts = List<Size>()
+  for index in reverse max(too_early - 1, 0)..earlier.size { starts.push(index) }
+  starts.sort_by(index => -earlier[index].gap)
+  starts.truncate(window)
   starts
 }
 

@@ -17,7 +17,7 @@ pub fn real_numbers_among(addresses: [Address]) -> List<Number> {
 
 // `real` is in order.
 pub fn has_long_gap(range: Range, real: [Number]) -> Bool {
-  claim result or is_filled_below(range.high() + 1, range, real)
+  claim result or is_filled(range, real)
 
   step = if range.pattern() is :all { 1 } else { 2 }
   var unseen: Int = range.low()  // the range's first number after the real ones so far
@@ -29,6 +29,11 @@ pub fn has_long_gap(range: Range, real: [Number]) -> Bool {
   }
 
   unseen + longest_gap * step <= range.high()
+}
+
+pub spec fn is_filled(side: Range?, real: [Number]) -> Bool {
+  range = side else return true
+  is_filled_below(range.high() + 1, range, real)
 }
 
 // Wherever 1,001 of the range's numbers in a row begin below `end`, one of them is real.

@@ -11,10 +11,19 @@ pub const longest_run = 3
 // Numbers that are within this many millimetres along the street are taken to be flats.
 const flat_spread = 5000.0
 
+// In millimetres along the street. It's how far a second, more careful search looks around a flat.
+pub const widest_building = 100_000.0
+
 // A stray is out of sequence. A range may span its number from elsewhere, and may not end at it.
 // Every other house may only be claimed by a range on its own piece and side. `position` is its
 // gate's, if it has one.
-pub data House { number: Number, position: Point, front: Frontage, is_stray: Bool = false }
+pub data House {
+  number: Number,
+  position: Point,
+  front: Frontage,
+  is_stray: Bool = false,
+  needs_care: Bool = false,  // it's near flats that lost their range, so the search tries more here
+}
 
 // Returns them in order of number. The rest are exceptions, whatever the ranges are.
 pub fn houses_among(addresses: [Address], fronts: [Frontage?], allowed: Allowed) -> List<House> {
@@ -28,8 +37,12 @@ pub fn houses_among(addresses: [Address], fronts: [Frontage?], allowed: Allowed)
   }
 
   houses.sort_by_int(house => house.number)
-  for parity in 0..2 { mark_strays(edit houses, parity, allowed) }
   houses
+}
+
+// `houses` are in order of number.
+pub fn mark_lone_strays(edit houses: [House], allowed: Allowed) {
+  for parity in 0..2 { mark_strays(edit houses, parity, allowed) }
 }
 
 // Follows the odd or the even numbers up the street, and compares each with those on either side.
@@ -89,7 +102,7 @@ pub fn are_flats(one: Frontage, other: Frontage) -> Bool {
   is_same_block_face(one, other) and (one.along - other.along).abs() <= flat_spread
 }
 
-fn is_same_block_face(one: Frontage, other: Frontage) -> Bool {
+pub fn is_same_block_face(one: Frontage, other: Frontage) -> Bool {
   one.segment == other.segment and one.side == other.side
 }
 

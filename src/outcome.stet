@@ -95,7 +95,7 @@ pub fn outcome_of(
 }
 
 // What becomes of a house that's looked up by that number.
-fn outcome_at(
+pub fn outcome_at(
   number: Number,
   house: Point,
   own: Frontage,

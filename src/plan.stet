@@ -1,15 +1,16 @@
 // Condenses one street.
+import ./buildings { lost_flats, rows_for, with_care_near }
 import ./dividing { divide }
 import ./fitting { Fitter }
 import ./frontage { Frontage }
-import ./gaps { has_long_gap, real_numbers_among }
+import ./gaps { has_long_gap, is_filled, real_numbers_among }
 import ./gates { attach }
 import ./houses { House, houses_among, in_sequence_among }
 import ./numbering { Number, Range }
 import ./outcome { Allowed, Outcome, is_right_place, outcome_of }
 import ./registry { Address, Segment, Street }
 import ./routing { Piece, RangeTable, covers, is_placed }
-import ./runs { with_stray_runs }
+import ./runs { with_strays }
 
 pub data Entry { address: Address, front: Frontage?, outcome: Outcome }
 
@@ -85,20 +86,43 @@ fn fronts_of(street: Street) -> List<Frontage?> {
   street.addresses.map(address => attach(address, street.segments))
 }
 
+// A street on which flats lose their range is searched a second time, with more care around them.
 fn choose_ranges(street: Street, fronts: [Frontage?], allowed: Allowed) -> RangeTable {
   claim every piece in result.pieces { is_on(piece, street.segments) }
   claim covers_each(result.pieces, street.segments)
   claim every piece in result.pieces { skips_few(piece, street.addresses) }
 
   real = real_numbers_among(street.addresses)
-  houses =
-    with_stray_runs(houses_among(street.addresses, fronts, allowed), street.segments, real, allowed)
+  houses = houses_among(street.addresses, fronts, allowed)
+  marked = with_strays(houses, street.segments, real, allowed)
+  first = ranges_for(street.segments, marked, real, allowed)
+  lost = lost_flats(marked, first, allowed)
+  if lost.is_empty() { return first }
+
+  again = with_strays(with_care_near(lost, houses), street.segments, real, allowed)
+  second = ranges_for(street.segments, again, real, allowed)
+  if rows_for(houses, second, allowed) < rows_for(houses, first, allowed) { second } else { first }
+}
+
+fn ranges_for(
+  segments: [Segment],
+  houses: [House],
+  real: [Number],
+  allowed: Allowed,
+) -> RangeTable {
+  claim every piece in result.pieces { is_on(piece, segments) }
+  claim covers_each(result.pieces, segments)
+  claim every piece in result.pieces {
+    is_filled(piece.left, real) and is_filled(piece.right, real)
+  }
 
   var ranges = RangeTable.new()
-  proposed = propose_pieces(street.segments, houses, real, allowed)
+  proposed = propose_pieces(segments, houses, real, allowed)
   for index, piece in proposed {
     invariant identical(ranges.pieces, proposed[..index])
-    invariant every added in ranges.pieces { skips_few(added, street.addresses) }
+    invariant every added in ranges.pieces {
+      is_filled(added.left, real) and is_filled(added.right, real)
+    }
 
     if skips_many(piece.left, real) or skips_many(piece.right, real) {
       panic("no range with a long gap is proposed")

@@ -6,7 +6,7 @@ import ./dividing { cost_of_dividing }
 import ./fitting { Cost, Fitter }
 import ./houses {
   House, NumberSet, are_flats, in_sequence_among, ends_even_row, is_out_of_sequence, is_even_row,
-  longest_run,
+  longest_run, mark_lone_strays,
 }
 import ./numbering { Number, Pattern }
 import ./outcome { Allowed }
@@ -39,12 +39,14 @@ data Trial {
 }
 
 // `houses` are in order of number.
-pub fn with_stray_runs(
+pub fn with_strays(
   take houses: List<House>,
   segments: [Segment],
   real: [Number],
   allowed: Allowed,
 ) -> List<House> {
+  mark_lone_strays(edit houses, allowed)
+
   // Those among flats have the most at stake, so they're decided first.
   runs = [Pattern.odd, :even, :all]
     .flat_map(pattern => short_runs(houses, pattern, allowed))

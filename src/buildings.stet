@@ -1,0 +1,80 @@
+// Finds the buildings whose flats have lost their range, and readies them for a second search.
+//
+// One range has to serve all of a building's flats, since no cut can part their numbers. So where a
+// row of houses would take one more piece, a building can take an exception for every other flat.
+import ./frontage { Frontage }
+import ./houses { House, are_flats, is_same_block_face, widest_building }
+import ./outcome { Allowed, Outcome, outcome_at }
+import ./routing { RangeTable }
+
+// A flat has another at its own place within this many numbers, such as the one on the next floor.
+const nearby_numbers = 32
+
+// The pieces, and the exceptions among the houses.
+pub fn rows_for(houses: [House], ranges: RangeTable, allowed: Allowed) -> Int {
+  ranges.pieces.size + houses.count(house => outcome_for(house, ranges, allowed) is :exception(_))
+}
+
+fn outcome_for(house: House, ranges: RangeTable, allowed: Allowed) -> Outcome {
+  outcome_at(house.number, house.position, house.front, ranges, allowed)
+}
+
+// Where flats are exceptions, or are parted by a cut. `houses` are in order of number.
+pub fn lost_flats(houses: [House], ranges: RangeTable, allowed: Allowed) -> List<Frontage> {
+  var lost = List<Frontage>(), last_served: (Frontage, Size)? = none
+  for flat in flats_among(houses) {
+    :in_range(stop) = outcome_for(flat, ranges, allowed) else {
+      lost.push(flat.front)
+      continue
+    }
+
+    if last_served is some((front, piece))
+        and piece != stop.piece
+        and are_flats(front, flat.front) {
+      lost.push(flat.front)
+    }
+
+    last_served = (flat.front, stop.piece)
+  }
+
+  // One alone is usual, since a building with two odd ends has to leave one out.
+  var together = List<Frontage>()
+  for index in 1..lost.size {
+    (one, next) = (lost[index - 1], lost[index])
+    if is_same_block_face(one, next) and next.along - one.along <= widest_building {
+      together.extend([one, next])
+    }
+  }
+
+  together
+}
+
+// Returns them in order along each side of each segment, and without strays.
+fn flats_among(houses: [House]) -> List<House> {
+  var flats = List<House>()
+  for index, house in houses {
+    before = houses[..index].last_items(nearby_numbers)
+    after = houses[index + 1..].first_items(nearby_numbers)
+    if not house.is_stray
+        and (has_flat_at(house.front, before) or has_flat_at(house.front, after)) {
+      flats.push(house)
+    }
+  }
+
+  flats.sort_by(flat => (flat.front.segment, flat.front.side == :left, flat.front.along))
+  flats
+}
+
+fn has_flat_at(place: Frontage, houses: [House]) -> Bool {
+  houses.any(house => are_flats(house.front, place))
+}
+
+pub fn with_care_near(lost: [Frontage], take houses: List<House>) -> List<House> {
+  by_segment = lost.group_by(flat => flat.segment)
+  for edit house in houses {
+    flats = by_segment.get(house.front.segment) else continue
+    house.needs_care = flats.any(flat => (flat.along - house.front.along).abs() <= widest_building)
+  }
+
+  houses
+}
