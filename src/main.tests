@@ -199,6 +199,44 @@ test "the flats 1 to 99 take one more row when they're scattered over a metre" w
   })
 }
 
+const long_lane = "id,street,geometry\na,Mill Lane,\"LINESTRING (1000 1000, 1400 1000)\"\n"
+
+test "a building that's numbered by floor keeps its range when 702 is far along the street"
+    with scenarios {
+  with_tool(() => {
+    expect summary_of(long_lane, floors_of(6, 1185, 5, [(702, "1350,1010")]))
+      .has("position error mean 14.6 m, 95% within 24.3 m, largest 26.9 m")
+    expect left_ranges() == ["0,189.9,,", "189.9,215.1,101,1006", "215.1,400,,"]
+    expect rows_of("out/exceptions.csv") == [",Mill Lane,702,1350,1010,a,350,left,wrong_place"]
+  })
+}
+
+test "a range isn't stretched from its flats to a near mistake that's next to a far one"
+    with scenarios {
+  flats = flats_except([(49, "1320,1010"), (51, "1240,1010")]).replace("1020,1010", "1200,1010")
+  with_tool(() => {
+    expect summary_of(long_lane, flats)
+      .has("position error mean 10.6 m, 95% within 10.0 m, largest 41.2 m")
+    expect left_ranges() == ["0,199.9,,", "199.9,200.1,1,99", "200.1,400,,"]
+    expect rows_of("out/exceptions.csv") == [",Mill Lane,49,1320,1010,a,320,left,wrong_place"]
+  })
+}
+
+test "flats that stand well back keep their range when one is a little way along the street"
+    with scenarios {
+  var flats = "street,number,x,y\n"
+  for number in 1..=100 {
+    flats += "Mill Lane,{number},{if number == 50 { 1245 } else { 1200 }},1040\n"
+  }
+
+  with_tool(() => {
+    expect summary_of(long_lane, flats)
+      .has("position error mean 40.0 m, 95% within 40.0 m, largest 40.0 m")
+    expect left_ranges() == ["0,199.9,,", "199.9,200.1,1,100", "200.1,400,,"]
+    expect rows_of("out/exceptions.csv") == [",Mill Lane,50,1245,1040,a,245,left,wrong_place"]
+  })
+}
+
 test "a mistyped number doesn't stretch a range over thousands that don't exist" with scenarios {
   var houses = "street,number,x,y\n"
   for index, number in [1, 3, 90210, 7, 9] {
