@@ -21,7 +21,8 @@ None.
     as without it.
 13. Without `--drop-letters`, every lettered address is an exception.
 14. A name in capitals is the same street or locality as in small letters.
-15. No range claims more than 1,000 nonexistent numbers in a row.
+15. A misplaced flat, or two or three in a row, doesn't cost the rest of its building their range.
+16. No range claims more than 1,000 nonexistent numbers in a row.
 
 ## Other rules
 - The routing system looks for an exception first, so a range may span an exception's number.

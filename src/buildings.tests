@@ -68,10 +68,14 @@ fn Building.has_odd_one_out(self) -> Bool {
   }
 }
 
-// The pieces and exceptions of a street of one segment, whose length is in metres.
-fn rows_of(length: Int, addresses: [Address]) -> Int {
-  segments = [segment([(0, 0), (length, 0)])]
-  street = Street { locality: "", name: "Mill Lane", segments, addresses }
+// The pieces and exceptions of a street whose segments end at those many metres.
+fn rows_of(junctions: [Int], addresses: [Address]) -> Int {
+  var street = Street { locality: "", name: "Mill Lane", addresses }, start = 0
+  for end in junctions {
+    street.segments.push(segment([(start, 0), (end, 0)]))
+    start = end
+  }
+
   plan = condense(street, Allowed { error: max_error })
   plan.ranges.pieces.size + plan.entries.count(entry => entry.outcome is :exception(_))
 }
@@ -80,13 +84,13 @@ test "a building on a short street takes one row, and one more if its ends are a
   drawn: Building,
 ) {
   building = Building { ..drawn, setback: 10_000, width: drawn.width * 3 / 4 }
-  expect rows_of(40, building.flats(1000)) == 1 + Int(building.has_odd_one_out())
+  expect rows_of([40], building.flats(1000)) == 1 + Int(building.has_odd_one_out())
 }
 
 test "a building on a long street takes three pieces, and one more row if its ends are alike" (
   building: Building,
 ) {
-  expect rows_of(400, building.flats(180_000)) == 3 + Int(building.has_odd_one_out())
+  expect rows_of([400], building.flats(180_000)) == 3 + Int(building.has_odd_one_out())
 }
 
 test "flats that are scattered over more gaps than the search's window keep their range" {
@@ -100,5 +104,98 @@ test "flats that are scattered over more gaps than the search's window keep thei
     seed: 0,
   }
 
-  expect rows_of(400, building.flats(180_000)) == 4
+  expect rows_of([400], building.flats(180_000)) == 4
+}
+
+// Where a flat is misplaced to: how far from where it belongs, which way, and how far back.
+data Slip { distance: Distance, share: Percent, is_forward: Bool, kerb: Kerb }
+
+table Distance | most: Int {
+  near         | 12_000
+  within_limit | 60_000
+  far          | 300_000
+}
+
+type Kerb = as_far_back | roadside | across | out_of_reach
+
+// One to three flats in a row, or every other one, that are misplaced. The first is `inset` from
+// one end of the numbers, so that small values try the ends.
+data Mishap {
+  inset: u8,
+  is_from_top: Bool,
+  is_alternate: Bool,
+  first: Slip,
+  second: Slip?,
+  third: Slip?,
+}
+
+// Returns how many flats it moved.
+fn Mishap.misplace(self, edit flats: [Address]) -> Int {
+  slips = [some(@first), @second, @third].filter_map(slip => slip)
+  step = 1 + Int(@is_alternate)
+  inset = Int(@inset) % (flats.size - (slips.size - 1) * step)
+  for count, slip in slips {
+    index = inset + count * step
+    edit place = flats[if @is_from_top { flats.size - 1 - index } else { index }].position
+    x = place.x + slip.distance.most * slip.share / if slip.is_forward { 100 } else { -100 }
+    y = match slip.kerb {
+      :as_far_back => place.y
+      :roadside => 5000
+      :across => -place.y
+      :out_of_reach => 200_000
+    }
+
+    place = Point { x, y }
+  }
+
+  slips.size
+}
+
+test "up to three misplaced flats in a row cost their building at most two rows each" (
+  building: Building,
+  mishap: Mishap,
+) {
+  var flats = building.flats(180_000)
+  misplaced = mishap.misplace(edit flats)
+  expect rows_of([400, 500], flats) <= 4 + Int(building.has_odd_one_out()) + 2 * misplaced
+}
+
+test "flats that are entered at the next building don't cost either one its range" (
+  own: Building,
+  next: Building,
+  inset: u8,
+  is_from_top: Bool,
+) {
+  misplaced = each(1..=3)
+  var flats = own.flats(180_000)
+  others = next.flats(400_000).map(other => {
+    flat((other.number else panic("it's plain")) + 1300, other.position.x, other.position.y)
+  })
+
+  start = Int(inset) % (flats.size - misplaced + 1)
+  for index in start..start + misplaced {
+    flats[if is_from_top { flats.size - 1 - index } else { index }].position =
+      others[index % others.size].position
+  }
+
+  sound_rows = 5 + Int(own.has_odd_one_out()) + Int(next.has_odd_one_out())
+  expect rows_of([600], flats + others) <= sound_rows + 2 * misplaced
+}
+
+test "among houses too, any one flat costs two rows at most, wherever it's misplaced to" {
+  var addresses = List<Address>()
+  for index in 0..10 {
+    addresses.push(flat(91 + index, 30_000 + 15_000 * index, 10_000))
+    addresses.push(flat(405 + index, 210_000 + 15_000 * index, 10_000))
+  }
+
+  for floor in 1..=4 {
+    for door in 1..=4 {
+      addresses.push(flat(100 * floor + door, 176_000 + 4000 * door, 45_000))
+    }
+  }
+
+  sound_rows = rows_of([400], addresses)
+  addresses[each(20..36)].position = Point { x: 20_000 * each(1..20), y: each(45_000, -45_000) }
+  expect rows_of([400], addresses) <= sound_rows + 2
 }
