@@ -79,7 +79,8 @@ None.
   then the fewest nonexistent numbers, and then the smallest error along the street.
 - A house is a flat if one of the 32 numbers before or after it is within 5 m along its side of the
   street. Where two flats within 100 m lose their range, the street is searched again with more
-  care, and the result is kept only if it takes fewer rows.
+  care, and the result is kept only if it takes fewer rows. Misplaced flats have no say in that
+  search, so one that's in a range may be beyond the end of its piece.
 - Flats at one point are never parted by a cut. Their range spans two or three misplaced numbers in
   a row, which become exceptions, unless a range of their own takes fewer rows. The numbers on
   either side of a run count as flats if they're within 5 m along the street.

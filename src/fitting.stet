@@ -35,6 +35,7 @@ pub data Fitter {
   in_sequence: read NumberSet,  // the numbers of the whole street's houses, apart from strays
   real: [Number],               // every plain number of the street, in order
   allowed: Allowed,
+  may_overlap: Bool = false,  // for a trial, whose ranges are never written
 }
 
 // `houses` are those on one side between `start` and `end`, in order along the street. The range's
@@ -105,6 +106,12 @@ fn Fitter.cost_of(
   end: F64,
   max_exceptions: Int,
 ) -> Cost? {
+  // Among flats in no clear order, most candidates can be refused without placing any number.
+  if houses[0].needs_care
+      and @in_sequence.count_in(range) - houses.size > min(@max_elsewhere(houses), max_exceptions) {
+    return none
+  }
+
   var claimed = 0, claimed_in_sequence = 0, exceptions = 0, error = 0
   for house in houses {
     if range.has(house.number) {
@@ -123,9 +130,16 @@ fn Fitter.cost_of(
 
   // A range may not claim a house that's in sequence somewhere else. That keeps a street's ranges
   // apart: each ends at such houses of its own, and of two that overlap, one has an end of the
-  // other.
-  if @in_sequence.count_in(range) > claimed_in_sequence { return none }
+  // other. In a trial it may claim a few, for an exception each.
+  elsewhere = @in_sequence.count_in(range) - claimed_in_sequence
+  exceptions += elsewhere
+  if elsewhere > @max_elsewhere(houses) or exceptions > max_exceptions { return none }
+
   nonexistent = range.size() - claimed
   if nonexistent > longest_gap and has_long_gap(range, @real) { return none }
   Cost { rows: exceptions, exceptions, nonexistent, error }
+}
+
+fn Fitter.max_elsewhere(self, houses: [House]) -> Int {
+  if @may_overlap { max(longest_run, houses.size / 3) } else { 0 }
 }

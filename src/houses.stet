@@ -9,7 +9,7 @@ import ./registry { Address }
 pub const longest_run = 3
 
 // Numbers that are within this many millimetres along the street are taken to be flats.
-const flat_spread = 5000.0
+pub const flat_spread = 5000.0
 
 // In millimetres along the street. It's how far a second, more careful search looks around a flat.
 pub const widest_building = 100_000.0

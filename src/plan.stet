@@ -6,6 +6,7 @@ import ./frontage { Frontage }
 import ./gaps { has_long_gap, is_filled, real_numbers_among }
 import ./gates { attach }
 import ./houses { House, houses_among, in_sequence_among }
+import ./misplaced { without_misplaced }
 import ./numbering { Number, Range }
 import ./outcome { Allowed, Outcome, is_right_place, outcome_of }
 import ./registry { Address, Segment, Street }
@@ -86,7 +87,8 @@ fn fronts_of(street: Street) -> List<Frontage?> {
   street.addresses.map(address => attach(address, street.segments))
 }
 
-// A street on which flats lose their range is searched a second time, with more care around them.
+// A street on which flats lose their range is searched a second time, with more care around them
+// and without any that are misplaced.
 fn choose_ranges(street: Street, fronts: [Frontage?], allowed: Allowed) -> RangeTable {
   claim every piece in result.pieces { is_on(piece, street.segments) }
   claim covers_each(result.pieces, street.segments)
@@ -99,7 +101,8 @@ fn choose_ranges(street: Street, fronts: [Frontage?], allowed: Allowed) -> Range
   lost = lost_flats(marked, first, allowed)
   if lost.is_empty() { return first }
 
-  again = with_strays(with_care_near(lost, houses), street.segments, real, allowed)
+  sound = without_misplaced(with_care_near(lost, houses), street.segments, real, allowed)
+  again = with_strays(sound, street.segments, real, allowed)
   second = ranges_for(street.segments, again, real, allowed)
   if rows_for(houses, second, allowed) < rows_for(houses, first, allowed) { second } else { first }
 }
