@@ -30,7 +30,7 @@ pub fn lost_flats(houses: [House], ranges: RangeTable, allowed: Allowed) -> List
 
     if last_served is some((front, piece))
         and piece != stop.piece
-        and are_flats(front, flat.front) {
+        and is_within(front, flat.front, F64(allowed.error)) {
       lost.push(flat.front)
     }
 
@@ -41,32 +41,32 @@ pub fn lost_flats(houses: [House], ranges: RangeTable, allowed: Allowed) -> List
   var together = List<Frontage>()
   for index in 1..lost.size {
     (one, next) = (lost[index - 1], lost[index])
-    if is_same_block_face(one, next) and next.along - one.along <= widest_building {
-      together.extend([one, next])
-    }
+    if is_within(one, next, widest_building) { together.extend([one, next]) }
   }
 
   together
 }
 
-// Returns them in order along each side of each segment, and without strays.
+fn is_within(one: Frontage, other: Frontage, distance: F64) -> Bool {
+  is_same_block_face(one, other) and (one.along - other.along).abs() <= distance
+}
+
+// Returns them in order along each side of each segment.
 fn flats_among(houses: [House]) -> List<House> {
   var flats = List<House>()
   for index, house in houses {
     before = houses[..index].last_items(nearby_numbers)
     after = houses[index + 1..].first_items(nearby_numbers)
-    if not house.is_stray
-        and (has_flat_at(house.front, before) or has_flat_at(house.front, after)) {
-      flats.push(house)
-    }
+    if has_flat_at(house.front, before) or has_flat_at(house.front, after) { flats.push(house) }
   }
 
   flats.sort_by(flat => (flat.front.segment, flat.front.side == :left, flat.front.along))
   flats
 }
 
+// Strays may only be with each other because they were misplaced together.
 fn has_flat_at(place: Frontage, houses: [House]) -> Bool {
-  houses.any(house => are_flats(house.front, place))
+  houses.any(house => not house.is_stray and are_flats(house.front, place))
 }
 
 pub fn with_care_near(lost: [Frontage], take houses: List<House>) -> List<House> {

@@ -58,16 +58,17 @@ fn best_division(fitter: Fitter, houses: [House]) -> (List<Cut>, List<Step>) {
 
 // The segment's two ends, and the middle of each gap between houses. There's also a cut beside a
 // house that's first, last or next to a wide gap, so that an empty stretch can be its own piece.
+// Flats that stand well back have little to spare, so where care is needed any gap counts as wide.
 fn possible_cuts(houses: [House], sides: Sides, length: F64, allowed: F64) -> List<Cut> {
   claim result.size >= 2
     and result[0].along == 0.0
     and identical(result[result.size - 1].along, length)
 
   narrow = 4.0 * clearance
-  wide = max(allowed / 2.0, narrow)
   var cuts: List<Cut> = [Cut { along: 0.0, gap: length, needs_care: false, left: 0, right: 0 }]
   for index, house in houses {
     along = house.front.along
+    wide = if house.needs_care { narrow } else { max(allowed / 2.0, narrow) }
     is_first = index == 0
     is_last = index == houses.size - 1
     gap_before = along - if is_first { 0.0 } else { houses[index - 1].front.along }

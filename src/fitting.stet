@@ -40,18 +40,18 @@ pub data Fitter {
 
 // `houses` are those on one side between `start` and `end`, in order along the street. The range's
 // direction and pattern follow from which two of them are its ends. Returns none if every choice
-// leaves more than `max_exceptions`.
-pub fn Fitter.fit(self, houses: [House], start: F64, end: F64, max_exceptions: Int) -> Fit? {
-  if max_exceptions < 0 { return none }
+// costs more than `max_rows`.
+pub fn Fitter.fit(self, houses: [House], start: F64, end: F64, max_rows: Int) -> Fit? {
+  if max_rows < 0 { return none }
   var best = Fit { range: none, cost: Cost { rows: houses.size, exceptions: houses.size } }
   for_each_candidate(houses, range => {
-    limit = min(max_exceptions, best.cost.exceptions)
+    limit = min(max_rows, best.cost.rows)
     if @cost_of(range, houses, start, end, limit) is some(cost) and cost < best.cost {
       best = Fit { range, cost }
     }
   })
 
-  if best.cost.exceptions <= max_exceptions { best } else { none }
+  if best.cost.rows <= max_rows { best } else { none }
 }
 
 fn for_each_candidate(houses: [House], visit: fn(Range)) {
@@ -63,6 +63,15 @@ fn for_each_candidate(houses: [House], visit: fn(Range)) {
   }
 
   for_each_span(numbers, visit)
+
+  // The lowest or highest numbers may be a misplaced run from another building.
+  if houses.all(house => house.needs_care) {
+    in_order = numbers.sorted()
+    for count in 1..min(longest_run + 1, in_order.size) {
+      for_each_span(in_order[count..], visit)
+      for_each_span(in_order[..in_order.size - count], visit)
+    }
+  }
 
   // No range reaches across a long gap, such as the one before a mistyped number.
   (some(low), some(high)) = (numbers.min(), numbers.max()) else return
@@ -97,18 +106,18 @@ fn choices_among(end: [House]) -> Size {
   if end.all(house => are_flats(house.front, end[0].front)) { longest_run + 1 } else { end_choices }
 }
 
-// Returns none if the range leaves too many exceptions, or claims what it may not.
+// Returns none if the range costs too many rows, or claims what it may not.
 fn Fitter.cost_of(
   self,
   range: Range,
   houses: [House],
   start: F64,
   end: F64,
-  max_exceptions: Int,
+  max_rows: Int,
 ) -> Cost? {
   // Among flats in no clear order, most candidates can be refused without placing any number.
   if houses[0].needs_care
-      and @in_sequence.count_in(range) - houses.size > min(@max_elsewhere(houses), max_exceptions) {
+      and @in_sequence.count_in(range) - houses.size > min(@max_elsewhere(houses), max_rows) {
     return none
   }
 
@@ -125,19 +134,19 @@ fn Fitter.cost_of(
     }
 
     exceptions += 1
-    if exceptions > max_exceptions { return none }
+    if exceptions > max_rows { return none }
   }
 
   // A range may not claim a house that's in sequence somewhere else. That keeps a street's ranges
   // apart: each ends at such houses of its own, and of two that overlap, one has an end of the
-  // other. In a trial it may claim a few, for an exception each.
+  // other. In a trial it may claim a few, for a row each.
   elsewhere = @in_sequence.count_in(range) - claimed_in_sequence
-  exceptions += elsewhere
-  if elsewhere > @max_elsewhere(houses) or exceptions > max_exceptions { return none }
+  rows = exceptions + elsewhere
+  if elsewhere > @max_elsewhere(houses) or rows > max_rows { return none }
 
   nonexistent = range.size() - claimed
   if nonexistent > longest_gap and has_long_gap(range, @real) { return none }
-  Cost { rows: exceptions, exceptions, nonexistent, error }
+  Cost { rows, exceptions, nonexistent, error }
 }
 
 fn Fitter.max_elsewhere(self, houses: [House]) -> Int {
