@@ -94,17 +94,19 @@ test "a building on a long street takes three pieces, and one more row if its en
 }
 
 test "flats that are scattered over more gaps than the search's window keep their range" {
+  (floors, numbering, width, seed) =
+    each((7, Numbering.consecutive, 85, 0), (6, Numbering.odd_only, 83, 1001))
   building = Building {
-    floors: 7,
+    floors,
     doors: 9,
-    numbering: :consecutive,
+    numbering,
     layout: :scattered,
     setback: 2000,
-    width: 85,
-    seed: 0,
+    width,
+    seed: u64(seed),
   }
 
-  expect rows_of([400], building.flats(180_000)) == 4
+  expect rows_of([400], building.flats(180_000)) == 3 + Int(building.has_odd_one_out())
 }
 
 // Where a flat is misplaced to: how far from where it belongs, which way, and how far back.
@@ -180,6 +182,18 @@ test "flats that are entered at the next building don't cost either one its rang
 
   sound_rows = 5 + Int(own.has_odd_one_out()) + Int(next.has_odd_one_out())
   expect rows_of([600], flats + others) <= sound_rows + 2 * misplaced
+}
+
+test "the top floor keeps its range when the three flats before it are in the next building" {
+  var flats = List<Address>()
+  for index in 0..36 {
+    number = 101 + 100 * (index / 6) + index % 6
+    x = if 504 <= number <= 506 { 400_000 } else { 180_000 + 250 * (7 * index % 36) }
+    flats.push(flat(number, x, 2000))
+  }
+
+  for number in 1401..=1408 { flats.push(flat(number, 400_000, 2000)) }
+  expect rows_of([600], flats) == 5 + 3
 }
 
 test "among houses too, any one flat costs two rows at most, wherever it's misplaced to" {

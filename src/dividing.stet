@@ -146,7 +146,8 @@ fn starts_to_try(steps: [Step], cuts: [Cut]) -> List<Size> {
   }
 
   end = cuts[steps.size]
-  if end.needs_care {
+  unserved = steps[steps.size - 1].total.exceptions - steps[recent].total.exceptions
+  if end.needs_care or unserved >= window / 4 {
     for start in building_starts(cuts[..recent], end) { starts.push_unique(start) }
   }
 
@@ -159,7 +160,7 @@ fn starts_to_try(steps: [Step], cuts: [Cut]) -> List<Size> {
 fn building_starts(earlier: [Cut], end: Cut) -> List<Size> {
   too_early = earlier.partition_point(cut => cut.along < end.along - widest_building)
   var starts = List<Size>()
-  for index in reverse max(too_early - 1, 0)..earlier.size { starts.push(index) }
+  for index in reverse too_early..earlier.size { starts.push(index) }
   starts.sort_by(index => -earlier[index].gap)
   starts.truncate(window)
   starts
