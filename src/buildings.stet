@@ -10,6 +10,10 @@ import ./routing { RangeTable }
 // A flat has another at its own place within this many numbers, such as the one on the next floor.
 const nearby_numbers = 32
 
+// Houses within this many millimetres of a lost flat need care, which makes their search much
+// slower.
+const care_radius = 50_000.0
+
 // The pieces, and the exceptions among the houses.
 pub fn rows_for(houses: [House], ranges: RangeTable, allowed: Allowed) -> Int {
   ranges.pieces.size + houses.count(house => outcome_for(house, ranges, allowed) is :exception(_))
@@ -19,7 +23,7 @@ fn outcome_for(house: House, ranges: RangeTable, allowed: Allowed) -> Outcome {
   outcome_at(house.number, house.position, house.front, ranges, allowed)
 }
 
-// Where flats are exceptions, or are parted by a cut. `houses` are in order of number.
+// Where flats are exceptions, or are cut off from others close by. `houses` are in order of number.
 pub fn lost_flats(houses: [House], ranges: RangeTable, allowed: Allowed) -> List<Frontage> {
   var lost = List<Frontage>(), last_served: (Frontage, Size)? = none
   for flat in flats_among(houses) {
@@ -57,7 +61,10 @@ fn flats_among(houses: [House]) -> List<House> {
   for index, house in houses {
     before = houses[..index].last_items(nearby_numbers)
     after = houses[index + 1..].first_items(nearby_numbers)
-    if has_flat_at(house.front, before) or has_flat_at(house.front, after) { flats.push(house) }
+    company = count_at(house.front, before) + count_at(house.front, after)
+
+    // A stray often lands beside some house, so it takes two to show that it's where it belongs.
+    if company > Int(house.is_stray) { flats.push(house) }
   }
 
   flats.sort_by(flat => (flat.front.segment, flat.front.side == :left, flat.front.along))
@@ -65,15 +72,15 @@ fn flats_among(houses: [House]) -> List<House> {
 }
 
 // Strays may only be with each other because they were misplaced together.
-fn has_flat_at(place: Frontage, houses: [House]) -> Bool {
-  houses.any(house => not house.is_stray and are_flats(house.front, place))
+fn count_at(place: Frontage, houses: [House]) -> Int {
+  houses.count(house => not house.is_stray and are_flats(house.front, place))
 }
 
 pub fn with_care_near(lost: [Frontage], take houses: List<House>) -> List<House> {
   by_segment = lost.group_by(flat => flat.segment)
   for edit house in houses {
     flats = by_segment.get(house.front.segment) else continue
-    house.needs_care = flats.any(flat => (flat.along - house.front.along).abs() <= widest_building)
+    house.needs_care = flats.any(flat => (flat.along - house.front.along).abs() <= care_radius)
   }
 
   houses

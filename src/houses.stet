@@ -11,7 +11,7 @@ pub const longest_run = 3
 // Numbers that are within this many millimetres along the street are taken to be flats.
 pub const flat_spread = 5000.0
 
-// In millimetres along the street. It's how far a second, more careful search looks around a flat.
+// Flats that are farther apart than this, in millimetres, aren't looked for as one building.
 pub const widest_building = 100_000.0
 
 // A stray is out of sequence. A range may span its number from elsewhere, and may not end at it.
