@@ -12,14 +12,13 @@ import ./outcome { Allowed }
 import ./registry { Segment }
 import ./routing { Piece }
 
-// `houses` are in order of number, and only those that need care are tried. One that's left out has
-// no say in the ranges or the cuts, but is still served if its number leads close enough.
-pub fn without_misplaced(
+// `houses` are in order of number, and only those that need care are tried.
+pub fn misplaced_among(
   houses: [House],
   segments: [Segment],
   real: [Number],
   allowed: Allowed,
-) -> List<House> {
+) -> Set<Number> {
   in_sequence = in_sequence_among(houses)
   tried = houses.filter(house => house.needs_care).sorted_by(house => house.front.along)
   var misplaced = Set<Number>()
@@ -36,7 +35,7 @@ pub fn without_misplaced(
     }
   }
 
-  houses.filter(house => not misplaced.has(house.number))
+  misplaced
 }
 
 // The numbers of the claimed houses that aren't on the piece's side, unless too many odd or even

@@ -6,7 +6,7 @@ import ./frontage { Frontage }
 import ./gaps { has_long_gap, is_filled, real_numbers_among }
 import ./gates { attach }
 import ./houses { House, houses_among, in_sequence_among }
-import ./misplaced { without_misplaced }
+import ./misplaced { misplaced_among }
 import ./numbering { Number, Range }
 import ./outcome { Allowed, Outcome, is_right_place, outcome_of }
 import ./registry { Address, Segment, Street }
@@ -101,8 +101,9 @@ fn choose_ranges(street: Street, fronts: [Frontage?], allowed: Allowed) -> Range
   lost = lost_flats(marked, first, allowed)
   if lost.is_empty() { return first }
 
-  sound = without_misplaced(with_care_near(lost, houses), street.segments, real, allowed)
-  again = with_strays(sound, street.segments, real, allowed)
+  misplaced = misplaced_among(with_care_near(lost, houses), street.segments, real, allowed)
+  sound = houses.filter(house => not misplaced.has(house.number))
+  again = with_care_near(lost, with_strays(sound, street.segments, real, allowed))
   second = ranges_for(street.segments, again, real, allowed)
   if rows_for(houses, second, allowed) < rows_for(houses, first, allowed) { second } else { first }
 }
