@@ -23,29 +23,29 @@ fn outcome_for(house: House, ranges: RangeTable, allowed: Allowed) -> Outcome {
   outcome_at(house.number, house.position, house.front, ranges, allowed)
 }
 
-// Where flats are exceptions, or are cut off from others close by. `houses` are in order of number.
-pub fn lost_flats(houses: [House], ranges: RangeTable, allowed: Allowed) -> List<Frontage> {
-  var lost = List<Frontage>(), last_served: (Frontage, Size)? = none
+// Flats that are exceptions, or are cut off from others close by. `houses` are in order of number.
+pub fn lost_flats(houses: [House], ranges: RangeTable, allowed: Allowed) -> List<House> {
+  var lost = List<House>(), last_served: (Frontage, Size)? = none
   for flat in flats_among(houses) {
     :in_range(stop) = outcome_for(flat, ranges, allowed) else {
-      lost.push(flat.front)
+      lost.push(flat)
       continue
     }
 
     if last_served is some((front, piece))
         and piece != stop.piece
         and is_within(front, flat.front, F64(allowed.error)) {
-      lost.push(flat.front)
+      lost.push(flat)
     }
 
     last_served = (flat.front, stop.piece)
   }
 
   // One alone is usual, since a building with two odd ends has to leave one out.
-  var together = List<Frontage>()
+  var together = List<House>()
   for index in 1..lost.size {
     (one, next) = (lost[index - 1], lost[index])
-    if is_within(one, next, widest_building) { together.extend([one, next]) }
+    if is_within(one.front, next.front, widest_building) { together.extend([one, next]) }
   }
 
   together
@@ -76,11 +76,19 @@ fn count_at(place: Frontage, houses: [House]) -> Int {
   houses.count(house => not house.is_stray and are_flats(house.front, place))
 }
 
-pub fn with_care_near(lost: [Frontage], take houses: List<House>) -> List<House> {
-  by_segment = lost.group_by(flat => flat.segment)
+// A lost flat may be misplaced itself, so the numbers next to it need care too, wherever they are.
+// `houses` are in order of number.
+pub fn with_care_near(lost: [House], take houses: List<House>) -> List<House> {
+  var places = List<Frontage>()
+  for flat in lost {
+    index = houses.partition_point(house => house.number < flat.number)
+    for house in houses[max(index - 1, 0)..min(index + 2, houses.size)] { places.push(house.front) }
+  }
+
+  by_segment = places.group_by(place => place.segment)
   for edit house in houses {
-    flats = by_segment.get(house.front.segment) else continue
-    house.needs_care = flats.any(flat => (flat.along - house.front.along).abs() <= care_radius)
+    own = by_segment.get(house.front.segment) else continue
+    house.needs_care = own.any(place => (place.along - house.front.along).abs() <= care_radius)
   }
 
   houses

@@ -196,6 +196,25 @@ test "the top floor keeps its range when the three flats before it are in the ne
   expect rows_of([600], flats) == 5 + 3
 }
 
+test "a range isn't stretched to the next building when one of its lowest flats is there" {
+  var flats = List<Address>()
+  for (number, x) in [
+    (101, 196),
+    (102, 400),
+    (103, 183),
+    (104, 191),
+    (201, 200),
+    (202, 207),
+    (203, 191),
+    (204, 195),
+  ] {
+    flats.push(flat(number, x * 1000, 2000))
+  }
+
+  for number in [1401, 1402, 1403, 1501, 1502, 1503] { flats.push(flat(number, 400_000, 2000)) }
+  expect rows_of([600], flats) == 5 + 2
+}
+
 test "among houses too, any one flat costs two rows at most, wherever it's misplaced to" {
   var addresses = List<Address>()
   for index in 0..10 {

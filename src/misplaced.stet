@@ -12,6 +12,9 @@ import ./outcome { Allowed }
 import ./registry { Segment }
 import ./routing { Piece }
 
+// One of the trial's ranges, with every house that it claims, in order of number.
+data Span { piece: Piece, side: Side, claimed: List<House> }
+
 // `houses` are in order of number, and only those that need care are tried.
 pub fn misplaced_among(
   houses: [House],
@@ -21,18 +24,25 @@ pub fn misplaced_among(
 ) -> Set<Number> {
   in_sequence = in_sequence_among(houses)
   tried = houses.filter(house => house.needs_care).sorted_by(house => house.front.along)
-  var misplaced = Set<Number>()
+  var spans = List<Span>()
   for segment, own in tried.group_by(house => house.front.segment) {
     fitter = Fitter { line: segments[segment].line, in_sequence, real, allowed, may_overlap: true }
     for piece in divide(segment, fitter, own) {
       for side in Side.all {
         range = piece.range(side) else continue
-        claimed = houses.filter(house => range.has(house.number))
-        runs = runs_elsewhere(claimed, piece, side)
-        misplaced.add_all(runs)
-        misplaced.extend(stragglers(claimed, piece, side, runs))
+        spans.push(Span { piece, side, claimed: houses.filter(house => range.has(house.number)) })
       }
     }
+  }
+
+  // Where two ranges claim each other's houses, the larger is believed.
+  var misplaced = Set<Number>()
+  for span in spans.sorted_by(span => -span.claimed.size) {
+    ends = [span.claimed[0], span.claimed[span.claimed.size - 1]]
+    if ends.any(house => misplaced.has(house.number)) { continue }
+    runs = span.runs_elsewhere()
+    misplaced.add_all(runs)
+    misplaced.extend(span.stragglers(runs))
   }
 
   misplaced
@@ -40,12 +50,12 @@ pub fn misplaced_among(
 
 // The numbers of the claimed houses that aren't on the piece's side, unless too many odd or even
 // ones in a row aren't.
-fn runs_elsewhere(claimed: [House], piece: Piece, side: Side) -> Set<Number> {
+fn Span.runs_elsewhere(self) -> Set<Number> {
   var numbers = Set<Number>()
   for parity in 0..2 {
-    sequence = claimed.filter(house => house.number % 2 == parity)
-    for run in sequence.chunks_by(house => is_on(house, piece, side)) {
-      if run.size <= longest_run and not is_on(run[0], piece, side) {
+    sequence = @claimed.filter(house => house.number % 2 == parity)
+    for run in sequence.chunks_by(house => @holds(house)) {
+      if run.size <= longest_run and not @holds(run[0]) {
         numbers.extend(run.map(house => house.number))
       }
     }
@@ -56,12 +66,12 @@ fn runs_elsewhere(claimed: [House], piece: Piece, side: Side) -> Set<Number> {
 
 // The trial may stretch a piece to take in the nearer flats of a misplaced run. They show as
 // numbers next to the rest of the run that stand beyond all the others.
-fn stragglers(claimed: [House], piece: Piece, side: Side, runs: Set<Number>) -> List<Number> {
-  var suspects = List<House>(), low = piece.end, high = piece.start
-  for index, house in claimed {
-    if not is_on(house, piece, side) { continue }
-    is_range_end = index == 0 or index == claimed.size - 1
-    nearby = claimed[max(index + 1 - longest_run, 0)..min(index + longest_run, claimed.size)]
+fn Span.stragglers(self, runs: Set<Number>) -> List<Number> {
+  var suspects = List<House>(), low = @piece.end, high = @piece.start
+  for index, house in @claimed {
+    if not @holds(house) { continue }
+    is_range_end = index == 0 or index == @claimed.size - 1
+    nearby = @claimed[max(index + 1 - longest_run, 0)..min(index + longest_run, @claimed.size)]
     if not is_range_end and nearby.any(other => runs.has(other.number)) {
       suspects.push(house)
     } else {
@@ -74,8 +84,8 @@ fn stragglers(claimed: [House], piece: Piece, side: Side, runs: Set<Number>) -> 
     .map(house => house.number)
 }
 
-fn is_on(house: House, piece: Piece, side: Side) -> Bool {
-  house.front.segment == piece.segment
-    and house.front.side == side
-    and piece.start <= house.front.along <= piece.end
+fn Span.holds(self, house: House) -> Bool {
+  house.front.segment == @piece.segment
+    and house.front.side == @side
+    and @piece.start <= house.front.along <= @piece.end
 }
