@@ -232,3 +232,23 @@ test "among houses too, any one flat costs two rows at most, wherever it's mispl
   addresses[each(20..36)].position = Point { x: 20_000 * each(1..20), y: each(45_000, -45_000) }
   expect rows_of([400], addresses) <= sound_rows + 2
 }
+
+test "a mistyped number costs its building two rows at most" (building: Building, index: u8) {
+  var flats = building.flats(180_000)
+  edit mistyped = flats[Int(index) % flats.size]
+  mistyped = flat(each(90_210, 90_211), mistyped.position.x, mistyped.position.y)
+  expect rows_of([400], flats) <= 3 + Int(building.has_odd_one_out()) + 2
+}
+
+// Ten floors of six flats, with those numbers at one place far along the street.
+fn tower_without(misplaced: [Int]) -> List<Address> {
+  List.filled_by(60, index => {
+    number = 101 + 100 * (index / 6) + index % 6
+    flat(number, if misplaced.has(number) { 350_000 } else { 190_000 + 5000 * (index % 6) }, 10_000)
+  })
+}
+
+test "a building keeps its range around several misplaced runs, but not one of four" {
+  expect rows_of([400], tower_without([202, 401, 402, 403, 605, 606, 802, 804, 806])) == 3 + 9
+  expect rows_of([400], tower_without([502, 504, 506, 602])) > 3 + 2 * 4
+}
