@@ -215,6 +215,16 @@ test "a range isn't stretched to the next building when one of its lowest flats 
   expect rows_of([600], flats) == 5 + 2
 }
 
+test "six flats aren't taken for two runs when the two before them are in the next building" {
+  var flats = List<Address>()
+  for number in 103..=108 { flats.push(flat(number, 180_000, 2000)) }
+  for index, number in [1403, 1406, 101, 1401, 102, 1405, 1402, 1404] {
+    flats.push(flat(number, 400_000 + 100 * index, 2000))
+  }
+
+  expect rows_of([600], flats) == 5 + 2
+}
+
 test "among houses too, any one flat costs two rows at most, wherever it's misplaced to" {
   var addresses = List<Address>()
   for index in 0..10 {

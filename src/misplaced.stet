@@ -12,16 +12,19 @@ import ./outcome { Allowed }
 import ./registry { Segment }
 import ./routing { Piece }
 
+// Numbers that the trial can't judge are in neither set.
+pub data Verdict { misplaced: Set<Number> = Set(), sound: Set<Number> = Set() }
+
 // One of the trial's ranges, with every house that it claims, in order of number.
 data Span { piece: Piece, side: Side, claimed: List<House> }
 
 // `houses` are in order of number, and only those that need care are tried.
-pub fn misplaced_among(
+pub fn judge_flats(
   houses: [House],
   segments: [Segment],
   real: [Number],
   allowed: Allowed,
-) -> Set<Number> {
+) -> Verdict {
   in_sequence = in_sequence_among(houses)
   tried = houses.filter(house => house.needs_care).sorted_by(house => house.front.along)
   var spans = List<Span>()
@@ -36,16 +39,20 @@ pub fn misplaced_among(
   }
 
   // Where two ranges claim each other's houses, the larger is believed.
-  var misplaced = Set<Number>()
+  var verdict = Verdict {}
   for span in spans.sorted_by(span => -span.claimed.size) {
     ends = [span.claimed[0], span.claimed[span.claimed.size - 1]]
-    if ends.any(house => misplaced.has(house.number)) { continue }
+    if ends.any(house => verdict.misplaced.has(house.number)) { continue }
     runs = span.runs_elsewhere()
-    misplaced.add_all(runs)
-    misplaced.extend(span.stragglers(runs))
+    verdict.misplaced.add_all(runs)
+    verdict.misplaced.extend(span.stragglers(runs))
+
+    // Too many to be a misplaced run, though their odd and even numbers may each look like one.
+    held = span.claimed.filter(house => span.holds(house))
+    if held.size > longest_run { verdict.sound.extend(held.map(house => house.number)) }
   }
 
-  misplaced
+  verdict
 }
 
 // The numbers of the claimed houses that aren't on the piece's side, unless too many odd or even

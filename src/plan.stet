@@ -6,7 +6,7 @@ import ./frontage { Frontage }
 import ./gaps { has_long_gap, is_filled, real_numbers_among }
 import ./gates { attach }
 import ./houses { House, houses_among, in_sequence_among }
-import ./misplaced { misplaced_among }
+import ./misplaced { judge_flats }
 import ./numbering { Number, Range }
 import ./outcome { Allowed, Outcome, is_right_place, outcome_of }
 import ./registry { Address, Segment, Street }
@@ -101,9 +101,13 @@ fn choose_ranges(street: Street, fronts: [Frontage?], allowed: Allowed) -> Range
   lost = lost_flats(marked, first, allowed)
   if lost.is_empty() { return first }
 
-  misplaced = misplaced_among(with_care_near(lost, houses), street.segments, real, allowed)
-  sound = houses.filter(house => not misplaced.has(house.number))
-  again = with_care_near(lost, with_strays(sound, street.segments, real, allowed))
+  verdict = judge_flats(with_care_near(lost, houses), street.segments, real, allowed)
+  kept = houses.filter(house => not verdict.misplaced.has(house.number))
+  var again = with_care_near(lost, with_strays(kept, street.segments, real, allowed))
+  for edit house in again {
+    if verdict.sound.has(house.number) { house.is_stray = false }
+  }
+
   second = ranges_for(street.segments, again, real, allowed)
   if rows_for(houses, second, allowed) < rows_for(houses, first, allowed) { second } else { first }
 }
