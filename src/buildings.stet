@@ -57,18 +57,29 @@ fn is_within(one: Frontage, other: Frontage, distance: F64) -> Bool {
 
 // Returns them in order along each side of each segment.
 fn flats_among(houses: [House]) -> List<House> {
+  crowded = List.filled_by(houses.size, index => has_company(houses, index))
   var flats = List<House>()
   for index, house in houses {
-    before = houses[..index].last_items(nearby_numbers)
-    after = houses[index + 1..].first_items(nearby_numbers)
-    company = count_at(house.front, before) + count_at(house.front, after)
-
-    // A stray often lands beside some house, so it takes two to show that it's where it belongs.
-    if company > Int(house.is_stray) { flats.push(house) }
+    // A flat at the edge of a small building may stand alone, but the numbers around it don't.
+    for other in max(index - 2, 0)..min(index + 3, houses.size) {
+      if crowded[other] and is_within(house.front, houses[other].front, care_radius) {
+        flats.push(house)
+        break
+      }
+    }
   }
 
   flats.sort_by(flat => (flat.front.segment, flat.front.side == :left, flat.front.along))
   flats
+}
+
+fn has_company(houses: [House], index: Size) -> Bool {
+  house = houses[index]
+  before = houses[..index].last_items(nearby_numbers)
+  after = houses[index + 1..].first_items(nearby_numbers)
+
+  // A stray often lands beside some house, so it takes two to show that it's where it belongs.
+  count_at(house.front, before) + count_at(house.front, after) > Int(house.is_stray)
 }
 
 // Strays may only be with each other because they were misplaced together.

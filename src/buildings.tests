@@ -225,6 +225,15 @@ test "six flats aren't taken for two runs when the two before them are in the ne
   expect rows_of([600], flats) == 5 + 2
 }
 
+test "a small building is searched again when it's a flat at its edge that's cut off" {
+  var flats = List<Address>()
+  for index, x in [1871, 2047, 1920, 2065, 1861, 2560, 1931, 1996, 1810] {
+    flats.push(flat(101 + 2 * index, 100 * x, 23_452))
+  }
+
+  expect rows_of([400], flats) == 3 + 1
+}
+
 test "among houses too, any one flat costs two rows at most, wherever it's misplaced to" {
   var addresses = List<Address>()
   for index in 0..10 {
