@@ -51,7 +51,7 @@ None.
 - A segment whose street is blank is written whole, with no numbers. A locality's unnamed segments
   come together in the file's order, where a street that began on the first one's row would come,
   and spell the locality as that row does. An address with a blank street is a bad row.
-- Output uses a street's first spelling, and the streets file is read first.
+- "St" isn't "Street". Output uses a street's first spelling, and the streets file is read first.
 - Every mark on a Greek letter in a name counts as an accent, so the old breathings are ignored too.
   An iota under a letter is an iota after it, as in capitals.
 - 007 is the number 7, and is written as 7. A number that isn't plain is written as its first row
@@ -77,10 +77,11 @@ None.
 - A range begins and ends at real addresses. A cut goes through both sides of the street.
 - The search aims for the fewest rows (pieces and exceptions together), then the fewest exceptions,
   then the fewest nonexistent numbers, and then the smallest error along the street.
-- A house is a flat if one of the 32 numbers before or after it is within 5 m along its side of the
-  street. Where two flats within 100 m lose their range, the street is searched again with more
-  care, and the result is kept only if it takes fewer rows. Misplaced flats have no say in that
-  search, so one that's in a range may be beyond the end of its piece.
+- A building shows by its flats: houses that are within 5 m, along their side of the street, of one
+  of the 32 numbers before or after them. If two within 100 m are exceptions or cut off from the
+  rest, the street is searched again with more care. That result is kept only if it saves a row.
+- Misplaced flats have no say in the second search, so one that's in a range may be beyond the end
+  of its piece.
 - Flats at one point are never parted by a cut. Their range spans two or three misplaced numbers in
   a row, which become exceptions, unless a range of their own takes fewer rows. The numbers on
   either side of a run count as flats if they're within 5 m along the street.

@@ -155,6 +155,21 @@ exceptions. A run keeps a range of its own if that takes fewer rows, as two hous
 on another segment isn't spanned. The range is divided around it, and flats at one point, which no
 cut can part, may then all be exceptions. Their positions are still right, but it takes more rows.
 
+**A building** that one range would serve keeps it, whether its flats are at one point or each have
+their own. If it has both odd and even flats, but two odd ends or two even ones, that takes one more
+row. Up to three misplaced numbers in a row take at most two more rows each, whichever flats they
+are, however near or far they're misplaced, and however far back the building stands. Besides the
+limit of three, these remain:
+- If the range only just serves the building, or its piece is shared with neighbours or with houses
+  across the street, a misplaced run can take a row or two more than that. About one in 5,000
+  made-up buildings did.
+- A cut goes through both sides, so two buildings that face each other may not both get the piece
+  that they need, even with nothing misplaced.
+- A building may lose its range if several runs make up over a quarter of its flats, or if its
+  flats are in no order over more than 100 m of the street.
+- Flats that no cut can part have one range. If their numbers have a gap of over 1,000, those on one
+  side of it are exceptions.
+
 **errors.csv** has every other address, with the `x` and `y` that its range gives, and how far that
 is from the house or gate in a straight line (`error`) and along the street (`error_along`). The
 first number is placed at the piece's start, the last at its end, the others evenly between, and a
@@ -167,7 +182,8 @@ The proofs cover runs that finish. They don't show that the program never stops 
 - Reading the options and the cells, and handing them on to the run. That includes names, numbers,
   positions, gates, limits, and each segment's line with its bends.
 - Deciding which spellings are the same street, locality or address. Two spellings that aren't
-  matched are two streets, and no proof would notice.
+  matched are two streets, and no proof would notice. src/gathering.tests tries every letter that
+  has a capital, and generated spellings.
 - Saving the files, also through a kill, a power cut or a second run.
 
 **From rows to streets.** Proved, if the input is accepted:
@@ -225,14 +241,18 @@ Only tested: the summary, the headers, the order of the rows, and every other ce
 piece's `start`, `end`, geometry, patterns and nonexistent numbers, and an address's position, gate,
 segment, side, reason and errors.
 
-**Checked on every run:** no two ranges on a street claim the same number. The check is proved to
-refuse every overlap and nothing else, and the program would stop without writing if it found one.
+**Checked on every run,** and the program would stop without writing if either check failed:
+- No two ranges on a street claim the same number. The check is proved to refuse every overlap and
+  nothing else.
+- No range claims more than 1,000 nonexistent numbers in a row. The check is proved to refuse every
+  such range. That it allows exactly 1,000 is only tested.
 
 **How well it condenses is only tested.** The proofs would allow every address to be an exception,
 and the fewest rows possible aren't promised. src/plan.tests checks that generated streets take one
 row for each evenly spaced block, and few more for a misplaced house. It checks that generated flats
 at one point keep one range around their misplaced runs, and that set-back houses and gates get just
-the ranges that houses beside the street would.
+the ranges that houses beside the street would. src/buildings.tests checks the rows that generated
+buildings take, with their flats sound, misplaced or mistyped.
 
 Three sets of tests use geometry of their own:
 - src/frontage.tests and src/tangles.tests check that a visitor can walk from the given side to the
@@ -249,3 +269,6 @@ grows with the square of the houses on one street: 20,000 on a single segment ta
 or 35 if they're flats with 2,000 misplaced runs. Each run takes a few milliseconds to decide, so a
 street whose numbers change sides at random takes about half a second for each thousand houses. Half
 a million unnamed segments take about a second.
+
+A street on which flats lose their range is searched a second time, which makes it take two or three
+times as long. That also happens where houses crowd at a hairpin bend, or are numbered at random.
