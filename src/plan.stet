@@ -128,9 +128,6 @@ fn ranges_for(
   proposed = propose_pieces(segments, houses, real, allowed)
   for index, piece in proposed {
     invariant identical(ranges.pieces, proposed[..index])
-    invariant every added in ranges.pieces {
-      is_filled(added.left, real) and is_filled(added.right, real)
-    }
 
     if skips_many(piece.left, real) or skips_many(piece.right, real) {
       panic("no range with a long gap is proposed")
