@@ -44,7 +44,7 @@ pub data Fitter {
 pub fn Fitter.fit(self, houses: [House], start: F64, end: F64, max_rows: Int) -> Fit? {
   if max_rows < 0 { return none }
   var best = Fit { range: none, cost: Cost { rows: houses.size, exceptions: houses.size } }
-  for_each_candidate(houses, range => {
+  for_each_candidate(houses, max_rows, range => {
     limit = min(max_rows, best.cost.rows)
     if @cost_of(range, houses, start, end, limit) is some(cost) and cost < best.cost {
       best = Fit { range, cost }
@@ -54,7 +54,7 @@ pub fn Fitter.fit(self, houses: [House], start: F64, end: F64, max_rows: Int) ->
   if best.cost.rows <= max_rows { best } else { none }
 }
 
-fn for_each_candidate(houses: [House], visit: fn(Range)) {
+fn for_each_candidate(houses: [House], max_rows: Int, visit: fn(Range)) {
   numbers = houses.filter_map(house => if house.is_stray { none } else { some(house.number) })
   firsts = numbers.first_items(choices_among(houses.first_items(longest_run + 1)))
   lasts = numbers.last_items(choices_among(houses.last_items(longest_run + 1)))
@@ -65,9 +65,9 @@ fn for_each_candidate(houses: [House], visit: fn(Range)) {
   for_each_span(numbers, visit)
 
   // The lowest or highest numbers may be a misplaced run from another building.
-  if houses.all(house => house.needs_care) {
+  if max_rows > 0 and houses.all(house => house.needs_care) {
     in_order = numbers.sorted()
-    for count in 1..min(longest_run + 1, in_order.size) {
+    for count in 1..=min(min(longest_run, max_rows), in_order.size - 1) {
       for_each_span(in_order[count..], visit)
       for_each_span(in_order[..in_order.size - count], visit)
     }

@@ -102,8 +102,8 @@ fn choose_ranges(street: Street, fronts: [Frontage?], allowed: Allowed) -> Range
   if lost.is_empty() { return first }
 
   verdict = judge_flats(with_care_near(lost, houses), street.segments, real, allowed)
-  kept = houses.filter(house => not verdict.misplaced.has(house.number))
-  var again = with_care_near(lost, with_strays(kept, street.segments, real, allowed))
+  var again = with_care_near(lost, marked)
+  again.retain(house => not verdict.misplaced.has(house.number))
   for edit house in again {
     if verdict.sound.has(house.number) { house.is_stray = false }
   }
