@@ -3,7 +3,7 @@
 // One range has to serve all of a building's flats, since no cut can part their numbers. So where a
 // row of houses would take one more piece, a building can take an exception for every other flat.
 import ./frontage { Frontage }
-import ./houses { House, are_flats, is_same_block_face, widest_building }
+import ./houses { House, are_flats, is_same_block_face, longest_run, widest_building }
 import ./outcome { Allowed, Outcome, outcome_at }
 import ./routing { RangeTable }
 
@@ -74,17 +74,20 @@ fn flats_among(houses: [House]) -> List<House> {
 }
 
 fn has_company(houses: [House], index: Size) -> Bool {
-  house = houses[index]
-  before = houses[..index].last_items(nearby_numbers)
-  after = houses[index + 1..].first_items(nearby_numbers)
+  if not houses[index].is_stray { return company_within(nearby_numbers, houses, index) > 0 }
 
-  // A stray often lands beside some house, so it takes two to show that it's where it belongs.
-  count_at(house.front, before) + count_at(house.front, after) > Int(house.is_stray)
+  // A stray often lands beside some house, so it takes more to show that it's where it belongs.
+  company_within(nearby_numbers, houses, index) > 1
+    or company_within(longest_run + 1, houses, index) > 0
 }
 
-// Strays may only be with each other because they were misplaced together.
-fn count_at(place: Frontage, houses: [House]) -> Int {
-  houses.count(house => not house.is_stray and are_flats(house.front, place))
+// How many houses at the same place are within that many numbers. Strays don't count, since they
+// may have been misplaced together.
+fn company_within(numbers: Size, houses: [House], index: Size) -> Int {
+  own = houses[index]
+  houses[max(index - numbers, 0)..min(index + numbers + 1, houses.size)].count(other => {
+    are_flats(other.front, own.front) and not other.is_stray and other.number != own.number
+  })
 }
 
 // A lost flat may be misplaced itself, so the numbers next to it need care too, wherever they are.

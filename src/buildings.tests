@@ -234,6 +234,16 @@ test "a small building is searched again when it's a flat at its edge that's cut
   expect rows_of([400], flats) == 3 + 1
 }
 
+test "a small building keeps its even flats when the first of them is in the next building" {
+  var flats = List<Address>()
+  for index, x in [1800, 4000, 1904, 1800, 1852, 1904] {
+    flats.push(flat(101 + index, 100 * x, 2000))
+  }
+
+  for number in 1401..=1406 { flats.push(flat(number, 400_000, 2000)) }
+  expect rows_of([600], flats) == 5 + 1
+}
+
 test "among houses too, any one flat costs two rows at most, wherever it's misplaced to" {
   var addresses = List<Address>()
   for index in 0..10 {
