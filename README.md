@@ -160,11 +160,10 @@ their own. If it has both odd and even flats, but two odd ends or two even ones,
 row. Up to three misplaced numbers in a row take at most two more rows each, whichever flats they
 are, however near or far they're misplaced, and however far back the building stands. Besides the
 limit of three, these remain:
-- If the range only just serves the building, or its piece is shared with neighbours or with houses
-  across the street, a misplaced run can take a row or two more than that. About one in 5,000
-  made-up buildings did.
+- If the range only just serves the building, or its piece is shared with neighbours, a misplaced
+  run can take a row or two more than that. About one in 3,000 made-up buildings did.
 - A cut goes through both sides, so two buildings that face each other may not both get the piece
-  that they need, even with nothing misplaced.
+  that they need. That can cost one of them many flats, with or without a misplaced run.
 - A building may lose its range if several runs make up over a quarter of its flats, or if its
   flats are in no order over more than 100 m of the street.
 - Flats that no cut can part have one range. If their numbers have a gap of over 1,000, those on one
@@ -263,12 +262,12 @@ Three sets of tests use geometry of their own:
 - test/region.py audits the built program's files for a region of 146,000 addresses, for 58,000 in
   town and country, and for 33,000 with `--drop-letters`.
 
-Two million addresses take 25 to 80 seconds, depending on the machine, and 550 MB. A `--max-error`
+Two million addresses take 40 to 120 seconds, depending on the machine, and 550 MB. A `--max-error`
 that few houses can meet, such as 1 m with a setback limit, takes about four times as long. Time
-grows with the square of the houses on one street: 20,000 on a single segment take up to 25 seconds,
-or 35 if they're flats with 2,000 misplaced runs. Each run takes a few milliseconds to decide, so a
+grows with the square of the houses on one street: 20,000 on a single segment take up to 30 seconds,
+or 45 if they're flats with 2,000 misplaced runs. Each run takes a few milliseconds to decide, so a
 street whose numbers change sides at random takes about half a second for each thousand houses. Half
 a million unnamed segments take about a second.
 
-A street on which flats lose their range is searched a second time, which makes it take two or three
+A street on which flats lose their range is searched a second time, which makes it take about three
 times as long. That also happens where houses crowd at a hairpin bend, or are numbered at random.

@@ -244,6 +244,23 @@ test "a small building keeps its even flats when the first of them is in the nex
   expect rows_of([600], flats) == 5 + 1
 }
 
+test "two buildings that share a range over 100 m keep it when a run is misplaced" {
+  var rng = random.new(10), flats = List<Address>()
+  for number in 101..=171 {
+    flats.push(flat(number, 127_000 + rng.below(31_000), 10_000))
+  }
+
+  for number in 172..=238 {
+    flats.push(flat(number, 193_000 + rng.below(38_000), 10_000))
+  }
+
+  sound_rows = rows_of([400], flats)
+  flats[41].position = Point { x: 123_000, y: -10_000 }
+  flats[42].position = Point { x: 211_000, y: 10_000 }
+  flats[43].position = Point { x: 370_000, y: 10_000 }
+  expect rows_of([400], flats) <= sound_rows + 2 * 3
+}
+
 test "among houses too, any one flat costs two rows at most, wherever it's misplaced to" {
   var addresses = List<Address>()
   for index in 0..10 {

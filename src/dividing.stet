@@ -147,23 +147,36 @@ fn starts_to_try(steps: [Step], cuts: [Cut]) -> List<Size> {
 
   end = cuts[steps.size]
   unserved = steps[steps.size - 1].total.exceptions - steps[recent].total.exceptions
+
+  // Flats in no clear order can fill the window with cuts that no range ends at, so nothing in it
+  // leads back to where their building begins. That's likely to be in one of the widest gaps.
   if end.needs_care or unserved >= window / 4 {
-    for start in building_starts(cuts[..recent], end) { starts.push_unique(start) }
+    for start in in_widest_gaps(cuts[..recent], end.along - widest_building, window) {
+      starts.push_unique(start)
+    }
+  }
+
+  // A few buildings in a row may share one range.
+  if end.needs_care {
+    for start in in_widest_gaps(cuts[..recent], end.along - 4.0 * widest_building, window / 4) {
+      starts.push_unique(start)
+    }
   }
 
   if steps.size == cuts.size - 1 { starts.push_unique(0) }
   starts
 }
 
-// Flats in no clear order can fill the window with cuts that no range ends at, so nothing in it
-// leads back to where their building begins. That's likely to be in one of the widest gaps.
-fn building_starts(earlier: [Cut], end: Cut) -> List<Size> {
-  too_early = earlier.partition_point(cut => cut.along < end.along - widest_building)
-  var starts = List<Size>()
-  for index in reverse too_early..earlier.size { starts.push(index) }
-  starts.sort_by(index => -earlier[index].gap)
-  starts.truncate(window)
-  starts
+// Up to `count` of the cuts that aren't before `along`.
+fn in_widest_gaps(cuts: [Cut], along: F64, count: Size) -> List<Size> {
+  var indexes = List<Size>()
+  for index in reverse cuts.partition_point(cut => cut.along < along)..cuts.size {
+    indexes.push(index)
+  }
+
+  indexes.sort_by(index => -cuts[index].gap)
+  indexes.truncate(count)
+  indexes
 }
 
 fn pieces_of(segment: Size, fitter: Fitter, cuts: [Cut], steps: [Step]) -> List<Piece> {
