@@ -5,7 +5,7 @@ import ./geometry { Point }
 import ./numbering { Number }
 import ./plan { condense }
 import ./registry { Address, Street }
-import ./samples { segment }
+import ./testing/samples { segment }
 
 // In millimetres.
 const max_error = 50_000

@@ -1,6 +1,6 @@
 import ./geometry { Line }
-import ./samples { at, segment }
-import ./survey { can_walk, distance_to, is_in_line, span, spot_at, spot_of, spots_of }
+import ./testing/samples { at, segment }
+import ./testing/survey { can_walk, distance_to, is_in_line, span, spot_at, spot_of, spots_of }
 
 fn front_at(segment: Size, along: F64, side: Side, setback: Int) -> Frontage {
   Frontage { segment, along, side, setback: F64(setback), squared_setback: setback * setback }

@@ -1,5 +1,5 @@
 import ./geometry { Point }
-import ./samples { at, segment }
+import ./testing/samples { at, segment }
 
 // The street runs east to 100 0, and its second segment is drawn back to there from 200 0.
 fn attached(house: Point, gate: Point) -> Text {

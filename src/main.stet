@@ -104,7 +104,7 @@ fn report_bad_input(bad: BadInput, options: Options) -> u8 {
   1
 }
 
-fn main() -> u8 {
+pub fn main() -> u8 {
   options = cli.read<Options>("street-ranges") catch e { return cli.report(e) }
   (registry, limits) = load(options) catch e {
     return match e {

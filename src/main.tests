@@ -3,59 +3,32 @@ import csv
 import server/scenarios {
   CommandResult, check_all_or_nothing, check_concurrent, read_file, run_command, write_file,
 }
-import ./audit { Output, TrueLimits, audit }
+import ./testing/audit { Output, TrueLimits, audit }
 import ./outcome { Reason }
-import ./towns { Town, TrueStreet, make_town }
-
-const streets = """
-  id,street,geometry
-  h1,High Street,"LINESTRING (0 0, 60 0)"
-  m1,"Mill Lane, North","LINESTRING (0 0, 0 60)"
-
-  """
-
-// 1 High Street is 2 m from Mill Lane, and 12 m from its own street.
-const addresses = """
-  street,number,x,y
-  High Street,1,2,12
-  High Street,3,20,12
-  High Street,3A,25,12
-  High Street,7,60,12
-  High Street,2,57,-4
-  High Street,4,30,-400
-  High Street,8,3,-4
-  Lost Road,1,500,500
-
-  """
-
-fn with_tool(scene: fn()) {
-  files = [("streets.csv", streets), ("addresses.csv", addresses)]
-  scenarios.run(main, autostart: false, files: files.map(x => (x.0, x.1.bytes)), scene)
+import ./testing/command {
+  default_addresses, default_streets, farm_road, gate_header, left_ranges, limits_header,
+  short_lane, summary_of, with_tool, written_rows,
 }
+import ./testing/towns { Town, TrueStreet, make_town }
 
 const readme: [u8] = embed "../README.md"
 const example_streets: [u8] = embed "../example/streets.csv"
 const example_addresses: [u8] = embed "../example/addresses.csv"
 const valley = embed "../example/valley/"
 
-// The lines of a file, after its header.
-fn rows_of(path: Str) -> List<Text> {
-  (read_file(path) else panic("{path} is missing")).lines()[1..].map(line => Text(line))
-}
-
 test "it writes ranges, exceptions and errors, and a corner house keeps its street" with scenarios {
   with_tool(() => {
     expect run_command("streets.csv addresses.csv --out out").exit_code == 0
-    expect rows_of("out/ranges.csv") == [
+    expect written_rows("out/ranges.csv") == [
       `,High Street,h1,1,0,60,1,7,odd,1,8,2,even,1,"LINESTRING (0 0, 60 0)"`,
       `,"Mill Lane, North",m1,1,0,60,,,,,,,,,"LINESTRING (0 0, 0 60)"`,
     ]
-    expect rows_of("out/exceptions.csv") == [
+    expect written_rows("out/exceptions.csv") == [
       ",High Street,3A,25,12,h1,25,left,not_a_plain_number",
       ",High Street,4,30,-400,h1,30,right,far_from_street",
       ",Lost Road,1,500,500,,,,unknown_street",
     ]
-    expect rows_of("out/errors.csv") == [
+    expect written_rows("out/errors.csv") == [
       ",High Street,1,h1,1,left,0,0,12.166,2",
       ",High Street,3,h1,1,left,20,0,12,0",
       ",High Street,7,h1,1,left,60,0,12,0",
@@ -85,18 +58,9 @@ test "it prints the totals" with scenarios {
 
     """
   with_tool(() => {
-    write_file("addresses.csv", addresses + "high street,7,60,12\n")
+    write_file("addresses.csv", default_addresses + "high street,7,60,12\n")
     expect run_command("streets.csv addresses.csv -o out") == CommandResult { stdout: expected }
   })
-}
-
-// Returns the summary's lines, without their padding.
-fn summary_of(streets_csv: Str, addresses_csv: Str, options: Str = "") -> List<Text> {
-  write_file("streets.csv", streets_csv)
-  write_file("addresses.csv", addresses_csv)
-  run = run_command("streets.csv addresses.csv --out out {options}".trim())
-  expect run.exit_code == 0
-  run.stdout.lines().map(line => line.words().list().join(" "))
 }
 
 // The odd numbers 1 to 99 are at one point, apart from those that are given another.
@@ -110,15 +74,14 @@ fn flats_except(misplaced: [(Int, Str)]) -> Text {
   text
 }
 
-const short_lane = "id,street,geometry\na,Mill Lane,\"LINESTRING (1000 1000, 1040 1000)\"\n"
 const whole_block = `,Mill Lane,a,1,0,40,1,99,odd,0,,,,,"LINESTRING (1000 1000, 1040 1000)"`
 
 test "flats keep their range when two in a row are across the street" with scenarios {
   with_tool(() => {
     expect summary_of(short_lane, flats_except([(49, "1020,990"), (51, "1020,990")]))
       .has("position error mean 15.1 m, 95% within 21.6 m, largest 22.4 m")
-    expect rows_of("out/ranges.csv") == [whole_block]
-    expect rows_of("out/exceptions.csv") == [
+    expect written_rows("out/ranges.csv") == [whole_block]
+    expect written_rows("out/exceptions.csv") == [
       ",Mill Lane,49,1020,990,a,20,right,wrong_side",
       ",Mill Lane,51,1020,990,a,20,right,wrong_side",
     ]
@@ -131,9 +94,9 @@ test "flats keep their range when three in a row are on another segment" with sc
   with_tool(() => {
     expect summary_of(lane, flats)
       .has("position error mean 14.9 m, 95% within 21.6 m, largest 22.4 m")
-    expect rows_of("out/ranges.csv")
+    expect written_rows("out/ranges.csv")
       == [whole_block, `,Mill Lane,b,1,0,200,,,,,,,,,"LINESTRING (1040 1000, 1240 1000)"`]
-    expect rows_of("out/exceptions.csv") == [
+    expect written_rows("out/exceptions.csv") == [
       ",Mill Lane,21,1200,1010,b,160,left,wrong_place",
       ",Mill Lane,23,1210,1010,b,170,left,wrong_place",
       ",Mill Lane,25,1220,1010,b,180,left,wrong_place",
@@ -154,14 +117,9 @@ test "two houses up a spur keep their own range" with scenarios {
 
   with_tool(() => {
     expect summary_of(lane, houses).has("exceptions 0")
-    expect rows_of("out/ranges.csv").map(row => row.split(',').list()[2..8].join(","))
+    expect written_rows("out/ranges.csv").map(row => row.split(',').list()[2..8].join(","))
       == ["a,1,0,100,1,9", "a,2,100,200,15,23", "b,1,0,100,11,13"]
   })
-}
-
-// Each piece's `start` and `end`, and the first and last numbers on its left.
-fn left_ranges() -> List<Text> {
-  rows_of("out/ranges.csv").map(row => row.split(',').list()[4..8].join(","))
 }
 
 // Ten floors, with flats from 101 up. Door d is at `x + spacing * d`, unless it's given a place.
@@ -183,7 +141,7 @@ test "a building from 101 to 1005 keeps its even flats, for one more row" with s
     expect summary_of(short_lane, floors_of(5, 1011, 3))
       .has("position error mean 15.7 m, 95% within 25.0 m, largest 27.9 m")
     expect left_ranges() == ["0,40,1004,101"]
-    expect rows_of("out/exceptions.csv") == [",Mill Lane,1005,1026,1010,a,26,left,no_range"]
+    expect written_rows("out/exceptions.csv") == [",Mill Lane,1005,1026,1010,a,26,left,no_range"]
   })
 }
 
@@ -207,7 +165,7 @@ test "a building that's numbered by floor keeps its range when 702 is far along 
     expect summary_of(long_lane, floors_of(6, 1185, 5, [(702, "1350,1010")]))
       .has("position error mean 14.6 m, 95% within 24.3 m, largest 26.9 m")
     expect left_ranges() == ["0,189.9,,", "189.9,215.1,101,1006", "215.1,400,,"]
-    expect rows_of("out/exceptions.csv") == [",Mill Lane,702,1350,1010,a,350,left,wrong_place"]
+    expect written_rows("out/exceptions.csv") == [",Mill Lane,702,1350,1010,a,350,left,wrong_place"]
   })
 }
 
@@ -218,7 +176,7 @@ test "a range isn't stretched from its flats to a near mistake that's next to a 
     expect summary_of(long_lane, flats)
       .has("position error mean 10.6 m, 95% within 10.0 m, largest 41.2 m")
     expect left_ranges() == ["0,199.9,,", "199.9,200.1,1,99", "200.1,400,,"]
-    expect rows_of("out/exceptions.csv") == [",Mill Lane,49,1320,1010,a,320,left,wrong_place"]
+    expect written_rows("out/exceptions.csv") == [",Mill Lane,49,1320,1010,a,320,left,wrong_place"]
   })
 }
 
@@ -233,7 +191,7 @@ test "flats that stand well back keep their range when one is a little way along
     expect summary_of(long_lane, flats)
       .has("position error mean 40.0 m, 95% within 40.0 m, largest 40.0 m")
     expect left_ranges() == ["0,199.9,,", "199.9,200.1,1,100", "200.1,400,,"]
-    expect rows_of("out/exceptions.csv") == [",Mill Lane,50,1245,1040,a,245,left,wrong_place"]
+    expect written_rows("out/exceptions.csv") == [",Mill Lane,50,1245,1040,a,245,left,wrong_place"]
   })
 }
 
@@ -246,7 +204,7 @@ test "a mistyped number doesn't stretch a range over thousands that don't exist"
   with_tool(() => {
     expect summary_of(short_lane, houses).has("nonexistent numbers 1")
     expect left_ranges() == ["0,40,1,9"]
-    expect rows_of("out/exceptions.csv") == [",Mill Lane,90210,1020,1010,a,20,left,no_range"]
+    expect written_rows("out/exceptions.csv") == [",Mill Lane,90210,1020,1010,a,20,left,no_range"]
   })
 }
 
@@ -290,13 +248,13 @@ test "a plain number is written without its leading zeros" with scenarios {
     """
   with_tool(() => {
     expect summary_of(lane, padded).has("numbers claimed 6")
-    expect rows_of("out/exceptions.csv") == [
+    expect written_rows("out/exceptions.csv") == [
       ",Mill Lane,7,1060,990,a,60,right,wrong_side",
       ",Mill Lane,007A,1062,990,a,62,right,not_a_plain_number",
       ",Ash Road,0,2000,2000,,,,unknown_street",
       ",Ash Road,01000000000,2000,2000,,,,unknown_street",
     ]
-    expect rows_of("out/errors.csv").map(row => Text(row.split(',').list()[2]))
+    expect written_rows("out/errors.csv").map(row => Text(row.split(',').list()[2]))
       == ["1", "3", "5", "9", "11"]
   })
 }
@@ -318,12 +276,12 @@ test "an unnamed segment is written whole, and gets no address however near it i
   with_tool(() => {
     summary = summary_of(roads, houses)
     expect summary.has("segments 3") and summary.has("pieces in all 3")
-    expect rows_of("out/ranges.csv") == [
+    expect written_rows("out/ranges.csv") == [
       `,,r1,1,0,100,,,,,,,,,"LINESTRING (1000 1015, 1100 1015)"`,
       `,,r2,1,0,105.902,,,,,,,,,"LINESTRING (1100 1015, 1150 1040, 1200 1040)"`,
       `,Mill Lane,a,1,0,100,1,5,odd,0,,,,,"LINESTRING (1000 1000, 1100 1000)"`,
     ]
-    expect rows_of("out/exceptions.csv") == [",Ash Road,2,1050,1020,,,,unknown_street"]
+    expect written_rows("out/exceptions.csv") == [",Ash Road,2,1050,1020,,,,unknown_street"]
   })
 }
 
@@ -342,23 +300,21 @@ test "a locality's unnamed segments come together, where the first of them is" w
     """
   with_tool(() => {
     expect summary_of(roads, houses).has("pieces in all 4")
-    expect rows_of("out/ranges.csv").map(row => row.split(',').list()[..3].join(","))
+    expect written_rows("out/ranges.csv").map(row => row.split(',').list()[..3].join(","))
       == ["Aston,,r1", "Aston,,r3", "Aston,Mill Lane,a", "Burley,,r2"]
-    expect rows_of("out/exceptions.csv") == ["Burley,Mill Lane,2,5050,990,,,,unknown_street"]
+    expect written_rows("out/exceptions.csv") == ["Burley,Mill Lane,2,5050,990,,,,unknown_street"]
   })
 }
 
 test "--max-error sets the allowed distance" with scenarios {
   with_tool(() => {
     expect run_command("streets.csv addresses.csv -o out --max-error 11.5").exit_code == 0
-    expect rows_of("out/errors.csv").size == 2
+    expect written_rows("out/errors.csv").size == 2
     for wrong in ["0", "-1", "far"] {
       expect run_command("streets.csv addresses.csv -o other --max-error={wrong}").exit_code == 2
     }
   })
 }
-
-const farm_road = "id,street,geometry\na,Farm Road,\"LINESTRING (1000 1000, 2000 1000)\"\n"
 
 test "--max-setback lets houses stand far back, and the errors are still to the house"
     with scenarios {
@@ -376,9 +332,9 @@ test "--max-setback lets houses stand far back, and the errors are still to the 
       "position error mean 94.0 m, 95% within 150.0 m, largest 150.0 m",
       "along the street mean 16.0 m, 95% within 50.0 m, largest 50.0 m",
     ]
-    expect rows_of("out/ranges.csv")
+    expect written_rows("out/ranges.csv")
       == [`,Farm Road,a,1,0,1000,1,9,odd,0,,,,,"LINESTRING (1000 1000, 2000 1000)"`]
-    expect rows_of("out/exceptions.csv")
+    expect written_rows("out/exceptions.csv")
       == [",Farm Road,2,1500,849.999,a,500,right,far_from_street"]
   })
 }
@@ -396,7 +352,7 @@ test "--max-setback may be less than --max-error, and takes the same values" wit
   with_tool(() => {
     expect summary_of(farm_road, houses, "--max-setback 20")
       .has("position error mean 13.8 m, 95% within 20.0 m, largest 20.0 m")
-    expect rows_of("out/exceptions.csv") == [
+    expect written_rows("out/exceptions.csv") == [
       ",Farm Road,5,1900,1010,a,900,left,wrong_place",
       ",Farm Road,2,1500,970,a,500,right,far_from_street",
     ]
@@ -405,8 +361,6 @@ test "--max-setback may be less than --max-error, and takes the same values" wit
     }
   })
 }
-
-const gate_header = "street,number,x,y,gate_x,gate_y\n"
 
 test "a gate stands for its house, and the errors are the gate's" with scenarios {
   farms = gate_header + """
@@ -421,7 +375,7 @@ test "a gate stands for its house, and the errors are the gate's" with scenarios
     summary = summary_of(farm_road, farms)
     expect summary.has("repeated rows left out 1") and summary.has("exceptions 0")
     expect summary.has("position error mean 5.6 m, 95% within 12.0 m, largest 12.0 m")
-    expect rows_of("out/errors.csv") == [
+    expect written_rows("out/errors.csv") == [
       ",Farm Road,1,a,1,left,1000,1000,5,0",
       ",Farm Road,3,a,1,left,1250,1000,0,0",
       ",Farm Road,5,a,1,left,1500,1000,1,0",
@@ -450,7 +404,7 @@ test "an exception has its house's position and its gate's place, on its own str
   with_tool(() => {
     expect summary_of(roads, farms)
       .has("position error mean 6.6 m, 95% within 13.0 m, largest 13.0 m")
-    expect rows_of("out/exceptions.csv") == [
+    expect written_rows("out/exceptions.csv") == [
       ",Farm Road,5,1400,1200,a,400,right,wrong_side,1400,998.999",
       ",Farm Road,13,2400,1200,a,995,,no_side,1995,1000",
       ",Farm Road,2,1450,960,a,403,right,far_from_street,1403,920",
@@ -514,14 +468,12 @@ const town_and_country = """
 
   """
 
-const limits_header = "locality,max_error,max_setback\n"
-
 test "--limits gives each locality its own limits" with scenarios {
   with_tool(() => {
     write_file("limits.csv", limits_header + "TOWN,10,\nlong  vale,,150\n")
     expect summary_of(three_high_streets, town_and_country, "--max-error 30 --limits limits.csv")
       .has("position error mean 53.7 m, 95% within 140.0 m, largest 140.0 m")
-    expect rows_of("out/exceptions.csv") == [
+    expect written_rows("out/exceptions.csv") == [
       "Town,High Street,3,1050,1012,t,50,left,far_from_street",
       "Hill,High Street,3,1050,5040,h,50,left,far_from_street",
     ]
@@ -539,7 +491,7 @@ test "a name in Turkish or Greek capitals, or with a curly apostrophe, is the sa
   houses = "street,number,x,y\n{name},1,1000,1010\n{name},5,1040,1010\n{other},3,1020,990\n"
   with_tool(() => {
     expect summary_of(short_lane.replace("Mill Lane", name), houses).has("nonexistent numbers 0")
-    expect rows_of("out/exceptions.csv") == [",{name},3,1020,990,a,20,right,wrong_side"]
+    expect written_rows("out/exceptions.csv") == [",{name},3,1020,990,a,20,right,wrong_side"]
   })
 }
 
@@ -558,7 +510,7 @@ test "a locality matches its capitals in all three files, but 12I and 12İ are t
   with_tool(() => {
     write_file("limits.csv", limits_header + "DIYARBAKIR,,100\n")
     expect summary_of(lane, houses, "--limits limits.csv").has("in ranges 2")
-    expect rows_of("out/exceptions.csv") == [
+    expect written_rows("out/exceptions.csv") == [
       "Diyarbakır,Rue Émile,12I,1010,990,a,10,right,not_a_plain_number",
       "Diyarbakır,Rue Émile,12İ,1030,990,a,30,right,not_a_plain_number",
       "DİYARBAKIR,RUE EMILE,7,1020,1010,,,,unknown_street",
@@ -640,7 +592,7 @@ test "--drop-letters lets 4A go with the range that has 4, with errors of its ow
       "position error mean 12.0 m, 95% within 17.0 m, largest 17.0 m",
       "along the street mean 2.6 m, 95% within 8.0 m, largest 8.0 m",
     ]
-    expect rows_of("out/errors.csv").last_items(2)
+    expect written_rows("out/errors.csv").last_items(2)
       == [",Elm Street,4A,a,1,right,50,0,13,5", ",Elm Street,4B,a,1,right,50,0,17,8"]
   })
 }
@@ -691,7 +643,7 @@ test "only a single letter is dropped, and the row keeps its spelling" with scen
       "position error mean 9.7 m, 95% within 13.0 m, largest 13.0 m",
       "along the street mean 2.3 m, 95% within 6.0 m, largest 6.0 m",
     ]
-    expect rows_of("out/errors.csv").map(row => Text(row.split(',').list()[2]))
+    expect written_rows("out/errors.csv").map(row => Text(row.split(',').list()[2]))
       == ["2", "4", "6", "4a", "004B", "4 c"]
   })
 }
@@ -708,7 +660,7 @@ test "a lettered address that no range claims keeps its row and reason" with sce
       "position error mean 12.5 m, 95% within 20.0 m, largest 20.0 m",
       "along the street mean 3.0 m, 95% within 12.0 m, largest 12.0 m",
     ]
-    expect rows_of("out/exceptions.csv") == [
+    expect written_rows("out/exceptions.csv") == [
       ",Elm Street,8A,99,-12,a,99,right,not_a_plain_number",
       ",Elm Street,3A,25,-10,a,25,right,not_a_plain_number",
       ",Oak Street,2A,1,-10,,,,unknown_street",
@@ -729,8 +681,8 @@ test "a lettered address stays an exception if the range would lead to the wrong
     """
   with_tool(() => {
     _ = summary_of(roads, houses, "--drop-letters")
-    expect rows_of("out/errors.csv")[3..] == [",Elm Street,2A,a,1,right,0,0,50,30"]
-    expect rows_of("out/exceptions.csv") == [
+    expect written_rows("out/errors.csv")[3..] == [",Elm Street,2A,a,1,right,0,0,50,30"]
+    expect written_rows("out/exceptions.csv") == [
       ",Elm Street,4A,50,10,a,50,left,not_a_plain_number",
       ",Elm Street,4B,50,0,a,50,,not_a_plain_number",
       ",Elm Street,6A,101,-10,b,1,right,not_a_plain_number",
@@ -744,8 +696,9 @@ test "4A can be in a range while 4 is an exception" with scenarios {
   houses = two_four_six.replace("4,50,-10", "4,50,-400") + "Elm Street,4A,55,-12\n"
   with_tool(() => {
     _ = summary_of(elm_street, houses, "--drop-letters")
-    expect rows_of("out/exceptions.csv") == [",Elm Street,4,50,-400,a,50,right,far_from_street"]
-    expect rows_of("out/errors.csv").last() == ",Elm Street,4A,a,1,right,50,0,13,5"
+    expect written_rows("out/exceptions.csv")
+      == [",Elm Street,4,50,-400,a,50,right,far_from_street"]
+    expect written_rows("out/errors.csv").last() == ",Elm Street,4A,a,1,right,50,0,13,5"
   })
 }
 
@@ -774,7 +727,7 @@ test "a lettered address only goes with a range in its own locality, and makes n
     expect summary[1..4] == ["in ranges 7", "exceptions 2", "not_a_plain_number 2"]
     expect summary.has("ranges 2")
     expect summary.has("position error mean 10.0 m, 95% within 20.0 m, largest 20.0 m")
-    expect rows_of("out/errors.csv").last() == "Ashby,Elm Street,11A,b,1,right,200,0,20,12"
+    expect written_rows("out/errors.csv").last() == "Ashby,Elm Street,11A,b,1,right,200,0,20,12"
   })
 }
 
@@ -792,7 +745,7 @@ test "a lettered address is judged at its own gate, and by the setback limit" wi
       "position error mean 81.0 m, 95% within 125.0 m, largest 125.0 m",
       "along the street mean 11.0 m, 95% within 35.0 m, largest 35.0 m",
     ]
-    expect rows_of("out/errors.csv")[3..]
+    expect written_rows("out/errors.csv")[3..]
       == [",Farm Road,3A,f,1,left,500,0,125,35", ",Farm Road,3B,f,1,left,500,0,20,20"]
   })
 }
@@ -829,7 +782,7 @@ test "what's already there isn't replaced" with scenarios {
     before = read_file("out/ranges.csv")
     expect run_command("streets.csv addresses.csv -o out --max-error 1").exit_code == 3
     expect run_command("streets.csv addresses.csv -o streets.csv").exit_code == 3
-    expect read_file("out/ranges.csv") == before and read_file("streets.csv") == streets
+    expect read_file("out/ranges.csv") == before and read_file("streets.csv") == default_streets
   })
 }
 
@@ -851,8 +804,8 @@ test "the example prints what README.md says" with scenarios {
     expect readme.contains("That prints:\n\n{indented}\n")
 
     _ = run_command("streets.csv addresses.csv --out lettered --max-error 30 --drop-letters")
-    expect rows_of("lettered/errors.csv").has(",High Street,6A,h1,1,right,50,0,26.249,8")
-    expect rows_of("lettered/exceptions.csv").size == 2
+    expect written_rows("lettered/errors.csv").has(",High Street,6A,h1,1,right,50,0,26.249,8")
+    expect written_rows("lettered/exceptions.csv").size == 2
   })
 }
 
@@ -864,7 +817,7 @@ test "the example of town and country prints what README.md says" with scenarios
       expect readme.contains("\n\n{text.lines().map(line => "    {line}\n").join("")}\n")
     }
 
-    expect rows_of("out/exceptions.csv")
+    expect written_rows("out/exceptions.csv")
       == ["Ashby,High Street,4,60,-45,h1,60,right,far_from_street,,"]
   })
 }

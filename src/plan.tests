@@ -1,7 +1,7 @@
 import random
 import ./geometry { Distance }
 import ./numbering { Number, Range }
-import ./samples { at, segment }
+import ./testing/samples { at, segment }
 
 // A house's number, x and y.
 type Sample = (Number, Int, Int)

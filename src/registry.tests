@@ -1,5 +1,5 @@
-import ./survey { spot_of, spots_of }
-import ./towns { make_town }
+import ./testing/survey { spot_of, spots_of }
+import ./testing/towns { make_town }
 
 const high_street = "id,street,geometry\nh1,High Street,\"LINESTRING (0 0, 100 0)\"\n"
 const no_addresses = "street,number,x,y\n"

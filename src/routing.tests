@@ -1,4 +1,4 @@
-import ./samples { at, segment }
+import ./testing/samples { at, segment }
 
 // The stretch from 100 m to 200 m of a segment, which turns north halfway.
 fn corner(left: Range?, right: Range?) -> Piece {

@@ -6,7 +6,7 @@ import ./outcome { Allowed }
 import ./plan { condense }
 import ./registry { Address, Segment, Street, read_registry }
 import ./routing { Piece }
-import ./survey { can_walk, nearest_places, spot_of, spots_of }
+import ./testing/survey { can_walk, nearest_places, spot_of, spots_of }
 
 type Cell = Int where 0 <= it <= 8
 type SmallNumber = Int where 0 <= it <= 24

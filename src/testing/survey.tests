@@ -1,6 +1,6 @@
 // A surveyor's geometry for tests: slow, in floats, and sharing nothing with the program's. A line
 // is just a list of spots.
-import ./geometry { Line, Point, Side }
+import ../geometry { Line, Point, Side }
 
 pub data Spot { x: F64, y: F64 }
 

@@ -1,7 +1,7 @@
 // Checks every cell of a run's files, and every figure of its summary, against the truth about a
 // town. It reads them as the customer would, and uses none of the program's own rules.
 import csv
-import ./geometry { Side }
+import ../geometry { Side }
 import ./survey {
   Spot, can_walk, distance_to, is_in_line, length_of, nearest_places, span, spot_at,
 }
