@@ -6,8 +6,8 @@ import server/scenarios {
 import ./testing/audit { Output, TrueLimits, audit }
 import ./outcome { Reason }
 import ./testing/command {
-  default_addresses, default_streets, farm_road, gate_header, left_ranges, limits_header,
-  short_lane, summary_of, with_tool, written_rows,
+  default_addresses, default_streets, farm_road, gate_header, has_written_nothing, two_houses,
+  left_ranges, limits_header, short_lane, summary_of, with_tool, written_rows,
 }
 import ./testing/towns { Town, TrueStreet, make_town }
 
@@ -60,6 +60,210 @@ test "it prints the totals" with scenarios {
   with_tool(() => {
     write_file("addresses.csv", default_addresses + "high street,7,60,12\n")
     expect run_command("streets.csv addresses.csv -o out") == CommandResult { stdout: expected }
+  })
+}
+
+test "a corner house stays with its street, and a repeated row counts once" with scenarios {
+  roads = """
+    id,street,geometry
+    h,High Street,"LINESTRING (1000 1000, 1060 1000)"
+    m,Mill Lane,"LINESTRING (1000 1000, 1000 1060)"
+    """
+  houses = """
+    street,number,x,y
+    High Street,1,1002,1012
+    High Street,3,1030,1012
+    High Street,5,1060,1012
+    High Street,6,1000,990
+    High Street,4,1030,990
+    High Street,2,1060,990
+    High Street,03,1030,1012
+    """
+  with_tool(() => {
+    expect summary_of(roads, houses) == [
+      "addresses 6",
+      "in ranges 6",
+      "exceptions 0",
+      "repeated rows left out 1",
+      "segments 2",
+      "divided 0",
+      "pieces in all 2",
+      "ranges 2",
+      "numbers claimed 6",
+      "nonexistent numbers 0",
+      "position error mean 11.0 m, 95% within 12.2 m, largest 12.2 m",
+      "along the street mean 0.3 m, 95% within 2.0 m, largest 2.0 m",
+    ]
+    expect written_rows("out/ranges.csv") == [
+      `,High Street,h,1,0,60,1,5,odd,0,6,2,even,0,"LINESTRING (1000 1000, 1060 1000)"`,
+      `,Mill Lane,m,1,0,60,,,,,,,,,"LINESTRING (1000 1000, 1000 1060)"`,
+    ]
+  })
+}
+
+test "a segment whose spacing changes is written as two pieces" with scenarios {
+  roads = """
+    id,street,geometry
+    a,Mill Lane,"LINESTRING (1000 1000, 1348 1000)"
+    """
+  houses = """
+    street,number,x,y
+    Mill Lane,1,1000,1010
+    Mill Lane,3,1008,1010
+    Mill Lane,5,1016,1010
+    Mill Lane,7,1024,1010
+    Mill Lane,9,1032,1010
+    Mill Lane,11,1040,1010
+    Mill Lane,13,1048,1010
+    Mill Lane,15,1148,1010
+    Mill Lane,17,1248,1010
+    Mill Lane,19,1348,1010
+    """
+  with_tool(() => {
+    expect summary_of(roads, houses, "--max-error 20") == [
+      "addresses 10",
+      "in ranges 10",
+      "exceptions 0",
+      "segments 1",
+      "divided 1",
+      "pieces in all 2",
+      "ranges 2",
+      "numbers claimed 10",
+      "nonexistent numbers 0",
+      "position error mean 10.3 m, 95% within 10.8 m, largest 10.8 m",
+      "along the street mean 2.0 m, 95% within 4.0 m, largest 4.0 m",
+    ]
+    expect left_ranges() == ["0,44,1,11", "44,348,13,19"]
+  })
+}
+
+test "a house on the other arm of a hairpin is an exception" with scenarios {
+  roads = """
+    id,street,geometry
+    a,Mill Lane,"LINESTRING (1000 1000, 1200 1000, 1200 1010, 1000 1010)"
+    """
+  houses = """
+    street,number,x,y
+    Mill Lane,1,1000,990
+    Mill Lane,3,1102.5,990
+    Mill Lane,5,1210,1005
+    Mill Lane,7,1104,990
+    Mill Lane,9,1000,1020
+    """
+  with_tool(() => {
+    expect summary_of(roads, houses) == [
+      "addresses 5",
+      "in ranges 4",
+      "exceptions 1",
+      "wrong_place 1",
+      "segments 1",
+      "divided 0",
+      "pieces in all 1",
+      "ranges 1",
+      "numbers claimed 5",
+      "nonexistent numbers 0",
+      "position error mean 10.0 m, 95% within 10.0 m, largest 10.0 m",
+      "along the street mean 0.0 m, 95% within 0.0 m, largest 0.0 m",
+    ]
+    expect written_rows("out/exceptions.csv") == [",Mill Lane,7,1104,990,a,104,right,wrong_place"]
+  })
+}
+
+test "a house with no side still ends a gap in the numbers" with scenarios {
+  houses = """
+    street,number,x,y
+    Mill Lane,1,1000,1010
+    Mill Lane,1501,1020,1000
+    Mill Lane,3001,1040,1010
+    """
+  with_tool(() => {
+    expect summary_of(short_lane, houses) == [
+      "addresses 3",
+      "in ranges 2",
+      "exceptions 1",
+      "no_side 1",
+      "segments 1",
+      "divided 0",
+      "pieces in all 1",
+      "ranges 1",
+      "numbers claimed 1,501",
+      "nonexistent numbers 1,498",
+      "position error mean 10.0 m, 95% within 10.0 m, largest 10.0 m",
+      "along the street mean 0.0 m, 95% within 0.0 m, largest 0.0 m",
+    ]
+    expect left_ranges() == ["0,40,1,3001"]
+    expect written_rows("out/exceptions.csv") == [",Mill Lane,1501,1020,1000,a,20,,no_side"]
+  })
+}
+
+test "the numbers 1 to 5 are written as two pieces" with scenarios {
+  houses = """
+    street,number,x,y
+    Mill Lane,1,1000,1012
+    Mill Lane,2,1010,1012
+    Mill Lane,3,1020,1012
+    Mill Lane,4,1030,1012
+    Mill Lane,5,1040,1012
+    """
+  with_tool(() => {
+    expect summary_of(short_lane, houses) == [
+      "addresses 5",
+      "in ranges 5",
+      "exceptions 0",
+      "segments 1",
+      "divided 1",
+      "pieces in all 2",
+      "ranges 2",
+      "numbers claimed 5",
+      "nonexistent numbers 0",
+      "position error mean 12.4 m, 95% within 13.0 m, largest 13.0 m",
+      "along the street mean 2.5 m, 95% within 5.0 m, largest 5.0 m",
+    ]
+    expect left_ranges() == ["0,35,1,4", "35,40,5,5"]
+  })
+}
+
+test "a map in degrees is refused, and nothing is written" with scenarios {
+  with_tool(() => {
+    write_file(
+      "streets.csv",
+      short_lane.replace("1000 1000, 1040 1000", "4.890 52.370, 4.893 52.370"),
+    )
+    write_file("addresses.csv", "street,number,x,y\nMill Lane,1,4.891,52.371\n")
+    expect run_command("streets.csv addresses.csv --out out") == CommandResult {
+      exit_code: 1,
+      stderr: "street-ranges: streets.csv:1: "
+        + "the coordinates look like degrees, but have to be metres on a map grid\n",
+    }
+
+    expect has_written_nothing()
+  })
+}
+
+test "a folder that isn't empty is refused, and is left as it was" with scenarios {
+  with_tool(() => {
+    write_file("streets.csv", short_lane)
+    write_file("addresses.csv", two_houses)
+    write_file("out/keep.txt", "Keep this.\n")
+    expect run_command("streets.csv addresses.csv --out out") == CommandResult {
+      exit_code: 3,
+      stderr: "street-ranges: can't write out: it already exists\n",
+    }
+
+    expect has_written_nothing() and read_file("out/keep.txt") == "Keep this.\n"
+  })
+}
+
+test "a limit of 0 is refused, and nothing is written" with scenarios {
+  with_tool(() => {
+    write_file("streets.csv", short_lane)
+    write_file("addresses.csv", two_houses)
+    expect run_command("streets.csv addresses.csv --out out --max-error 0") == CommandResult {
+      exit_code: 2,
+      stderr: "street-ranges: --max-error must be more than 0 and at most 1000000000 (see --help)\n",
+    }
+
+    expect has_written_nothing()
   })
 }
 

@@ -24,6 +24,7 @@ pub const default_addresses = """
   """
 
 pub const short_lane = "id,street,geometry\na,Mill Lane,\"LINESTRING (1000 1000, 1040 1000)\"\n"
+pub const two_houses = "street,number,x,y\nMill Lane,1,1000,1010\nMill Lane,3,1040,1010\n"
 pub const farm_road = "id,street,geometry\na,Farm Road,\"LINESTRING (1000 1000, 2000 1000)\"\n"
 
 pub const gate_header = "street,number,x,y,gate_x,gate_y\n"
@@ -52,4 +53,8 @@ pub fn written_rows(path: Str) -> List<Text> {
 // Each piece's `start` and `end`, and the first and last numbers on its left.
 pub fn left_ranges() -> List<Text> {
   written_rows("out/ranges.csv").map(row => row.split(',').list()[4..8].join(","))
+}
+
+pub fn has_written_nothing() -> Bool {
+  ["out/ranges.csv", "out/exceptions.csv", "out/errors.csv"].all(path => read_file(path) is none)
 }
