@@ -1,7 +1,5 @@
-// Measures how far a street's ranges are from the truth.
-import ./houses { NumberSet }
-import ./numbering { Range }
-import ./plan { Entry, Plan }
+// Measures how far from its house a range places an address.
+import ./plan { Entry }
 
 // How far from its house or gate an address in a range is placed, in millimetres.
 pub data Miss { straight: F64, along: F64 }
@@ -15,10 +13,3 @@ pub fn miss_of(entry: Entry) -> Miss? {
     along: (stop.along - front.along).abs(),
   }
 }
-
-// An exception's number is real too, even where a range spans it.
-pub fn real_numbers(plan: Plan) -> NumberSet {
-  NumberSet(plan.entries.filter_map(entry => entry.address.number))
-}
-
-pub fn nonexistent_in(range: Range, real: NumberSet) -> Int { range.size() - real.count_in(range) }

@@ -1,9 +1,10 @@
 // Chooses the range for one side of one stretch of a segment.
-import ./gaps { has_long_gap, largest_group, longest_gap }
 import ./geometry { Line }
 import ./houses { House, NumberSet, are_flats, longest_run }
 import ./numbering { Number, Range }
 import ./outcome { Allowed, is_close }
+import ./real_numbers { RealNumbers, longest_gap }
+import ./registry { Segment }
 
 // The houses at a stretch's very ends may be out of order, so this many are tried at each.
 const end_choices = 3
@@ -29,11 +30,18 @@ pub fn Cost.plus(self, other: Cost) -> Cost {
 
 pub data Fit { range: Range?, cost: Cost }
 
+// What stays the same throughout the search of one street.
+pub data StreetFacts { segments: [Segment], real: read RealNumbers, allowed: Allowed }
+
+pub fn StreetFacts.fitter(self, segment: Size, in_sequence: NumberSet) -> Fitter {
+  Fitter { line: @segments[segment].line, in_sequence, real: @real, allowed: @allowed }
+}
+
 // What stays the same for every stretch of one segment.
 pub data Fitter {
   line: read Line,
   in_sequence: read NumberSet,  // the numbers of the whole street's houses, apart from strays
-  real: [Number],               // every plain number of the street, in order
+  real: read RealNumbers,
   allowed: Allowed,
   may_overlap: Bool = false,  // for a trial, whose ranges are never written
 }
@@ -81,6 +89,18 @@ fn for_each_candidate(houses: [House], max_rows: Int, visit: fn(Range)) {
     group = largest_group(sorted, step)
     if group.size < numbers.size { for_each_span(group, visit) }
   }
+}
+
+// The most of the sorted numbers that have no long gap between them, if counted in those steps.
+fn largest_group(sorted: [Number], step: Int) -> [Number] {
+  var best = sorted[..0], start = 0
+  for end in 1..=sorted.size {
+    if end < sorted.size and sorted[end] - sorted[end - 1] <= (longest_gap + 1) * step { continue }
+    if end - start > best.size { best = sorted[start..end] }
+    start = end
+  }
+
+  best
 }
 
 // These suit houses that are huddled together in no clear order.
@@ -145,7 +165,7 @@ fn Fitter.cost_of(
   if elsewhere > @max_elsewhere(houses) or rows > max_rows { return none }
 
   nonexistent = range.size() - claimed
-  if nonexistent > longest_gap and has_long_gap(range, @real) { return none }
+  if nonexistent > longest_gap and @real.has_long_gap(range) { return none }
   Cost { rows, exceptions, nonexistent, error }
 }
 

@@ -3,11 +3,11 @@ import csv
 import server/scenarios {
   CommandResult, check_all_or_nothing, check_concurrent, read_file, run_command, write_file,
 }
-import ./testing/audit { Output, TrueLimits, audit }
 import ./outcome { Reason }
+import ./testing/audit { Output, TrueLimits, audit }
 import ./testing/command {
-  default_addresses, default_streets, farm_road, gate_header, has_written_nothing, two_houses,
-  left_ranges, limits_header, short_lane, summary_of, with_tool, written_rows,
+  default_addresses, default_streets, farm_road, gate_header, has_written_nothing, left_ranges,
+  limits_header, short_lane, summary_of, two_houses, with_tool, written_rows,
 }
 import ./testing/towns { Town, TrueStreet, make_town }
 

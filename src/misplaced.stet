@@ -4,12 +4,10 @@
 // So the segment is divided on trial, with ranges that may claim a few houses from elsewhere. Those
 // that they do claim are misplaced.
 import ./dividing { divide }
-import ./fitting { Fitter }
+import ./fitting { Fitter, StreetFacts }
 import ./geometry { Side }
 import ./houses { House, flat_spread, in_sequence_among, longest_run }
 import ./numbering { Number }
-import ./outcome { Allowed }
-import ./registry { Segment }
 import ./routing { Piece }
 
 // Numbers that the trial can't judge are in neither set.
@@ -19,17 +17,12 @@ pub data Verdict { misplaced: Set<Number> = Set(), sound: Set<Number> = Set() }
 data Span { piece: Piece, side: Side, claimed: List<House> }
 
 // `houses` are in order of number, and only those that need care are tried.
-pub fn judge_flats(
-  houses: [House],
-  segments: [Segment],
-  real: [Number],
-  allowed: Allowed,
-) -> Verdict {
+pub fn judge_flats(houses: [House], street: StreetFacts) -> Verdict {
   in_sequence = in_sequence_among(houses)
   tried = houses.filter(house => house.needs_care).sorted_by(house => house.front.along)
   var spans = List<Span>()
   for segment, own in tried.group_by(house => house.front.segment) {
-    fitter = Fitter { line: segments[segment].line, in_sequence, real, allowed, may_overlap: true }
+    fitter = Fitter { ..street.fitter(segment, in_sequence), may_overlap: true }
     for piece in divide(segment, fitter, own) {
       for side in Side.all {
         range = piece.range(side) else continue

@@ -1,14 +1,13 @@
 // Condenses one street.
 import ./buildings { lost_flats, rows_for, with_care_near }
 import ./dividing { divide }
-import ./fitting { Fitter }
+import ./fitting { StreetFacts }
 import ./frontage { Frontage }
-import ./gaps { has_long_gap, is_filled, real_numbers_among }
 import ./gates { attach }
 import ./houses { House, houses_among, in_sequence_among }
 import ./misplaced { judge_flats }
-import ./numbering { Number, Range }
 import ./outcome { Allowed, Outcome, is_right_place, outcome_of }
+import ./real_numbers { RealNumbers, obeys_gap_rule }
 import ./registry { Address, Segment, Street }
 import ./routing { Piece, RangeTable, covers, is_placed }
 import ./runs { with_strays }
@@ -16,7 +15,7 @@ import ./runs { with_strays }
 pub data Entry { address: Address, front: Frontage?, outcome: Outcome }
 
 // `entries` has the street's addresses, in the order they were read.
-pub data Plan { ranges: RangeTable, entries: List<Entry> }
+pub data Plan { ranges: RangeTable, entries: List<Entry>, real: RealNumbers }
 
 // The search for ranges only proposes. An overlap or a long gap is refused, and each address is
 // then looked up as the routing system would, so a mistake in the search can't misdirect anyone.
@@ -58,10 +57,16 @@ pub fn condense(street: Street, allowed: Allowed, drops_letters: Bool = false) -
   claim covers_each(result.ranges.pieces, street.segments)
 
   // No range claims more than 1,000 nonexistent numbers in a row.
-  claim every piece in result.ranges.pieces { skips_few(piece, street.addresses) }
+  spec numbers = street.addresses.filter_map(address => address.number)
+  claim every piece in result.ranges.pieces {
+    obeys_gap_rule(piece.left, numbers) and obeys_gap_rule(piece.right, numbers)
+  }
 
   // Dropping letters changes no range or cut. All it can do is put a lettered address in a range.
-  claim identical(result.ranges, choose_ranges(street, fronts_of(street), allowed))
+  claim identical(
+    result.ranges,
+    choose_ranges(street, fronts_of(street), RealNumbers(street.addresses), allowed),
+  )
   claim every entry in result.entries {
     if entry.address.number is not none or entry.outcome is :exception(_) {
       identical(
@@ -72,7 +77,8 @@ pub fn condense(street: Street, allowed: Allowed, drops_letters: Bool = false) -
   }
 
   fronts = fronts_of(street)
-  ranges = choose_ranges(street, fronts, allowed)
+  real = RealNumbers(street.addresses)
+  ranges = choose_ranges(street, fronts, real, allowed)
   var entries = List<Entry>()
   for index, address in street.addresses {
     front = fronts[index]
@@ -80,7 +86,7 @@ pub fn condense(street: Street, allowed: Allowed, drops_letters: Bool = false) -
     entries.push(Entry { address, front, outcome })
   }
 
-  Plan { ranges, entries }
+  Plan { ranges, entries, real }
 }
 
 fn fronts_of(street: Street) -> List<Frontage?> {
@@ -89,47 +95,50 @@ fn fronts_of(street: Street) -> List<Frontage?> {
 
 // A street on which flats lose their range is searched a second time, with more care around them
 // and without any that are misplaced.
-fn choose_ranges(street: Street, fronts: [Frontage?], allowed: Allowed) -> RangeTable {
+fn choose_ranges(
+  street: Street,
+  fronts: [Frontage?],
+  real: RealNumbers,
+  allowed: Allowed,
+) -> RangeTable {
   claim every piece in result.pieces { is_on(piece, street.segments) }
   claim covers_each(result.pieces, street.segments)
-  claim every piece in result.pieces { skips_few(piece, street.addresses) }
+  claim every piece in result.pieces {
+    obeys_gap_rule(piece.left, real.sorted) and obeys_gap_rule(piece.right, real.sorted)
+  }
 
-  real = real_numbers_among(street.addresses)
+  facts = StreetFacts { segments: street.segments, real, allowed }
   houses = houses_among(street.addresses, fronts, allowed)
-  marked = with_strays(houses, street.segments, real, allowed)
-  first = ranges_for(street.segments, marked, real, allowed)
+  marked = with_strays(houses, facts)
+  first = ranges_for(marked, facts)
   lost = lost_flats(marked, first, allowed)
   if lost.is_empty() { return first }
 
-  verdict = judge_flats(with_care_near(lost, houses), street.segments, real, allowed)
+  verdict = judge_flats(with_care_near(lost, houses), facts)
   var again = with_care_near(lost, marked)
   again.retain(house => not verdict.misplaced.has(house.number))
   for edit house in again {
     if verdict.sound.has(house.number) { house.is_stray = false }
   }
 
-  second = ranges_for(street.segments, again, real, allowed)
+  second = ranges_for(again, facts)
   if rows_for(houses, second, allowed) < rows_for(houses, first, allowed) { second } else { first }
 }
 
-fn ranges_for(
-  segments: [Segment],
-  houses: [House],
-  real: [Number],
-  allowed: Allowed,
-) -> RangeTable {
-  claim every piece in result.pieces { is_on(piece, segments) }
-  claim covers_each(result.pieces, segments)
+fn ranges_for(houses: [House], street: StreetFacts) -> RangeTable {
+  claim every piece in result.pieces { is_on(piece, street.segments) }
+  claim covers_each(result.pieces, street.segments)
   claim every piece in result.pieces {
-    is_filled(piece.left, real) and is_filled(piece.right, real)
+    obeys_gap_rule(piece.left, street.real.sorted)
+      and obeys_gap_rule(piece.right, street.real.sorted)
   }
 
   var ranges = RangeTable.new()
-  proposed = propose_pieces(segments, houses, real, allowed)
+  proposed = propose_pieces(houses, street)
   for index, piece in proposed {
     invariant identical(ranges.pieces, proposed[..index])
 
-    if skips_many(piece.left, real) or skips_many(piece.right, real) {
+    if street.real.has_long_gap(piece.left) or street.real.has_long_gap(piece.right) {
       panic("no range with a long gap is proposed")
     }
 
@@ -139,33 +148,23 @@ fn ranges_for(
   ranges
 }
 
-fn skips_many(side: Range?, real: [Number]) -> Bool {
-  side is some(range) and has_long_gap(range, real)
-}
-
-fn propose_pieces(
-  segments: [Segment],
-  houses: [House],
-  real: [Number],
-  allowed: Allowed,
-) -> List<Piece> {
-  claim every piece in result { is_on(piece, segments) }
-  claim covers_each(result, segments)
+fn propose_pieces(houses: [House], street: StreetFacts) -> List<Piece> {
+  claim every piece in result { is_on(piece, street.segments) }
+  claim covers_each(result, street.segments)
 
   in_sequence = in_sequence_among(houses)
-  var by_segment = List.filled(segments.size, List<House>())
+  var by_segment = List.filled(street.segments.size, List<House>())
   for house in houses.sorted_by(house => house.front.along) {
     by_segment[house.front.segment].push(house)
   }
 
   var pieces = List<Piece>()
-  for index, segment in segments {
+  for index in 0..street.segments.size {
     // The segments so far are covered, and this one's pieces go after theirs.
     invariant every piece in pieces { piece.segment < index }
-    invariant covers_each(pieces, segments[..index])
+    invariant covers_each(pieces, street.segments[..index])
 
-    fitter = Fitter { line: segment.line, in_sequence, real, allowed }
-    parts = divide(index, fitter, by_segment[index])
+    parts = divide(index, street.fitter(index, in_sequence), by_segment[index])
     prove identical(pieces_on(pieces + parts, index), parts)
     prove every earlier in 0..index {
       identical(pieces_on(pieces + parts, earlier), pieces_on(pieces, earlier))
@@ -187,21 +186,4 @@ spec fn covers_each(pieces: [Piece], segments: [Segment]) -> Bool {
 
 spec fn is_on(piece: Piece, segments: [Segment]) -> Bool {
   piece.segment < segments.size and piece.is_part_of(segments[piece.segment].line)
-}
-
-spec fn skips_few(piece: Piece, addresses: [Address]) -> Bool {
-  has_real_numbers(piece.left, addresses) and has_real_numbers(piece.right, addresses)
-}
-
-// Of any 1,001 numbers in a row in the range's own pattern, an address has at least one.
-spec fn has_real_numbers(side: Range?, addresses: [Address]) -> Bool {
-  range = side else return true
-  span = if range.first % 2 == range.last % 2 { 2000 } else { 1000 }
-  every from: Number {
-    if range.has(from) and from + span <= range.high() {
-      any address in addresses {
-        address.number is some(real) and range.has(real) and from <= real <= from + span
-      }
-    }
-  }
 }

@@ -3,14 +3,13 @@
 // Two or three in a row may be mistakes, or real houses up a spur. So their segments are divided on
 // trial, once with the run as strays that a range may span, and once with it in sequence.
 import ./dividing { cost_of_dividing }
-import ./fitting { Cost, Fitter }
+import ./fitting { Cost, StreetFacts }
 import ./houses {
-  House, NumberSet, are_flats, in_sequence_among, ends_even_row, is_out_of_sequence, is_even_row,
+  House, NumberSet, are_flats, ends_even_row, in_sequence_among, is_even_row, is_out_of_sequence,
   longest_run, mark_lone_strays,
 }
-import ./numbering { Number, Pattern }
+import ./numbering { Pattern }
 import ./outcome { Allowed }
-import ./registry { Segment }
 
 // A trial takes about this many of a segment's houses, so that the whole of a long segment isn't
 // divided again for each of its runs.
@@ -33,26 +32,19 @@ data Trial {
   spanned_counts: List<Int>,  // for each house, how many of its runs are spanned
   in_sequence: NumberSet,
   by_segment: List<List<Size>>,
-  segments: [Segment],
-  real: [Number],
-  allowed: Allowed,
+  street: StreetFacts,
 }
 
 // `houses` are in order of number.
-pub fn with_strays(
-  take houses: List<House>,
-  segments: [Segment],
-  real: [Number],
-  allowed: Allowed,
-) -> List<House> {
-  mark_lone_strays(edit houses, allowed)
+pub fn with_strays(take houses: List<House>, street: StreetFacts) -> List<House> {
+  mark_lone_strays(edit houses, street.allowed)
 
   // Those among flats have the most at stake, so they're decided first.
   runs = [Pattern.odd, :even, :all]
-    .flat_map(pattern => short_runs(houses, pattern, allowed))
+    .flat_map(pattern => short_runs(houses, pattern, street.allowed))
     .sorted_by(run => not run.is_among_flats)
   if runs.is_empty() { return houses }
-  var trial = Trial.new(houses, runs, segments, real, allowed)
+  var trial = Trial.new(houses, runs, street)
 
   // No cut parts flats, so they only get their range if it can span all of their runs at once.
   for index, run in runs { trial.set_spanned(index, run.is_among_flats) }
@@ -61,14 +53,8 @@ pub fn with_strays(
 }
 
 // Each house that's a stray already is added as a run of its own.
-fn Trial.new(
-  take houses: List<House>,
-  take runs: List<Run>,
-  segments: [Segment],
-  real: [Number],
-  allowed: Allowed,
-) -> Trial {
-  var by_segment = List.filled(segments.size, List<Size>())
+fn Trial.new(take houses: List<House>, take runs: List<Run>, street: StreetFacts) -> Trial {
+  var by_segment = List.filled(street.segments.size, List<Size>())
   for index, house in houses {
     by_segment[house.front.segment].push(index)
     if house.is_stray {
@@ -78,7 +64,7 @@ fn Trial.new(
 
   spanned_counts = houses.map(house => Int(house.is_stray))
   in_sequence = in_sequence_among(houses)
-  Trial { houses, runs, spanned_counts, in_sequence, by_segment, segments, real, allowed }
+  Trial { houses, runs, spanned_counts, in_sequence, by_segment, street }
 }
 
 // Makes whichever of two changes is better, unless both would make things worse.
@@ -152,9 +138,7 @@ fn Trial.cost_near(self, run: Run, segments: Set<Size>) -> Cost {
   var total = Cost {}
   for segment in segments {
     houses = @houses_near(run, segment).sorted_by(house => house.front.along)
-    line = @segments[segment].line
-    fitter = Fitter { line, in_sequence: @in_sequence, real: @real, allowed: @allowed }
-    total = total.plus(cost_of_dividing(fitter, houses))
+    total = total.plus(cost_of_dividing(@street.fitter(segment, @in_sequence), houses))
   }
 
   total

@@ -1,5 +1,5 @@
 // The totals that a run prints.
-import ./accuracy { miss_of, nonexistent_in, real_numbers }
+import ./accuracy { miss_of }
 import ./geometry { Side }
 import ./outcome { Reason }
 import ./plan { Plan }
@@ -27,13 +27,12 @@ pub fn Summary.add(edit self, street: Street, plan: Plan) {
     if group.size > 1 { @divided += 1 }
   }
 
-  real = real_numbers(plan)
   for piece in plan.ranges.pieces {
     for side in Side.all {
       range = piece.range(side) else continue
       @ranges += 1
       @claimed += range.size()
-      @nonexistent += nonexistent_in(range, real)
+      @nonexistent += plan.real.nonexistent_in(range)
     }
   }
 

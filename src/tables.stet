@@ -1,11 +1,11 @@
 // The three CSV files that a run writes.
 import csv
-import ./accuracy { miss_of, nonexistent_in, real_numbers }
-import ./houses { NumberSet }
+import ./accuracy { miss_of }
 import ./notation { linestring, metres, rounded_metres }
 import ./numbering { Number, Range }
 import ./outcome { Reason }
 import ./plan { Entry, Plan }
+import ./real_numbers { RealNumbers }
 import ./registry { Address, Street }
 import ./routing { Piece, Stop }
 
@@ -118,10 +118,10 @@ fn rows_of(street: Street, plan: Plan, has_gate_columns: Bool) -> Rows {
   claim every index, row in result.errors { is_address_row(row, street, served[index]) }
   claim every index, row in result.exceptions { is_address_row(row, street, excepted[index]) }
 
-  (parts, real) = (part_numbers(plan), real_numbers(plan))
+  parts = part_numbers(plan)
   var rows = Rows {}
   for index, piece in plan.ranges.pieces {
-    rows.ranges.push(range_row(street, piece, parts[index], real))
+    rows.ranges.push(range_row(street, piece, parts[index], plan.real))
   }
 
   for entry in plan.entries {
@@ -168,7 +168,7 @@ spec fn is_spelling(cell: Text, number: Number) -> Bool {
   parsed_int(cell) == number and cell == "{number}"
 }
 
-fn range_row(street: Street, piece: Piece, part: Int, real: NumberSet) -> Row {
+fn range_row(street: Street, piece: Piece, part: Int, real: RealNumbers) -> Row {
   claim is_range_row(result, street, piece)
 
   var row: Row = [street.locality, street.name, street.segments[piece.segment].id]
@@ -179,9 +179,9 @@ fn range_row(street: Street, piece: Piece, part: Int, real: NumberSet) -> Row {
   row
 }
 
-fn range_cells(side: Range?, real: NumberSet) -> List<Text> {
+fn range_cells(side: Range?, real: RealNumbers) -> List<Text> {
   range = side else return ["", "", "", ""]
-  ["{range.first}", "{range.last}", range.pattern().name, "{nonexistent_in(range, real)}"]
+  ["{range.first}", "{range.last}", range.pattern().name, "{real.nonexistent_in(range)}"]
 }
 
 fn number_cell(address: Address) -> Text {

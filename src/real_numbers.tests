@@ -1,3 +1,25 @@
+import ./testing/samples { at }
+
+fn real_among(numbers: Set<Number>) -> RealNumbers {
+  RealNumbers(numbers.map(number => Address { label: "{number}", number, position: at(0, 0) }))
+}
+
+type Small = Int where 0 <= it < 12
+
+test "a range's nonexistent numbers are those that no address has" (
+  numbers: Set<Small>,
+  first: Small,
+  last: Small,
+) {
+  range = Range { first, last }
+  var missing = 0
+  for number in 0..12 {
+    if range.has(number) and not numbers.has(number) { missing += 1 }
+  }
+
+  expect real_among(Set.of(numbers.map(number => Number(number)))).nonexistent_in(range) == missing
+}
+
 // A number that's close to a multiple of 1,000, so that many gaps are close to the limit.
 data NearLimit { thousands: Few, units: Few }
 
@@ -21,5 +43,5 @@ test "a gap is long just when it has over 1,000 of the range's numbers" (
     most = max(most, in_a_row)
   }
 
-  expect has_long_gap(range, real.keys().sorted()) == (most > 1000)
+  expect real_among(real).has_long_gap(range) == (most > 1000)
 }
