@@ -1,6 +1,7 @@
 // The customer's routing system: what it stores for one street, and where it sends a number.
 import ./geometry { Line, Point, Side, max_length, share_stays_within }
 import ./numbering { Number, Range }
+import ./registry { Segment }
 
 // A segment, or a part of one that was divided. It runs the same way as its segment.
 pub data Piece {
@@ -36,6 +37,18 @@ pub spec fn covers(pieces: [Piece], length: F64) -> Bool {
     and pieces[0].start == 0.0
     and pieces[pieces.size - 1].end == length
     and every index in 1..pieces.size { pieces[index].start == pieces[index - 1].end }
+}
+
+pub spec fn pieces_on(pieces: [Piece], segment: Int) -> List<Piece> {
+  pieces.filter(piece => piece.segment == segment)
+}
+
+pub spec fn covers_each(pieces: [Piece], segments: [Segment]) -> Bool {
+  every index, segment in segments { covers(pieces_on(pieces, index), segment.line.length()) }
+}
+
+pub spec fn is_on(piece: Piece, segments: [Segment]) -> Bool {
+  piece.segment < segments.size and piece.is_part_of(segments[piece.segment].line)
 }
 
 // Where the routing system sends someone. `along` is measured on the piece's segment.

@@ -2,10 +2,10 @@
 //
 // The routing system stores both sides of a piece in one row, so a cut goes through both. This is a
 // shortest-path search over the places to cut, for the lowest `Cost`.
+import ../numbering { Range }
+import ../routing { Piece, covers }
 import ./fitting { Cost, Fitter }
 import ./houses { House, widest_building }
-import ./numbering { Range }
-import ./routing { Piece, covers }
 
 // Millimetres between a cut and the nearest house, which keeps a piece from having no length.
 const clearance = 100.0

@@ -1,9 +1,10 @@
 // The addresses of one street that a range could serve, arranged for fitting.
-import ./frontage { Frontage }
-import ./geometry { Point }
-import ./numbering { Number, Range }
-import ./outcome { Allowed, is_far_from_street }
-import ./registry { Address }
+import ../frontage { Frontage }
+import ../geometry { Point }
+import ../numbering { Number, Range }
+import ../outcome { Allowed, is_far_from_street }
+import ../registry { Address }
+import ./number_set { NumberSet }
 
 // This many misplaced numbers in a row don't cost flats their range.
 pub const longest_run = 3
@@ -106,37 +107,6 @@ pub fn is_same_block_face(one: Frontage, other: Frontage) -> Bool {
   one.segment == other.segment and one.side == other.side
 }
 
-// Different house numbers, sorted so that those in a range can be counted quickly.
-pub type NumberSet { odd: List<Number>, even: List<Number> }
-
-pub fn NumberSet.new(numbers: [Number]) -> NumberSet {
-  NumberSet {
-    odd: numbers.filter(number => number % 2 == 1).sorted(),
-    even: numbers.filter(number => number % 2 == 0).sorted(),
-  }
-}
-
 pub fn in_sequence_among(houses: [House]) -> NumberSet {
   NumberSet(houses.filter(house => not house.is_stray).map(house => house.number))
-}
-
-// Adds the number or removes it.
-pub fn NumberSet.set(edit self, number: Number, is_member: Bool) {
-  edit sorted = if number % 2 == 1 { @odd } else { @even }
-  index = sorted.partition_point(other => other < number)
-  if (sorted.get(index) == number) == is_member { return }
-  if is_member { sorted.insert(index, number) } else { _ = sorted.remove(index) }
-}
-
-pub fn NumberSet.count_in(self, range: Range) -> Int {
-  match range.pattern() {
-    :odd => count_between(@odd, range)
-    :even => count_between(@even, range)
-    :all => count_between(@odd, range) + count_between(@even, range)
-  }
-}
-
-fn count_between(sorted: [Number], range: Range) -> Int {
-  sorted.partition_point(number => number <= range.high())
-    - sorted.partition_point(number => number < range.low())
 }

@@ -1,10 +1,11 @@
 // Chooses the range for one side of one stretch of a segment.
-import ./geometry { Line }
-import ./houses { House, NumberSet, are_flats, longest_run }
-import ./numbering { Number, Range }
-import ./outcome { Allowed, is_close }
-import ./real_numbers { RealNumbers, longest_gap }
-import ./registry { Segment }
+import ../geometry { Line }
+import ../numbering { Number, Range }
+import ../outcome { Allowed, is_close }
+import ../real_numbers { RealNumbers, longest_gap }
+import ../registry { Segment }
+import ./houses { House, are_flats, longest_run }
+import ./number_set { NumberSet }
 
 // The houses at a stretch's very ends may be out of order, so this many are tried at each.
 const end_choices = 3
@@ -40,7 +41,8 @@ pub fn StreetFacts.fitter(self, segment: Size, in_sequence: NumberSet) -> Fitter
 // What stays the same for every stretch of one segment.
 pub data Fitter {
   line: read Line,
-  in_sequence: read NumberSet,  // the numbers of the whole street's houses, apart from strays
+  // the numbers of the whole street's houses, apart from strays
+  in_sequence: read NumberSet,
   real: read RealNumbers,
   allowed: Allowed,
   may_overlap: Bool = false,  // for a trial, whose ranges are never written

@@ -1,11 +1,11 @@
 // Made-up buildings. Each is narrow enough that a range on the piece in front of it serves every
 // flat, wherever it puts them, so the rows that it should take are known without a search.
 import random
-import ./geometry { Point }
-import ./numbering { Number }
-import ./plan { condense }
-import ./registry { Address, Street }
-import ./testing/samples { segment }
+import ../geometry { Point }
+import ../numbering { Number }
+import ../plan { condense }
+import ../registry { Address, Street }
+import ../testing/samples { segment }
 
 // In millimetres.
 const max_error = 50_000

@@ -3,12 +3,12 @@
 // A flat can't be judged by the numbers next to it, which may be at the other end of its building.
 // So the segment is divided on trial, with ranges that may claim a few houses from elsewhere. Those
 // that they do claim are misplaced.
+import ../geometry { Side }
+import ../numbering { Number }
+import ../routing { Piece }
 import ./dividing { divide }
 import ./fitting { Fitter, StreetFacts }
-import ./geometry { Side }
 import ./houses { House, flat_spread, in_sequence_among, longest_run }
-import ./numbering { Number }
-import ./routing { Piece }
 
 // Numbers that the trial can't judge are in neither set.
 pub data Verdict { misplaced: Set<Number> = Set(), sound: Set<Number> = Set() }

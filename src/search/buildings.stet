@@ -2,10 +2,10 @@
 //
 // One range has to serve all of a building's flats, since no cut can part their numbers. So where a
 // row of houses would take one more piece, a building can take an exception for every other flat.
-import ./frontage { Frontage }
+import ../frontage { Frontage }
+import ../outcome { Allowed, Outcome, outcome_at }
+import ../routing { RangeTable }
 import ./houses { House, are_flats, is_same_block_face, longest_run, widest_building }
-import ./outcome { Allowed, Outcome, outcome_at }
-import ./routing { RangeTable }
 
 // A flat has another at its own place within this many numbers, such as the one on the next floor.
 const nearby_numbers = 32

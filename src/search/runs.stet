@@ -2,14 +2,15 @@
 //
 // Two or three in a row may be mistakes, or real houses up a spur. So their segments are divided on
 // trial, once with the run as strays that a range may span, and once with it in sequence.
+import ../numbering { Pattern }
+import ../outcome { Allowed }
 import ./dividing { cost_of_dividing }
 import ./fitting { Cost, StreetFacts }
 import ./houses {
-  House, NumberSet, are_flats, ends_even_row, in_sequence_among, is_even_row, is_out_of_sequence,
-  longest_run, mark_lone_strays,
+  House, are_flats, ends_even_row, in_sequence_among, is_even_row, is_out_of_sequence, longest_run,
+  mark_lone_strays,
 }
-import ./numbering { Pattern }
-import ./outcome { Allowed }
+import ./number_set { NumberSet }
 
 // A trial takes about this many of a segment's houses, so that the whole of a long segment isn't
 // divided again for each of its runs.
