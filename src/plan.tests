@@ -451,7 +451,7 @@ test "the last of a few flats isn't taken for a stray between their run and the 
   expect condensed([30, 230], houses).first() == "1-6 | none"
 }
 
-test "a large block keeps its range, with runs close together for more numbers than a trial takes" {
+test "a large block keeps its range, with runs close together for more numbers than are compared" {
   (misplaced, sound) = (each(2, 3), each(1, 2, 3))
   var houses = row(1, 2, 400, 15, 0, 8), count = 0
   for index in 130..270 {

@@ -9,7 +9,7 @@ import ./search/dividing { divide }
 import ./search/fitting { StreetFacts }
 import ./search/houses { House, houses_among, in_sequence_among }
 import ./search/misplaced { judge_flats }
-import ./search/runs { with_strays }
+import ./search/strays { with_strays }
 
 // A street on which flats lose their range is searched a second time, with more care around them
 // and without any that are misplaced.

@@ -5,7 +5,7 @@
 import ../frontage { Frontage }
 import ../outcome { Allowed, Outcome, outcome_at }
 import ../routing { RangeTable }
-import ./houses { House, are_flats, is_same_block_face, longest_run, widest_building }
+import ./houses { House, are_within, longest_run, stand_together, widest_building }
 
 // A flat has another at its own place within this many numbers, such as the one on the next floor.
 const nearby_numbers = 32
@@ -34,7 +34,7 @@ pub fn lost_flats(houses: [House], ranges: RangeTable, allowed: Allowed) -> List
 
     if last_served is some((front, piece))
         and piece != stop.piece
-        and is_within(front, flat.front, F64(allowed.error)) {
+        and are_within(front, flat.front, F64(allowed.error)) {
       lost.push(flat)
     }
 
@@ -45,14 +45,10 @@ pub fn lost_flats(houses: [House], ranges: RangeTable, allowed: Allowed) -> List
   var together = List<House>()
   for index in 1..lost.size {
     (one, next) = (lost[index - 1], lost[index])
-    if is_within(one.front, next.front, widest_building) { together.extend([one, next]) }
+    if are_within(one.front, next.front, widest_building) { together.extend([one, next]) }
   }
 
   together
-}
-
-fn is_within(one: Frontage, other: Frontage, distance: F64) -> Bool {
-  is_same_block_face(one, other) and (one.along - other.along).abs() <= distance
 }
 
 // Returns them in order along each side of each segment.
@@ -62,7 +58,7 @@ fn flats_among(houses: [House]) -> List<House> {
   for index, house in houses {
     // A flat at the edge of a small building may stand alone, but the numbers around it don't.
     for other in max(index - 2, 0)..min(index + 3, houses.size) {
-      if crowded[other] and is_within(house.front, houses[other].front, care_radius) {
+      if crowded[other] and are_within(house.front, houses[other].front, care_radius) {
         flats.push(house)
         break
       }
@@ -86,7 +82,7 @@ fn has_company(houses: [House], index: Size) -> Bool {
 fn company_within(numbers: Size, houses: [House], index: Size) -> Int {
   own = houses[index]
   houses[max(index - numbers, 0)..min(index + numbers + 1, houses.size)].count(other => {
-    are_flats(other.front, own.front) and not other.is_stray and other.number != own.number
+    stand_together(other.front, own.front) and not other.is_stray and other.number != own.number
   })
 }
 

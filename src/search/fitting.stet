@@ -4,7 +4,7 @@ import ../numbering { Number, Range }
 import ../outcome { Allowed, is_close }
 import ../real_numbers { RealNumbers, longest_gap }
 import ../registry { Segment }
-import ./houses { House, are_flats, longest_run }
+import ./houses { House, longest_run, stand_together }
 import ./number_set { NumberSet }
 
 // The houses at a stretch's very ends may be out of order, so this many are tried at each.
@@ -125,7 +125,11 @@ fn visit_both_ways(low: Number, high: Number, visit: fn(Range)) {
 
 // No cut can take a misplaced run away from flats, so a range has to be able to end beyond it.
 fn choices_among(end: [House]) -> Size {
-  if end.all(house => are_flats(house.front, end[0].front)) { longest_run + 1 } else { end_choices }
+  if end.all(house => stand_together(house.front, end[0].front)) {
+    longest_run + 1
+  } else {
+    end_choices
+  }
 }
 
 // Returns none if the range costs too many rows, or claims what it may not.

@@ -8,7 +8,7 @@ import ../numbering { Number }
 import ../routing { Piece }
 import ./dividing { divide }
 import ./fitting { Fitter, StreetFacts }
-import ./houses { House, flat_spread, in_sequence_among, longest_run }
+import ./houses { House, in_sequence_among, longest_run, together_distance }
 
 // Numbers that the trial can't judge are in neither set.
 pub data Verdict { misplaced: Set<Number> = Set(), sound: Set<Number> = Set() }
@@ -80,7 +80,7 @@ fn Span.stragglers(self, runs: Set<Number>) -> List<Number> {
   }
 
   suspects
-    .filter(house => not (low - flat_spread <= house.front.along <= high + flat_spread))
+    .filter(house => not (low - together_distance <= house.front.along <= high + together_distance))
     .map(house => house.number)
 }
 
