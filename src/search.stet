@@ -1,18 +1,24 @@
-// Chooses the pieces and ranges of one street.
+// Chooses the pieces and ranges of one street. `choose_ranges` has the steps, and search/ has the
+// modules that they call. All of them use these words:
+// - A house is an address that a range could serve.
+// - A stray is a house that the search takes to be misplaced. Any other house is in sequence.
+// - A run is up to three houses in a row, by number, that may be strays together.
+// - A range spans a stray if it claims its number, which mostly makes the stray an exception.
+// - A flat is a house that stands together with another whose number is near its own.
+// - A trial is a division whose ranges may overlap. It only serves to find the strays among flats.
+// - Care is the slower dividing that the second search does near badly served flats.
 import ./frontage { Frontage }
 import ./outcome { Allowed }
 import ./real_numbers { RealNumbers, obeys_gap_rule }
 import ./registry { Street }
 import ./routing { Piece, RangeTable, covers_each, is_on, pieces_on }
-import ./search/buildings { lost_flats, rows_for, with_care_near }
+import ./search/buildings { badly_served_flats, rows_for, with_care_near }
 import ./search/dividing { divide }
 import ./search/fitting { StreetFacts }
 import ./search/houses { House, houses_among, in_sequence_among }
-import ./search/misplaced { judge_flats }
-import ./search/strays { with_strays }
+import ./search/strays { with_flats_retried, with_strays }
 
-// A street on which flats lose their range is searched a second time, with more care around them
-// and without any that are misplaced.
+// `fronts` has the frontage of each of the street's addresses.
 pub fn choose_ranges(
   street: Street,
   fronts: [Frontage?],
@@ -26,23 +32,22 @@ pub fn choose_ranges(
   }
 
   facts = StreetFacts { segments: street.segments, real, allowed }
-  houses = houses_among(street.addresses, fronts, allowed)
-  marked = with_strays(houses, facts)
-  first = ranges_for(marked, facts)
-  lost = lost_flats(marked, first, allowed)
-  if lost.is_empty() { return first }
 
-  verdict = judge_flats(with_care_near(lost, houses), facts)
-  var again = with_care_near(lost, marked)
-  again.retain(house => not verdict.misplaced.has(house.number))
-  for edit house in again {
-    if verdict.sound.has(house.number) { house.is_stray = false }
-  }
+  // The first search: mark the strays, and divide each segment. That's enough for most streets.
+  houses = with_strays(houses_among(street.addresses, fronts, allowed), facts)
+  first = ranges_for(houses, facts)
+  flats = badly_served_flats(houses, first, allowed)
+  if flats.is_empty() { return first }
 
-  second = ranges_for(again, facts)
+  // The second search: take care near those flats, look for their strays again, and divide again.
+  careful = with_care_near(flats, houses)
+  second = ranges_for(with_flats_retried(careful, facts), facts)
+
+  // It's only kept if it saves a row.
   if rows_for(houses, second, allowed) < rows_for(houses, first, allowed) { second } else { first }
 }
 
+// Divides every segment, and checks what's proposed. A piece that breaks a rule is a bug.
 fn ranges_for(houses: [House], street: StreetFacts) -> RangeTable {
   claim every piece in result.pieces { is_on(piece, street.segments) }
   claim covers_each(result.pieces, street.segments)

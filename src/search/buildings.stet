@@ -1,4 +1,4 @@
-// Finds the buildings whose flats have lost their range, and readies them for a second search.
+// Finds the flats that the first search served badly, and readies them for the second.
 //
 // One range has to serve all of a building's flats, since no cut can part their numbers. So where a
 // row of houses would take one more piece, a building can take an exception for every other flat.
@@ -10,8 +10,8 @@ import ./houses { House, are_within, longest_run, stand_together, widest_buildin
 // A flat has another at its own place within this many numbers, such as the one on the next floor.
 const nearby_numbers = 32
 
-// Houses within this many millimetres of a lost flat need care, which makes their search much
-// slower.
+// Houses within this many millimetres of a badly served flat need care, which makes their search
+// much slower.
 const care_radius = 50_000.0
 
 // The pieces, and the exceptions among the houses.
@@ -24,31 +24,31 @@ fn outcome_for(house: House, ranges: RangeTable, allowed: Allowed) -> Outcome {
 }
 
 // Flats that are exceptions, or are cut off from others close by. `houses` are in order of number.
-pub fn lost_flats(houses: [House], ranges: RangeTable, allowed: Allowed) -> List<House> {
-  var lost = List<House>(), last_served: (Frontage, Size)? = none
+pub fn badly_served_flats(houses: [House], ranges: RangeTable, allowed: Allowed) -> List<House> {
+  var suspects = List<House>(), last_served: (Frontage, Size)? = none
   for flat in flats_among(houses) {
     :in_range(stop) = outcome_for(flat, ranges, allowed) else {
-      lost.push(flat)
+      suspects.push(flat)
       continue
     }
 
     if last_served is some((front, piece))
         and piece != stop.piece
         and are_within(front, flat.front, F64(allowed.error)) {
-      lost.push(flat)
+      suspects.push(flat)
     }
 
     last_served = (flat.front, stop.piece)
   }
 
   // One alone is usual, since a building with two odd ends has to leave one out.
-  var together = List<House>()
-  for index in 1..lost.size {
-    (one, next) = (lost[index - 1], lost[index])
-    if are_within(one.front, next.front, widest_building) { together.extend([one, next]) }
+  var pairs = List<House>()
+  for index in 1..suspects.size {
+    (one, next) = (suspects[index - 1], suspects[index])
+    if are_within(one.front, next.front, widest_building) { pairs.extend([one, next]) }
   }
 
-  together
+  pairs
 }
 
 // Returns them in order along each side of each segment.
@@ -86,11 +86,11 @@ fn company_within(numbers: Size, houses: [House], index: Size) -> Int {
   })
 }
 
-// A lost flat may be misplaced itself, so the numbers next to it need care too, wherever they are.
-// `houses` are in order of number.
-pub fn with_care_near(lost: [House], take houses: List<House>) -> List<House> {
+// A badly served flat may be a stray itself, so the numbers next to it need care too, wherever they
+// are. `houses` are in order of number.
+pub fn with_care_near(flats: [House], take houses: List<House>) -> List<House> {
   var places = List<Frontage>()
-  for flat in lost {
+  for flat in flats {
     index = houses.partition_point(house => house.number < flat.number)
     for house in houses[max(index - 1, 0)..min(index + 2, houses.size)] { places.push(house.front) }
   }

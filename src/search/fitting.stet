@@ -45,7 +45,7 @@ pub data Fitter {
   in_sequence: read NumberSet,
   real: read RealNumbers,
   allowed: Allowed,
-  may_overlap: Bool = false,  // for a trial, whose ranges are never written
+  is_trial: Bool = false,  // its ranges are never written, so they may overlap
 }
 
 // `houses` are those on one side between `start` and `end`, in order along the street. The range's
@@ -176,5 +176,5 @@ fn Fitter.cost_of(
 }
 
 fn Fitter.max_elsewhere(self, houses: [House]) -> Int {
-  if @may_overlap { max(longest_run, houses.size / 3) } else { 0 }
+  if @is_trial { max(longest_run, houses.size / 3) } else { 0 }
 }

@@ -6,7 +6,7 @@ import ../outcome { Allowed, is_far_from_street }
 import ../registry { Address }
 import ./number_set { NumberSet }
 
-// This many misplaced numbers in a row don't cost flats their range.
+// A range can span this many strays in a row.
 pub const longest_run = 3
 
 // Houses stand together if they're within this many millimetres along one side of a segment.
@@ -23,7 +23,7 @@ pub data House {
   position: Point,
   front: Frontage,
   is_stray: Bool = false,
-  needs_care: Bool = false,  // it's near flats that lost their range, so the search tries more here
+  needs_care: Bool = false,  // it's near badly served flats, so the search tries more here
 }
 
 // Returns them in order of number. The rest are exceptions, whatever the ranges are.

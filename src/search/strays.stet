@@ -1,27 +1,45 @@
-// Finds the strays: the houses that the search takes to be misplaced. There are two ways to find
-// them, in this order below.
+// Finds the strays: the houses that the search takes to be misplaced. It has three ways to do that,
+// with a section for each.
 // 1. A lone stray is out of sequence with the numbers next to it.
 // 2. A short run that's out of sequence may be mistakes, or real houses up a spur. So its segments
-//    are divided both ways, with the run spanned and with it in sequence, and the costs are
-//    compared.
+//    are divided twice, with the run spanned and with it in sequence, and the costs are compared.
+// 3. A flat can't be judged by the numbers next to it, which may be at the other end of its
+//    building. So its segment is divided on trial, with ranges that may claim a few houses from
+//    elsewhere. Those that they do claim are strays.
 //
-// Every list of houses that's passed in is in order of number.
+// Every list of houses here is in order of number, unless it's about to be divided.
 import ../frontage { Frontage }
-import ../numbering { Pattern, Range }
+import ../geometry { Side }
+import ../numbering { Number, Pattern, Range }
 import ../outcome { Allowed }
-import ./dividing { cost_of_dividing }
-import ./fitting { Cost, StreetFacts }
-import ./houses { House, in_sequence_among, is_same_block_face, longest_run, stand_together }
+import ../routing { Piece }
+import ./dividing { cost_of_dividing, divide }
+import ./fitting { Cost, Fitter, StreetFacts }
+import ./houses {
+  House, in_sequence_among, is_same_block_face, longest_run, stand_together, together_distance,
+}
 import ./number_set { NumberSet }
 
 // Costs are compared for about this many of a segment's houses, so that the whole of a long segment
 // isn't divided again for each of its runs.
 const compared_houses = 100
 
-// Marks the lone strays, and then the runs that are better spanned.
+// For the first search. It marks the lone strays, and then the runs that are better spanned.
 pub fn with_strays(take houses: List<House>, street: StreetFacts) -> List<House> {
   for parity in 0..2 { mark_lone_strays(edit houses, parity, street.allowed) }
   with_runs_decided(houses, street)
+}
+
+// For the second search. It judges the houses that need care again, on trial. The strays that this
+// finds are left out and not just marked, so that no cut or piece is drawn toward them.
+pub fn with_flats_retried(take houses: List<House>, street: StreetFacts) -> List<House> {
+  verdict = verdict_of(trial_ranges(houses, street))
+  houses.retain(house => not verdict.strays.has(house.number))
+  for edit house in houses {
+    if verdict.in_sequence.has(house.number) { house.is_stray = false }
+  }
+
+  houses
 }
 
 // 1. Lone strays
@@ -274,4 +292,94 @@ fn RunDecider.houses_near(self, run: Run, segment: Size) -> List<House> {
         or places.any(place => stand_together(place, @houses[index].front))
     })
     .map(index => @houses[index])
+}
+
+// 3. Flats on trial
+
+// One of the trial's ranges, with every house that it claims.
+data TrialRange { piece: Piece, side: Side, claimed: List<House> }
+
+// Numbers that the trial can't judge are in neither set. One that's in both is a stray.
+data Verdict { strays: Set<Number> = Set(), in_sequence: Set<Number> = Set() }
+
+// The trial starts with no strays, since the other two ways may have blamed the wrong flats.
+fn trial_ranges(houses: [House], street: StreetFacts) -> List<TrialRange> {
+  in_sequence = NumberSet(houses.map(house => house.number))
+  tried = houses
+    .filter(house => house.needs_care)
+    .map(house => House { ..house, is_stray: false })
+    .sorted_by(house => house.front.along)
+  var ranges = List<TrialRange>()
+  for segment, own in tried.group_by(house => house.front.segment) {
+    fitter = Fitter { ..street.fitter(segment, in_sequence), is_trial: true }
+    for piece in divide(segment, fitter, own) {
+      for side in Side.all {
+        range = piece.range(side) else continue
+        claimed = houses.filter(house => range.has(house.number))
+        ranges.push(TrialRange { piece, side, claimed })
+      }
+    }
+  }
+
+  ranges
+}
+
+// Where two ranges claim each other's houses, the larger is believed.
+fn verdict_of(ranges: [TrialRange]) -> Verdict {
+  var verdict = Verdict {}
+  for range in ranges.sorted_by(range => -range.claimed.size) {
+    ends = [range.claimed[0], range.claimed[range.claimed.size - 1]]
+    if ends.any(house => verdict.strays.has(house.number)) { continue }
+    elsewhere = range.strays_elsewhere()
+    verdict.strays.add_all(elsewhere)
+    verdict.strays.extend(range.strays_on_piece(elsewhere))
+
+    // Too many to be a run of strays, though their odd and even numbers may each look like one.
+    held = range.claimed.filter(house => range.holds(house))
+    if held.size > longest_run { verdict.in_sequence.extend(held.map(house => house.number)) }
+  }
+
+  verdict
+}
+
+// The numbers of the claimed houses that aren't on the piece's side, unless too many odd or even
+// ones in a row aren't.
+fn TrialRange.strays_elsewhere(self) -> Set<Number> {
+  var numbers = Set<Number>()
+  for parity in 0..2 {
+    sequence = @claimed.filter(house => house.number % 2 == parity)
+    for run in sequence.chunks_by(house => @holds(house)) {
+      if run.size <= longest_run and not @holds(run[0]) {
+        numbers.extend(run.map(house => house.number))
+      }
+    }
+  }
+
+  numbers
+}
+
+// The trial may stretch a piece to take in the nearer strays of a run. They show as numbers next to
+// the rest of the run, which is `elsewhere`, that stand beyond all the other flats.
+fn TrialRange.strays_on_piece(self, elsewhere: Set<Number>) -> List<Number> {
+  var suspects = List<House>(), low = @piece.end, high = @piece.start
+  for index, house in @claimed {
+    if not @holds(house) { continue }
+    is_range_end = index == 0 or index == @claimed.size - 1
+    nearby = @claimed[max(index + 1 - longest_run, 0)..min(index + longest_run, @claimed.size)]
+    if not is_range_end and nearby.any(other => elsewhere.has(other.number)) {
+      suspects.push(house)
+    } else {
+      (low, high) = (min(low, house.front.along), max(high, house.front.along))
+    }
+  }
+
+  suspects
+    .filter(house => not (low - together_distance <= house.front.along <= high + together_distance))
+    .map(house => house.number)
+}
+
+fn TrialRange.holds(self, house: House) -> Bool {
+  house.front.segment == @piece.segment
+    and house.front.side == @side
+    and @piece.start <= house.front.along <= @piece.end
 }
