@@ -25,8 +25,8 @@ pub fn Range.has(self, number: Number) -> Bool {
 
 // How many numbers the range claims.
 pub fn Range.size(self) -> Int {
-  span = @high() - @low()
-  if @pattern() is :all { span + 1 } else { span / 2 + 1 }
+  difference = @high() - @low()
+  if @pattern() is :all { difference + 1 } else { difference / 2 + 1 }
 }
 
 pub fn Range.overlaps(self, other: Range) -> Bool {

@@ -4,11 +4,13 @@ import ../numbering { Number, Range }
 import ../outcome { Allowed, is_close }
 import ../real_numbers { RealNumbers, longest_gap }
 import ../registry { Segment }
-import ./houses { House, longest_run, stand_together }
+import ./candidates { for_each_candidate }
+import ./houses { House, longest_run }
 import ./number_set { NumberSet }
 
-// The houses at a stretch's very ends may be out of order, so this many are tried at each.
-const end_choices = 3
+// A trial's range may claim one house from elsewhere for this many of its own, which is a quarter
+// of a building. That allows for several runs, and still leaves no doubt where the building is.
+const flats_per_stray = 3
 
 // Smaller is better, and an earlier field matters more than all the later ones.
 pub data Cost {
@@ -64,74 +66,6 @@ pub fn Fitter.fit(self, houses: [House], start: F64, end: F64, max_rows: Int) ->
   if best.cost.rows <= max_rows { best } else { none }
 }
 
-fn for_each_candidate(houses: [House], max_rows: Int, visit: fn(Range)) {
-  numbers = houses.filter_map(house => if house.is_stray { none } else { some(house.number) })
-  firsts = numbers.first_items(choices_among(houses.first_items(longest_run + 1)))
-  lasts = numbers.last_items(choices_among(houses.last_items(longest_run + 1)))
-  for first in firsts {
-    for last in reverse lasts { visit(Range { first, last }) }
-  }
-
-  for_each_span(numbers, visit)
-
-  // The lowest or highest numbers may be a misplaced run from another building.
-  if max_rows > 0 and houses.all(house => house.needs_care) {
-    in_order = numbers.sorted()
-    for count in 1..=min(min(longest_run, max_rows), in_order.size - 1) {
-      for_each_span(in_order[count..], visit)
-      for_each_span(in_order[..in_order.size - count], visit)
-    }
-  }
-
-  // No range reaches across a long gap, such as the one before a mistyped number.
-  (some(low), some(high)) = (numbers.min(), numbers.max()) else return
-  if high - low - numbers.size < longest_gap { return }
-  sorted = numbers.sorted()
-  for step in 1..=2 {
-    group = largest_group(sorted, step)
-    if group.size < numbers.size { for_each_span(group, visit) }
-  }
-}
-
-// The most of the sorted numbers that have no long gap between them, if counted in those steps.
-fn largest_group(sorted: [Number], step: Int) -> [Number] {
-  var best = sorted[..0], start = 0
-  for end in 1..=sorted.size {
-    if end < sorted.size and sorted[end] - sorted[end - 1] <= (longest_gap + 1) * step { continue }
-    if end - start > best.size { best = sorted[start..end] }
-    start = end
-  }
-
-  best
-}
-
-// These suit houses that are huddled together in no clear order.
-fn for_each_span(numbers: [Number], visit: fn(Range)) {
-  (some(low), some(high)) = (numbers.min(), numbers.max()) else return
-  visit_both_ways(low, high, visit)
-
-  // Two odd ends would leave out the even numbers, so one of them may have to give way.
-  if low % 2 != high % 2 { return }
-  others = numbers.filter(number => number % 2 != low % 2)
-  (some(other_low), some(other_high)) = (others.min(), others.max()) else return
-  visit_both_ways(low, other_high, visit)
-  visit_both_ways(other_low, high, visit)
-}
-
-fn visit_both_ways(low: Number, high: Number, visit: fn(Range)) {
-  visit(Range { first: low, last: high })
-  visit(Range { first: high, last: low })
-}
-
-// No cut can take a misplaced run away from flats, so a range has to be able to end beyond it.
-fn choices_among(end: [House]) -> Size {
-  if end.all(house => stand_together(house.front, end[0].front)) {
-    longest_run + 1
-  } else {
-    end_choices
-  }
-}
-
 // Returns none if the range costs too many rows, or claims what it may not.
 fn Fitter.cost_of(
   self,
@@ -175,6 +109,7 @@ fn Fitter.cost_of(
   Cost { rows, exceptions, nonexistent, error }
 }
 
+// How many houses that are in sequence somewhere else a range for these houses may claim.
 fn Fitter.max_elsewhere(self, houses: [House]) -> Int {
-  if @is_trial { max(longest_run, houses.size / 3) } else { 0 }
+  if @is_trial { max(longest_run, houses.size / flats_per_stray) } else { 0 }
 }
