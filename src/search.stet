@@ -12,7 +12,8 @@ import ./outcome { Allowed }
 import ./real_numbers { RealNumbers, obeys_gap_rule }
 import ./registry { Street }
 import ./routing { Piece, RangeTable, covers_each, is_on, pieces_on }
-import ./search/buildings { badly_served_flats, rows_for, with_care_near }
+import ./search/buildings { badly_served_flats, rows_for }
+import ./search/care { with_care_near }
 import ./search/dividing { divide }
 import ./search/fitting { StreetFacts }
 import ./search/houses { House, houses_among, in_sequence_among }

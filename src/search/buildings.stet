@@ -1,4 +1,4 @@
-// Finds the flats that the first search served badly, and readies them for the second.
+// Finds the flats that a search has served badly.
 //
 // One range has to serve all of a building's flats, since no cut can part their numbers. So where a
 // row of houses would take one more piece, a building can take an exception for every other flat.
@@ -10,9 +10,8 @@ import ./houses { House, are_within, longest_run, stand_together, widest_buildin
 // A flat has another at its own place within this many numbers, such as the one on the next floor.
 const nearby_numbers = 32
 
-// Houses within this many millimetres of a badly served flat need care, which makes their search
-// much slower.
-const care_radius = 50_000.0
+// A flat at a building's edge is at most this many millimetres from its middle.
+const edge_distance = widest_building / 2.0
 
 // The pieces, and the exceptions among the houses.
 pub fn rows_for(houses: [House], ranges: RangeTable, allowed: Allowed) -> Int {
@@ -58,7 +57,7 @@ fn flats_among(houses: [House]) -> List<House> {
   for index, house in houses {
     // A flat at the edge of a small building may stand alone, but the numbers around it don't.
     for other in max(index - 2, 0)..min(index + 3, houses.size) {
-      if crowded[other] and are_within(house.front, houses[other].front, care_radius) {
+      if crowded[other] and are_within(house.front, houses[other].front, edge_distance) {
         flats.push(house)
         break
       }
@@ -84,22 +83,4 @@ fn company_within(numbers: Size, houses: [House], index: Size) -> Int {
   houses[max(index - numbers, 0)..min(index + numbers + 1, houses.size)].count(other => {
     stand_together(other.front, own.front) and not other.is_stray and other.number != own.number
   })
-}
-
-// A badly served flat may be a stray itself, so the numbers next to it need care too, wherever they
-// are. `houses` are in order of number.
-pub fn with_care_near(flats: [House], take houses: List<House>) -> List<House> {
-  var places = List<Frontage>()
-  for flat in flats {
-    index = houses.partition_point(house => house.number < flat.number)
-    for house in houses[max(index - 1, 0)..min(index + 2, houses.size)] { places.push(house.front) }
-  }
-
-  by_segment = places.group_by(place => place.segment)
-  for edit house in houses {
-    own = by_segment.get(house.front.segment) else continue
-    house.needs_care = own.any(place => (place.along - house.front.along).abs() <= care_radius)
-  }
-
-  houses
 }

@@ -2,6 +2,7 @@
 // that are in sequence.
 import ../numbering { Number, Range }
 import ../real_numbers { longest_gap }
+import ./care { longest_end_run }
 import ./houses { House, longest_run, stand_together }
 
 // The houses at a stretch's very ends may be out of order, so this many are tried at each.
@@ -13,10 +14,7 @@ pub fn for_each_candidate(houses: [House], max_rows: Int, visit: fn(Range)) {
   numbers = houses.filter_map(house => if house.is_stray { none } else { some(house.number) })
   between_end_houses(houses, numbers, visit)
   between_extremes(numbers, visit)
-  if max_rows > 0 and houses.all(house => house.needs_care) {
-    without_end_runs(numbers, min(longest_run, max_rows), visit)
-  }
-
+  without_end_runs(houses, numbers, max_rows, visit)
   without_long_gaps(numbers, visit)
 }
 
@@ -53,8 +51,11 @@ fn both_ways(low: Number, high: Number, visit: fn(Range)) {
   visit(Range { first: high, last: low })
 }
 
-// Leaves out up to `most` of the lowest or the highest numbers, which may be another building's.
-fn without_end_runs(numbers: [Number], most: Int, visit: fn(Range)) {
+// Leaves out a few of the lowest or the highest numbers, for a row each, if care allows that.
+fn without_end_runs(houses: [House], numbers: [Number], max_rows: Int, visit: fn(Range)) {
+  if max_rows == 0 { return }
+  most = min(longest_end_run(houses), max_rows)
+  if most == 0 { return }
   sorted = numbers.sorted()
   for count in 1..=min(most, sorted.size - 1) {
     between_extremes(sorted[count..], visit)

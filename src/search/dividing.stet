@@ -4,19 +4,27 @@
 // shortest-path search over the places to cut, for the lowest `Cost`.
 import ../numbering { Range }
 import ../routing { Piece, covers }
+import ./care { Effort, LookBack, look_backs, wide_gap }
 import ./fitting { Cost, Fitter }
-import ./houses { House, widest_building }
+import ./houses { House }
 
 // Millimetres between a cut and the nearest house, which keeps a piece from having no length.
 const clearance = 100.0
 
+// A gap has to be wider than this to be cut, so that its three cuts are clear of each other too.
+const narrow_gap = 4.0 * clearance
+
 // A piece may begin at any of this many cuts before its end, or where a piece to one of those
 // begins. That allows pieces of any length, without trying every pair of cuts on a long segment.
-const window = 32
+pub const window = 32
+
+// The window is failing if its cuts add this many exceptions, or one for every four of them. A run
+// of strays or two adds fewer, so ordinary streets don't pay for looking back.
+const failing_exceptions = window / 4
 
 // A place to cut, and how many houses on each side come before it. `gap` is the distance between
-// the houses around it.
-data Cut { along: F64, gap: F64, needs_care: Bool, left: Size, right: Size }
+// the houses around it, and `effort` is that of the house that it was made for.
+data Cut { along: F64, gap: F64, effort: Effort, left: Size, right: Size }
 
 // The best way found to reach a cut. Its last piece begins at the cut `start`.
 data Step { start: Size, left: Range?, right: Range?, total: Cost }
@@ -58,39 +66,36 @@ fn best_division(fitter: Fitter, houses: [House]) -> (List<Cut>, List<Step>) {
 
 // The segment's two ends, and the middle of each gap between houses. There's also a cut beside a
 // house that's first, last or next to a wide gap, so that an empty stretch can be its own piece.
-// Flats that stand well back have little to spare, so where care is needed any gap counts as wide.
 fn possible_cuts(houses: [House], sides: Sides, length: F64, allowed: F64) -> List<Cut> {
   claim result.size >= 2
     and result[0].along == 0.0
     and identical(result[result.size - 1].along, length)
 
-  narrow = 4.0 * clearance
-  var cuts: List<Cut> = [Cut { along: 0.0, gap: length, needs_care: false, left: 0, right: 0 }]
+  var cuts: List<Cut> = [Cut { along: 0.0, gap: length, effort: :ordinary, left: 0, right: 0 }]
   for index, house in houses {
     along = house.front.along
-    wide = if house.needs_care { narrow } else { max(allowed / 2.0, narrow) }
+    wide = max(wide_gap(house.effort, allowed), narrow_gap)
     is_first = index == 0
     is_last = index == houses.size - 1
     gap_before = along - if is_first { 0.0 } else { houses[index - 1].front.along }
     gap_after = if is_last { length - along } else { houses[index + 1].front.along - along }
-    if gap_before > wide or (is_first and gap_before > narrow) {
+    if gap_before > wide or (is_first and gap_before > narrow_gap) {
       cuts.push(sides.cut_at(along - clearance, gap_before, house))
     }
 
-    if gap_after > wide or (is_last and gap_after > narrow) {
+    if gap_after > wide or (is_last and gap_after > narrow_gap) {
       cuts.push(sides.cut_at(along + clearance, gap_after, house))
     }
 
-    if gap_after > narrow and not is_last {
+    if gap_after > narrow_gap and not is_last {
       cuts.push(sides.cut_at(along + gap_after / 2.0, gap_after, house))
     }
   }
 
-  needs_care = houses.last()?.needs_care == true
   cuts.push(Cut {
     along: length,
     gap: length,
-    needs_care,
+    effort: houses.last()?.effort else :ordinary,
     left: sides.left.size,
     right: sides.right.size,
   })
@@ -102,7 +107,7 @@ fn Sides.cut_at(self, along: F64, gap: F64, beside: House) -> Cut {
   Cut {
     along,
     gap,
-    needs_care: beside.needs_care,
+    effort: beside.effort,
     left: @left.partition_point(house => house.front.along < along),
     right: @right.partition_point(house => house.front.along < along),
   }
@@ -138,44 +143,42 @@ fn search(fitter: Fitter, sides: Sides, cuts: [Cut]) -> List<Step> {
 // For the next cut that has no step. The latest come first. Their pieces are short and quick to
 // fit, and set a limit for the rest.
 fn starts_to_try(steps: [Step], cuts: [Cut]) -> List<Size> {
-  var starts = List<Size>()
-  recent = max(steps.size - window, 0)
-  for index in reverse recent..steps.size { starts.push(index) }
-  for step in steps[recent..] {
-    if step.start < recent { starts.push_unique(step.start) }
+  (oldest, end) = (max(steps.size - window, 0), cuts[steps.size])
+  var starts = window_starts(steps, oldest)
+  for look_back in look_backs(end.effort, is_failing(steps[oldest..])) {
+    for start in in_widest_gaps(cuts[..oldest], end, look_back) { starts.push_unique(start) }
   }
 
-  end = cuts[steps.size]
-  unserved = steps[steps.size - 1].total.exceptions - steps[recent].total.exceptions
-
-  // Flats in no clear order can fill the window with cuts that no range ends at, so nothing in it
-  // leads back to where their building begins. That's likely to be in one of the widest gaps.
-  if end.needs_care or unserved >= window / 4 {
-    for start in in_widest_gaps(cuts[..recent], end.along - widest_building, window) {
-      starts.push_unique(start)
-    }
-  }
-
-  // A few buildings in a row may share one range.
-  if end.needs_care {
-    for start in in_widest_gaps(cuts[..recent], end.along - 4.0 * widest_building, window / 4) {
-      starts.push_unique(start)
-    }
-  }
-
+  // The last cut also tries the whole segment as one piece.
   if steps.size == cuts.size - 1 { starts.push_unique(0) }
   starts
 }
 
-// Up to `count` of the cuts that aren't before `along`.
-fn in_widest_gaps(cuts: [Cut], along: F64, count: Size) -> List<Size> {
-  var indexes = List<Size>()
-  for index in reverse cuts.partition_point(cut => cut.along < along)..cuts.size {
-    indexes.push(index)
+// The cuts from `oldest` on, and then the earlier ones at which their pieces begin.
+fn window_starts(steps: [Step], oldest: Size) -> List<Size> {
+  var starts = List<Size>()
+  starts.reserve(2 * window)
+  for index in reverse oldest..steps.size { starts.push(index) }
+  for step in steps[oldest..] {
+    if step.start < oldest { starts.push_unique(step.start) }
   }
 
+  starts
+}
+
+// Flats in no clear order can fill the window with cuts that no range ends at, so nothing in it
+// leads back to where their building begins.
+fn is_failing(recent: [Step]) -> Bool {
+  recent[recent.size - 1].total.exceptions - recent[0].total.exceptions >= failing_exceptions
+}
+
+// The cuts that a look back from `end` tries, from the widest gap down.
+fn in_widest_gaps(cuts: [Cut], end: Cut, look_back: LookBack) -> List<Size> {
+  var indexes = List<Size>()
+  first = cuts.partition_point(cut => cut.along < end.along - look_back.reach)
+  for index in reverse first..cuts.size { indexes.push(index) }
   indexes.sort_by(index => -cuts[index].gap)
-  indexes.truncate(count)
+  indexes.truncate(look_back.count)
   indexes
 }
 

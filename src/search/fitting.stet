@@ -5,6 +5,7 @@ import ../outcome { Allowed, is_close }
 import ../real_numbers { RealNumbers, longest_gap }
 import ../registry { Segment }
 import ./candidates { for_each_candidate }
+import ./care { counts_before_placing }
 import ./houses { House, longest_run }
 import ./number_set { NumberSet }
 
@@ -75,11 +76,7 @@ fn Fitter.cost_of(
   end: F64,
   max_rows: Int,
 ) -> Cost? {
-  // Among flats in no clear order, most candidates can be refused without placing any number.
-  if houses[0].needs_care
-      and @in_sequence.count_in(range) - houses.size > min(@max_elsewhere(houses), max_rows) {
-    return none
-  }
+  if counts_before_placing(houses) and @claims_too_many(range, houses, max_rows) { return none }
 
   var claimed = 0, claimed_in_sequence = 0, exceptions = 0, error = 0
   for house in houses {
@@ -107,6 +104,11 @@ fn Fitter.cost_of(
   nonexistent = range.size() - claimed
   if nonexistent > longest_gap and @real.has_long_gap(range) { return none }
   Cost { rows, exceptions, nonexistent, error }
+}
+
+// True if the range claims too many houses from elsewhere, even if it has all of these.
+fn Fitter.claims_too_many(self, range: Range, houses: [House], max_rows: Int) -> Bool {
+  @in_sequence.count_in(range) - houses.size > min(@max_elsewhere(houses), max_rows)
 }
 
 // How many houses that are in sequence somewhere else a range for these houses may claim.

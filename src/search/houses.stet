@@ -4,6 +4,7 @@ import ../geometry { Point }
 import ../numbering { Number }
 import ../outcome { Allowed, is_far_from_street }
 import ../registry { Address }
+import ./care { Effort }
 import ./number_set { NumberSet }
 
 // A range can span this many strays in a row.
@@ -23,7 +24,7 @@ pub data House {
   position: Point,
   front: Frontage,
   is_stray: Bool = false,
-  needs_care: Bool = false,  // it's near badly served flats, so the search tries more here
+  effort: Effort = :ordinary,
 }
 
 // Returns them in order of number. The rest are exceptions, whatever the ranges are.

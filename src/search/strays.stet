@@ -306,7 +306,7 @@ data Verdict { strays: Set<Number> = Set(), in_sequence: Set<Number> = Set() }
 fn trial_ranges(houses: [House], street: StreetFacts) -> List<TrialRange> {
   in_sequence = NumberSet(houses.map(house => house.number))
   tried = houses
-    .filter(house => house.needs_care)
+    .filter(house => house.effort is :careful)
     .map(house => House { ..house, is_stray: false })
     .sorted_by(house => house.front.along)
   var ranges = List<TrialRange>()
