@@ -3,8 +3,8 @@ import ./geometry {
   Distance, Leg, Point, Side, exact_distance, is_as_near, is_outside_corners, is_preferred,
   preference_is_transitive, preferred_is_believed,
 }
-import ./registry { Segment }
 import ./squares { Square, is_ceiling }
+import ./street { Segment }
 
 // Where a street comes closest to a house. Lengths are millimetres.
 pub data Frontage {

@@ -1,6 +1,6 @@
 // Attaches an address to its street: at its gate if it has one, and otherwise at its house.
 import ./frontage { Frontage, frontage_of }
-import ./registry { Address, Segment }
+import ./street { Address, Segment }
 
 // Registries often snap gates to the centre line, so within this many millimetres of it, a gate's
 // own side means nothing.

@@ -1,7 +1,8 @@
 // Files each row under the street that it names.
 import unicode
 import ./numbering { Number }
-import ./registry { Address, Registry, Segment, Street }
+import ./registry { Registry }
+import ./street { Address, Segment, Street }
 
 // As one row spells it.
 pub data StreetName { locality: Text, street: Text }

@@ -2,10 +2,9 @@
 import csv
 import ./gathering { name_key }
 import ./geometry { Distance }
+import ./notation { Metres }
 import ./outcome { Allowed }
 import ./registry { BadInput, BadRow, Problem, Source, Table, next_row, open_table }
-
-pub type Metres = Decimal(3)
 
 // What an option or a cell of the limits file may be.
 pub type AllowedMetres = Metres where 0 < it <= 1_000_000_000

@@ -1,7 +1,17 @@
-// Lengths, points and lines as the files spell them: in metres, and with lines as WKT.
+// House numbers, lengths, points and lines as the files spell them. Lengths are in metres, and
+// lines are WKT.
 import ./geometry { Coordinate, Line, Point }
+import ./numbering { Number }
 
-type Metres = Decimal(3)
+pub type Metres = Decimal(3)
+
+pub fn read_number(label: Str) -> Number? { Number.of(try label.parse_digits(10)) }
+
+// Reads the 12 of 12A or 12 a.
+pub fn read_lettered(label: Str) -> Number? {
+  if not (try label.bytes.last()).is_letter() { return none }
+  read_number(label[..label.size - 1].trim_suffix(" "))
+}
 
 // Reads metres, and rounds them to the millimetre.
 pub fn read_millimetres(text: Str) -> Coordinate? {

@@ -2,8 +2,8 @@
 import ./frontage { Frontage }
 import ./geometry { Distance, Point }
 import ./numbering { Number }
-import ./registry { Address }
 import ./routing { RangeTable, Stop }
+import ./street { Address }
 
 // The limits, in millimetres. With a `setback`, `error` only holds along the street. Without one,
 // it's the single allowed distance, which also holds in a straight line.

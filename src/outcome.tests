@@ -1,7 +1,7 @@
 import ./frontage { frontage_of }
 import ./numbering { Number, Range }
-import ./registry { Segment }
 import ./routing { Piece }
+import ./street { Segment }
 import ./testing/samples { at, segment }
 
 // The first segment has 1 to 9 on its left, and an error of 20 m is allowed.

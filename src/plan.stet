@@ -3,9 +3,9 @@ import ./frontage { Frontage }
 import ./gates { attach }
 import ./outcome { Allowed, Outcome, is_right_place, outcome_of }
 import ./real_numbers { RealNumbers, obeys_gap_rule }
-import ./registry { Address, Street }
 import ./routing { RangeTable, covers_each, is_on, is_placed }
 import ./search { choose_ranges }
+import ./street { Address, Street }
 
 pub data Entry { address: Address, front: Frontage?, outcome: Outcome }
 

@@ -4,7 +4,7 @@
 // `has_long_gap` is the check that runs. `obeys_gap_rule` states the rule for the proofs, in its
 // own terms, and never runs.
 import ./numbering { Number, Range }
-import ./registry { Address }
+import ./street { Address }
 
 // A range may claim this many nonexistent numbers in a row, counted in its own pattern.
 pub const longest_gap = 1000

@@ -6,50 +6,8 @@ import ./gathering {
   has_no_unnamed_address, has_segment, is_same_row, keeps_rows, segment_count,
 }
 import ./geometry { Line, Point }
-import ./notation
-import ./numbering { Number }
-
-pub data Segment { id: Text, line: Line }
-
-// `label` is the house number as written. A label such as 12A has no `number`. `gate` is where
-// the house's drive meets the road.
-pub data Address { label: Text, number: Number?, position: Point, gate: Point? = none }
-
-// The place that a range has to lead to. A gate stands for its house.
-pub fn Address.destination(self) -> Point {
-  claim if @gate is some(gate) { result == gate } else { result == @position }
-
-  @gate else @position
-}
-
-// The number that the routing system looks for in the ranges, if the address has no exception.
-pub fn Address.sought_number(self, drops_letters: Bool) -> Number? {
-  claim if @number is not none or not drops_letters {
-    result == @number
-  } else {
-    every number: Number { (result == number) == is_lettered(@label, number) }
-  }
-
-  if drops_letters and @number is none { read_lettered(@label) } else { @number }
-}
-
-// The label is the number's digits, perhaps a space, and one letter.
-spec fn is_lettered(label: [u8], number: Number) -> Bool {
-  letter = label.last() else return false
-  rest = label[..label.size - 1]
-  digits = if rest.last() == ' ' { rest[..rest.size - 1] } else { rest }
-  letter is 'A'..='Z' | 'a'..='z' and digits.parse_digits(10) == number
-}
-
-// All that the files say under one name in one locality. Every later step works on one Street, so
-// an address can't end up on another street, however close that is. A locality's unnamed segments
-// make one Street, whose name is empty and which has no addresses.
-pub data Street {
-  locality: Text,
-  name: Text,
-  segments: List<Segment> = [],
-  addresses: List<Address> = [],
-}
+import ./notation { read_linestring, read_number, read_point }
+import ./street { Address, Segment, Street }
 
 pub data Registry {
   streets: List<Street>,
@@ -279,7 +237,7 @@ fn read_segment(file: Table, edit id_lines: Map<Text, Int>) -> SegmentRow {
   }
 
   id_lines[id] = file.rows.line
-  points = notation.read_linestring(file.required_cell("geometry"))
+  points = read_linestring(file.required_cell("geometry"))
     else fail BadRow { message: "geometry isn't like LINESTRING (0 0, 100 0), in metres" }
   if points.all(point => point == points[0]) {
     fail BadRow { message: "geometry has no length (coordinates are in metres)" }
@@ -292,7 +250,7 @@ fn read_segment(file: Table, edit id_lines: Map<Text, Int>) -> SegmentRow {
 
 fn read_address(file: Table) -> AddressRow {
   label = file.required_cell("number")
-  position = notation.read_point(file.required_cell("x"), file.required_cell("y"))
+  position = read_point(file.required_cell("x"), file.required_cell("y"))
     else fail BadRow { message: "x and y have to be metres, between -1e9 and 1e9" }
   address = Address { label, number: read_number(label), position, gate: read_gate(file) }
   AddressRow { name: read_name(file, file.required_cell("street")), address, line: file.rows.line }
@@ -301,17 +259,9 @@ fn read_address(file: Table) -> AddressRow {
 fn read_gate(file: Table) -> Point? {
   (x, y) = (try file.cell("gate_x"), try file.cell("gate_y"))
   if x.is_empty() and y.is_empty() { return none }
-  gate = notation.read_point(file.required_cell("gate_x"), file.required_cell("gate_y"))
+  gate = read_point(file.required_cell("gate_x"), file.required_cell("gate_y"))
     else fail BadRow { message: "gate_x and gate_y have to be metres, between -1e9 and 1e9" }
   gate
-}
-
-fn read_number(label: Str) -> Number? { Number.of(try label.parse_digits(10)) }
-
-// Reads the 12 of 12A or 12 a.
-fn read_lettered(label: Str) -> Number? {
-  if not (try label.bytes.last()).is_letter() { return none }
-  read_number(label[..label.size - 1].trim_suffix(" "))
 }
 
 // Read as metres, longitudes and latitudes would put a whole town within any allowed distance, and

@@ -34,22 +34,6 @@ test "a name in two localities is two streets" {
     == [(1, 1), (0, 1)]
 }
 
-test "only digits make a plain number" {
-  expect read_number("0") == 0 and read_number("999999999") == 999_999_999
-  expect read_number(each("-3", "+3", "3.0", "12-14", "12 1/2", "1000000000")) is none
-}
-
-test "a lettered number is a plain one, perhaps a space, and a letter from A to Z" {
-  expect read_lettered(each("12A", "12a", "12Z", "12z", "12 A", "012A")) == 12
-  expect read_lettered("0A") == 0 and read_lettered("999999999 z") == 999_999_999
-}
-
-test "no other number is lettered" {
-  expect read_lettered(each("", "A", "12", "12AB", "12 A B", "A12", "12-14", "12-14A")) is none
-  expect read_lettered(each("+12A", "1000000000A", "12@", "12[", "12\u{c9}", "12\u{212a}")) is none
-  expect read_lettered(each("12-A", "1 2A", "12  A", "12\tA", "12\u{a0}A")) is none
-}
-
 test "a repeated address counts once, unless it's in another place" {
   rows = no_addresses + "High Street,7,5,9\nHigh Street,7a,6,9\n"
   registry = read_registry(high_street, rows + "High Street,07,5.0,9\nHigh Street,7A,6,9\n")

@@ -1,7 +1,7 @@
 // The customer's routing system: what it stores for one street, and where it sends a number.
 import ./geometry { Line, Point, Side, max_length, share_stays_within }
 import ./numbering { Number, Range }
-import ./registry { Segment }
+import ./street { Segment }
 
 // A segment, or a part of one that was divided. It runs the same way as its segment.
 pub data Piece {

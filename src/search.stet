@@ -10,7 +10,6 @@
 import ./frontage { Frontage }
 import ./outcome { Allowed }
 import ./real_numbers { RealNumbers, obeys_gap_rule }
-import ./registry { Street }
 import ./routing { Piece, RangeTable, covers_each, is_on, pieces_on }
 import ./search/buildings { badly_served_flats, rows_for }
 import ./search/care { with_care_near }
@@ -18,6 +17,7 @@ import ./search/dividing { divide }
 import ./search/fitting { StreetFacts }
 import ./search/houses { House, houses_among, in_sequence_among }
 import ./search/strays { with_flats_retried, with_strays }
+import ./street { Street }
 
 // `fronts` has the frontage of each of the street's addresses.
 pub fn choose_ranges(

@@ -3,7 +3,7 @@ import ./accuracy { miss_of }
 import ./geometry { Side }
 import ./outcome { Reason }
 import ./plan { Plan }
-import ./registry { Street }
+import ./street { Street }
 
 pub type Summary {
   repeats: Int,

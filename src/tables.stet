@@ -6,8 +6,8 @@ import ./numbering { Number, Range }
 import ./outcome { Reason }
 import ./plan { Entry, Plan }
 import ./real_numbers { RealNumbers }
-import ./registry { Address, Street }
 import ./routing { Piece, Stop }
+import ./street { Address, Street }
 
 const range_columns = "locality,street,segment,part,start,end,"
   + "left_first,left_last,left_pattern,left_nonexistent,"

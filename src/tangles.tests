@@ -4,8 +4,9 @@ import tasks
 import ./geometry { Line, Point, Side }
 import ./outcome { Allowed }
 import ./plan { condense }
-import ./registry { Address, Segment, Street, read_registry }
+import ./registry { read_registry }
 import ./routing { Piece }
+import ./street { Address, Segment, Street }
 import ./testing/survey { can_walk, nearest_places, spot_of, spots_of }
 
 type Cell = Int where 0 <= it <= 8

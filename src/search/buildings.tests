@@ -4,7 +4,7 @@ import random
 import ../geometry { Point }
 import ../numbering { Number }
 import ../plan { condense }
-import ../registry { Address, Street }
+import ../street { Address, Street }
 import ../testing/samples { segment }
 
 // In millimetres.

@@ -3,7 +3,7 @@ import ../geometry { Line }
 import ../numbering { Number, Range }
 import ../outcome { Allowed, is_close }
 import ../real_numbers { RealNumbers, longest_gap }
-import ../registry { Segment }
+import ../street { Segment }
 import ./candidates { for_each_candidate }
 import ./care { counts_before_placing }
 import ./houses { House, longest_run }

@@ -3,7 +3,7 @@ import ../frontage { Frontage }
 import ../geometry { Point }
 import ../numbering { Number }
 import ../outcome { Allowed, is_far_from_street }
-import ../registry { Address }
+import ../street { Address }
 import ./care { Effort }
 import ./number_set { NumberSet }
 

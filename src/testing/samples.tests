@@ -1,6 +1,6 @@
 // Short ways to write streets in tests. Lengths here are whole metres.
 import ../geometry { Line, Point }
-import ../registry { Segment }
+import ../street { Segment }
 
 pub fn at(x: Int, y: Int) -> Point { Point { x: x * 1000, y: y * 1000 } }
 
