@@ -4,10 +4,11 @@ import cli
 import file_trees
 import io
 import system
-import ./localities { AllowedMetres, Limits, read_limits }
+import ./input/csv_table { BadInput, Problem }
+import ./input/localities { AllowedMetres, Limits, read_limits }
+import ./input/registry { Registry, read_registry }
 import ./outcome { Allowed }
 import ./plan { condense }
-import ./registry { BadInput, Problem, Registry, read_registry }
 import ./summary { Summary }
 import ./tables { File, Tables }
 

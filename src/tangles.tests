@@ -2,9 +2,9 @@
 // The model here uses none of the program's geometry or numbering.
 import tasks
 import ./geometry { Line, Point, Side }
+import ./input/registry { read_registry }
 import ./outcome { Allowed }
 import ./plan { condense }
-import ./registry { read_registry }
 import ./routing { Piece }
 import ./street { Address, Segment, Street }
 import ./testing/survey { can_walk, nearest_places, spot_of, spots_of }

@@ -1,16 +1,9 @@
 // Files each row under the street that it names.
 import unicode
-import ./numbering { Number }
+import ../numbering { Number }
+import ../street { Address, Segment, Street }
 import ./registry { Registry }
-import ./street { Address, Segment, Street }
-
-// As one row spells it.
-pub data StreetName { locality: Text, street: Text }
-
-pub data SegmentRow { name: StreetName, segment: Segment }
-
-pub data AddressRow { name: StreetName, address: Address, line: Int }
-  where not name.street.is_empty()
+import ./rows { AddressRow, SegmentRow, StreetName }
 
 // The address is already on that line, and the rows differ. No one answer would be right for both,
 // and only the registry knows which is true.

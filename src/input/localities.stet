@@ -1,10 +1,10 @@
 // Reads the limits file, and finds the limits that hold in a locality.
 import csv
+import ../geometry { Distance }
+import ../notation { Metres }
+import ../outcome { Allowed }
+import ./csv_table { BadInput, BadRow, Problem, Source, Table, next_row, open_table }
 import ./gathering { name_key }
-import ./geometry { Distance }
-import ./notation { Metres }
-import ./outcome { Allowed }
-import ./registry { BadInput, BadRow, Problem, Source, Table, next_row, open_table }
 
 // What an option or a cell of the limits file may be.
 pub type AllowedMetres = Metres where 0 < it <= 1_000_000_000
@@ -73,7 +73,7 @@ fn read_row(file: Table, known: Set<Text>?, edit lines: Map<Text, Int>) -> Limit
   claim every key, _ in old lines { lines.has(key) }
   claim if succeeds { lines.has(result.key) and not (old lines).has(result.key) }
 
-  locality = file.cell("locality") else panic("open_table found the column")
+  locality = file.cell("locality")
   key = name_key(locality)
   named = if locality.is_empty() { "a blank locality" } else { "the locality {locality}" }
   if lines.get(key) is some(earlier) {
@@ -89,7 +89,7 @@ fn read_row(file: Table, known: Set<Text>?, edit lines: Map<Text, Int>) -> Limit
 }
 
 fn read_limit(file: Table, column: Str) -> Distance? {
-  cell = file.cell(column) else panic("open_table found the column")
+  cell = file.cell(column)
   if cell.is_empty() { return none }
   if Metres.read(cell) is some(metres) and AllowedMetres.of(metres) is some(limit) {
     return limit.units
@@ -111,5 +111,5 @@ fn known_localities(streets_csv: Str, addresses_csv: Str) -> Set<Text>? {
 
 fn add_localities(source: Source, text: Str, edit spellings: Set<Text>) {
   var file = open_table(source, text, [], ["locality"])
-  while file.rows.next() { spellings.add(file.cell("locality") else "") }
+  while file.rows.next() { spellings.add(file.optional_cell("locality") else "") }
 }

@@ -1,10 +1,12 @@
-import ./testing/survey { spot_of, spots_of }
-import ./testing/towns { make_town }
+import ../geometry { Point }
+import ../street { Address }
+import ../testing/survey { spot_of, spots_of }
+import ../testing/towns { make_town }
 
 const high_street = "id,street,geometry\nh1,High Street,\"LINESTRING (0 0, 100 0)\"\n"
-const no_addresses = "street,number,x,y\n"
+pub const no_addresses = "street,number,x,y\n"
 
-fn problems(streets: Str, addresses: Str) -> List<Text> {
+pub fn problems(streets: Str, addresses: Str) -> List<Text> {
   _ = read_registry(streets, addresses) catch e {
     return e.problems.map(problem => "{problem.source.name} {problem.line}: {problem.message}")
   }
@@ -132,51 +134,6 @@ test "a column that's read has to be there just once" {
   name = each("x", "locality")
   expect problems(high_street, "\nlocality,street,number,x,y,{name.upper_ascii()}\n")
     == ["addresses 2: there's more than one {name} column"]
-}
-
-test "longitudes and latitudes are refused" {
-  expect problems("id,street,geometry\n1,A,\"LINESTRING (4.89 52.37, 4.9 52.38)\"\n", no_addresses)
-    == ["streets 1: the coordinates look like degrees, but have to be metres on a map grid"]
-  expect problems("id,street,geometry\n", no_addresses) == []
-}
-
-test "longitudes and latitudes are refused, even with a ferry that's several degrees long" {
-  streets = """
-    id,street,geometry
-    1,A,"LINESTRING (4.89 52.37, 4.93 52.37)"
-    2,B,"LINESTRING (4.89 52.37, 4.89 52.39)"
-    3,Ferry,"LINESTRING (4.6 52.46, -1.4 55)"
-    """
-  expect problems(streets, no_addresses)
-    == ["streets 1: the coordinates look like degrees, but have to be metres on a map grid"]
-}
-
-type Longitude = Int where -180 <= it < 180
-type Latitude = Int where -90 <= it < 90
-
-// Hundredths of a degree, each about a kilometre.
-type RoadLength = Int where 1 <= it <= 50
-
-// Two roads and a ferry to 0 0 leave each place.
-fn roads_and_ferries(places: [(Longitude, Latitude, RoadLength)], units_per_degree: F64) -> Text {
-  var streets = "id,street,geometry\n"
-  for index, (longitude, latitude, hundredths) in places {
-    (x, y, length) = (F64(longitude) + 0.5, F64(latitude), F64(hundredths) / 100.0)
-    for part, (end_x, end_y) in [(x + length, y), (x, y + length), (0.0, 0.0)] {
-      start = "{x * units_per_degree} {y * units_per_degree}"
-      end = "{end_x * units_per_degree} {end_y * units_per_degree}"
-      streets += "{index}-{part},A,\"LINESTRING ({start}, {end})\"\n"
-    }
-  }
-
-  streets
-}
-
-test "any network of roads and ferries is refused in degrees, and accepted in metres" (
-  places: List<(Longitude, Latitude, RoadLength)>,
-) {
-  expect problems(roads_and_ferries(places, 1.0), no_addresses).is_empty() == places.is_empty()
-  expect problems(roads_and_ferries(places, 111_000.0), no_addresses) == []
 }
 
 // Goes across the whole map and back, `count` times.

@@ -1,29 +1,19 @@
-// Reads the two input files, and gathers their rows by street.
+// Reads the streets file and the addresses file from end to end, and lists every bad row.
 import csv
-import unicode
+import ../street { Street }
+import ./csv_table { BadInput, Problem, Table, next_row, open_table, refuse }
+import ./degrees { looks_like_degrees }
 import ./gathering {
-  AddressRow, Gatherer, SegmentRow, StreetName, address_count, are_distinct, has_address,
-  has_no_unnamed_address, has_segment, is_same_row, keeps_rows, segment_count,
+  Gatherer, address_count, are_distinct, has_address, has_no_unnamed_address, has_segment,
+  is_same_row, keeps_rows, segment_count,
 }
-import ./geometry { Line, Point }
-import ./notation { read_linestring, read_number, read_point }
-import ./street { Address, Segment, Street }
+import ./rows { AddressRow, read_address, read_segment }
 
 pub data Registry {
   streets: List<Street>,
   repeats: Int,  // rows that repeated an address with the same position and gate, and were left out
   has_gate_columns: Bool,
 }
-
-pub type Source = streets | addresses | limits
-pub data Problem { source: Source, line: Int, message: Text }
-pub data BadInput { problems: List<Problem> }
-
-pub data BadRow { message: Text }
-
-// A file that's being read. It keeps its own header, since a `csv.named_reader` would stop for good
-// at a row of the wrong length, and would refuse a name that's repeated among the ignored columns.
-pub type Table { pub rows: csv.Reader, columns: List<Text>, header_line: Int }
 
 // Fails with every bad row, so that they can all be mended in one go.
 pub fn read_registry(streets_csv: Str, addresses_csv: Str) -> Registry {
@@ -88,27 +78,6 @@ pub fn read_registry(streets_csv: Str, addresses_csv: Str) -> Registry {
   }
 
   gatherer.into_registry(has_gate_columns)
-}
-
-fn refuse(source: Source, line: Int, message: Str) -> never {
-  fail BadInput { problems: [Problem { source, line, message }] }
-}
-
-pub fn open_table(source: Source, text: Str, required: [Str], optional: [Str]) -> Table {
-  var rows = csv.reader(text, ',')
-  _ = rows.next() catch e { refuse(source, e.line, "{e.kind.message()}") }
-  columns = rows.row.map(name => name.trim().lower_ascii())
-  for name in required {
-    if not columns.has(name) { refuse(source, rows.line, "there's no {name} column") }
-  }
-
-  for name in required + optional {
-    if columns.count(column => column == name) > 1 {
-      refuse(source, rows.line, "there's more than one {name} column")
-    }
-  }
-
-  Table { columns, header_line: rows.line, rows }
 }
 
 // Goes on past a bad row.
@@ -198,83 +167,4 @@ fn gather_addresses(edit file: Table, edit gatherer: Gatherer) -> List<Problem> 
   }
 
   problems
-}
-
-// Returns false at the end, or where the file is no longer CSV.
-pub fn next_row(source: Source, edit rows: csv.Reader, edit problems: List<Problem>) -> Bool {
-  claim csv.Reader.next.calls.size == 1
-
-  rows.next() catch e {
-    problems.push(Problem { source, line: e.line, message: "{e.kind.message()}" })
-    false
-  }
-}
-
-// The current row's cell, or none if there's no such column.
-pub fn Table.cell(self, column: Str) -> Str? {
-  if @rows.row.size != @columns.size {
-    fail BadRow { message: "{csv.ErrorKind.wrong_cell_count.message()}" }
-  }
-
-  unicode.trim(@rows.row[try @columns.find_where(name => name == column)])
-}
-
-fn Table.required_cell(self, column: Str) -> Str {
-  cell = @cell(column) else panic("open_table found the column")
-  if cell.is_empty() { fail BadRow { message: "{column} is blank" } }
-  cell
-}
-
-fn read_name(file: Table, street: Str) -> StreetName {
-  StreetName { locality: file.cell("locality") else "", street }
-}
-
-// `id_lines` has the line on which each id so far was read.
-fn read_segment(file: Table, edit id_lines: Map<Text, Int>) -> SegmentRow {
-  id = file.required_cell("id")
-  if id_lines.get(id) is some(earlier) {
-    fail BadRow { message: "the id {id} is also on line {earlier}" }
-  }
-
-  id_lines[id] = file.rows.line
-  points = read_linestring(file.required_cell("geometry"))
-    else fail BadRow { message: "geometry isn't like LINESTRING (0 0, 100 0), in metres" }
-  if points.all(point => point == points[0]) {
-    fail BadRow { message: "geometry has no length (coordinates are in metres)" }
-  }
-
-  line = Line.through(points) else fail BadRow { message: "geometry is longer than 1e12 metres" }
-  street = file.cell("street") else panic("open_table found the column")
-  SegmentRow { name: read_name(file, street), segment: Segment { id, line } }
-}
-
-fn read_address(file: Table) -> AddressRow {
-  label = file.required_cell("number")
-  position = read_point(file.required_cell("x"), file.required_cell("y"))
-    else fail BadRow { message: "x and y have to be metres, between -1e9 and 1e9" }
-  address = Address { label, number: read_number(label), position, gate: read_gate(file) }
-  AddressRow { name: read_name(file, file.required_cell("street")), address, line: file.rows.line }
-}
-
-fn read_gate(file: Table) -> Point? {
-  (x, y) = (try file.cell("gate_x"), try file.cell("gate_y"))
-  if x.is_empty() and y.is_empty() { return none }
-  gate = read_point(file.required_cell("gate_x"), file.required_cell("gate_y"))
-    else fail BadRow { message: "gate_x and gate_y have to be metres, between -1e9 and 1e9" }
-  gate
-}
-
-// Read as metres, longitudes and latitudes would put a whole town within any allowed distance, and
-// every range would seem right. They show as a map near 0 0 with most segments under a metre long.
-fn looks_like_degrees(streets: [Street]) -> Bool {
-  var short = 0, long = 0
-  for street in streets {
-    for segment in street.segments {
-      start = segment.line.legs[0].start
-      if start.x.abs() > 360_000 or start.y.abs() > 360_000 { return false }
-      if segment.line.length() < 1000.0 { short += 1 } else { long += 1 }
-    }
-  }
-
-  short > long
 }
