@@ -10,13 +10,19 @@ import ./street { Segment }
 pub data Frontage {
   segment: Size,  // an index into the street's segments
   along: F64,
-  side: Side?,  // none for a house on the centre line, or straight ahead of its end
-  setback: F64,
-  squared_setback: i128,  // rounded up, so that it can be compared with a limit exactly
+  side: Side?,            // none for a house on the centre line, or straight ahead of its end
+  squared_setback: i128,  // rounded up to a whole number
+  is_rounded: Bool,       // the exact square is less than that, by a fraction
 }
 
+// This is exact. A limit's square is whole, so rounding up can't take a setback past it.
 pub fn Frontage.is_within(self, setback: Distance) -> Bool {
   @squared_setback <= i128(setback) * setback
+}
+
+// This isn't exact, so a setback that's the least bit beyond a limit may come out as at it.
+pub fn Frontage.setback_rounded_down(self) -> F64 {
+  F64(@squared_setback - i128(Int(@is_rounded))).sqrt()
 }
 
 data Nearest { segment: Size, leg_index: Size, leg: Leg, squared_distance: Square }
@@ -42,12 +48,13 @@ pub fn frontage_of(house: Point, segments: [Segment]) -> Frontage? {
 
   nearest = try nearest_leg(house, segments)
   proof preferred_is_believed(house, nearest.leg)
+  squared_setback = nearest.squared_distance.ceiling()
   Frontage {
     segment: nearest.segment,
     along: segments[nearest.segment].line.along_to(nearest.leg_index, house),
     side: nearest.leg.side_of(house),
-    setback: F64(nearest.squared_distance.floor).sqrt(),
-    squared_setback: nearest.squared_distance.ceiling(),
+    squared_setback,
+    is_rounded: squared_setback != nearest.squared_distance.floor,
   }
 }
 

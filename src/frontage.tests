@@ -3,7 +3,7 @@ import ./testing/samples { at, segment }
 import ./testing/survey { can_walk, distance_to, is_in_line, span, spot_at, spot_of, spots_of }
 
 fn front_at(segment: Size, along: F64, side: Side, setback: Int) -> Frontage {
-  Frontage { segment, along, side, setback: F64(setback), squared_setback: setback * setback }
+  Frontage { segment, along, side, squared_setback: setback * setback, is_rounded: false }
 }
 
 test "a house is attached to the nearest segment" {
@@ -20,6 +20,7 @@ test "a setback that's the least bit beyond a limit isn't within it" {
   slope = Line.through([at(0, 0), Point { x: 1_000_000, y: 1 }]) else panic("it's a line")
   front = frontage_of(Point { x: 999_999, y: 50_001 }, [Segment { id: "s", line: slope }])
   expect front?.is_within(50_000) == false and front?.is_within(50_001) == true
+  expect front?.setback_rounded_down() == 50_000.0
 }
 
 test "a house level with a junction goes to the segment that's listed first" {
@@ -52,7 +53,7 @@ fn check_frontage(house: Point, paths: [List<Point>], spacing: Int) {
   (lines, spot) = (segments.map(found => spots_of(found.line)), spot_of(house))
   own = lines[front.segment]
   expect (span(spot_at(own, front.along), spot) - distance_to(lines, spot)).abs() < 1e-7
-  expect (front.setback - distance_to(lines, spot)).abs() < 1.0
+  expect (front.setback_rounded_down() - distance_to(lines, spot)).abs() < 1.0
   expect (front.side is none) == is_in_line(lines, spot)
   if front.side is some(side) {
     expect can_walk(lines, own, front.along, side, spot, F64(spacing) / 1000.0)

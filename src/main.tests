@@ -566,6 +566,18 @@ test "--max-setback may be less than --max-error, and takes the same values" wit
   })
 }
 
+test "a house that's the least bit over 50 m back is only far_from_street by a setback limit"
+    with scenarios {
+  road = "id,street,geometry\na,Mill Lane,\"LINESTRING (0 0, 1000 0.001)\"\n"
+  house = "street,number,x,y\nMill Lane,1,999.999,50.001\n"
+  (options, reason) = each(("", "no_range"), ("--max-setback 50", "far_from_street"))
+  with_tool(() => {
+    _ = summary_of(road, house, options)
+    expect written_rows("out/exceptions.csv")
+      == [",Mill Lane,1,999.999,50.001,a,999.999,left,{reason}"]
+  })
+}
+
 test "a gate stands for its house, and the errors are the gate's" with scenarios {
   farms = gate_header + """
     Farm Road,1,1200,1300,1000,1005

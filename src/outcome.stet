@@ -23,9 +23,14 @@ pub type Reason =
 
 pub type Outcome = in_range(Stop) | exception(Reason)
 
+// The two kinds of limit can disagree about a house that's the least bit beyond them.
+// - A setback limit is a promise about the setback itself, so it's held exactly.
+// - The single allowed distance is measured from a stop, whose point is rounded to the millimetre.
+//   That may be just near enough, so the house gets the benefit of the doubt, and `is_close`
+//   decides.
 pub fn is_far_from_street(front: Frontage, allowed: Allowed) -> Bool {
   if allowed.setback is some(limit) { return not front.is_within(limit) }
-  front.setback > F64(allowed.error)
+  front.setback_rounded_down() > F64(allowed.error)
 }
 
 // Even with a single distance, a stop has to be close along the street. The other arm of a hairpin
