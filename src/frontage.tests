@@ -1,6 +1,8 @@
 import ./geometry { Line }
 import ./testing/samples { at, segment }
-import ./testing/survey { can_walk, distance_to, is_in_line, span, spot_at, spot_of, spots_of }
+import ./testing/survey {
+  can_walk, distance_between, distance_to, is_in_line, spot_at, spot_of, spots_of,
+}
 
 fn front_at(segment: Size, along: F64, side: Side, setback: Int) -> Frontage {
   Frontage { segment, along, side, squared_setback: setback * setback, is_rounded: false }
@@ -52,7 +54,7 @@ fn check_frontage(house: Point, paths: [List<Point>], spacing: Int) {
   front = frontage_of(house, segments) else return
   (lines, spot) = (segments.map(found => spots_of(found.line)), spot_of(house))
   own = lines[front.segment]
-  expect (span(spot_at(own, front.along), spot) - distance_to(lines, spot)).abs() < 1e-7
+  expect (distance_between(spot_at(own, front.along), spot) - distance_to(lines, spot)).abs() < 1e-7
   expect (front.setback_rounded_down() - distance_to(lines, spot)).abs() < 1.0
   expect (front.side is none) == is_in_line(lines, spot)
   if front.side is some(side) {

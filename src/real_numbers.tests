@@ -1,7 +1,7 @@
-import ./testing/samples { at }
+import ./testing/samples { at, plain_address }
 
 fn real_among(numbers: Set<Number>) -> RealNumbers {
-  RealNumbers(numbers.map(number => Address { label: "{number}", number, position: at(0, 0) }))
+  RealNumbers(numbers.map(number => plain_address(number, at(0, 0))))
 }
 
 type Small = Int where 0 <= it < 12

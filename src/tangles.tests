@@ -7,6 +7,7 @@ import ./outcome { Allowed }
 import ./plan { condense }
 import ./routing { Piece }
 import ./street { Address, Segment, Street }
+import ./testing/samples { plain_address }
 import ./testing/survey { can_walk, nearest_places, spot_of, spots_of }
 
 type Cell = Int where 0 <= it <= 8
@@ -36,26 +37,26 @@ fn tangle(
   }
 
   for number, cell in houses {
-    street.addresses.push(Address { label: "{number}", number, position: on_grid(cell, scale) })
+    street.addresses.push(plain_address(number, on_grid(cell, scale)))
   }
 
   street
 }
 
-fn span(a: Point, b: Point) -> F64 { F64(a.x - b.x).hypot(F64(a.y - b.y)) }
+fn distance_between(a: Point, b: Point) -> F64 { F64(a.x - b.x).hypot(F64(a.y - b.y)) }
 
 // How far the house is from the point that's `share` of the way along the piece.
 fn model_error(piece: Piece, share: F64, house: Point) -> F64 {
-  var left = piece.line.legs.sum(leg => span(leg.start, leg.end)) * share
+  var left = piece.line.legs.sum(leg => distance_between(leg.start, leg.end)) * share
   for leg in piece.line.legs {
-    part = left / span(leg.start, leg.end)
+    part = left / distance_between(leg.start, leg.end)
     if part <= 1.0 + 1e-9 {
       x = F64(leg.start.x) + F64(leg.end.x - leg.start.x) * part
       y = F64(leg.start.y) + F64(leg.end.y - leg.start.y) * part
       return (x - F64(house.x)).hypot(y - F64(house.y))
     }
 
-    left -= span(leg.start, leg.end)
+    left -= distance_between(leg.start, leg.end)
   }
 
   panic("a share is at most the whole")

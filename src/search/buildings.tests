@@ -2,10 +2,9 @@
 // flat, wherever it puts them, so the rows that it should take are known without a search.
 import random
 import ../geometry { Point }
-import ../numbering { Number }
 import ../plan { condense }
-import ../street { Address, Street }
-import ../testing/samples { segment }
+import ../street { Address }
+import ../testing/samples { at_mm, plain_address, straight_street }
 
 // In millimetres.
 const max_error = 50_000
@@ -29,9 +28,7 @@ data Building {
   seed: u64,
 }
 
-fn flat(number: Int, x: Int, y: Int) -> Address {
-  Address { label: "{number}", number: Number(number), position: Point { x, y } }
-}
+fn flat(number: Int, x: Int, y: Int) -> Address { plain_address(number, at_mm(x, y)) }
 
 // In order of number, on the left of the street and from `start` along it.
 fn Building.flats(self, start: Int) -> List<Address> {
@@ -68,15 +65,9 @@ fn Building.has_odd_one_out(self) -> Bool {
   }
 }
 
-// The pieces and exceptions of a street whose segments end at those many metres.
-fn rows_of(junctions: [Int], addresses: [Address]) -> Int {
-  var street = Street { locality: "", name: "Mill Lane", addresses }, start = 0
-  for end in junctions {
-    street.segments.push(segment([(start, 0), (end, 0)]))
-    start = end
-  }
-
-  plan = condense(street, Allowed { error: max_error })
+// How many pieces and exceptions a straight street takes.
+fn row_count(junctions: [Int], addresses: [Address]) -> Int {
+  plan = condense(straight_street(junctions, addresses), Allowed { error: max_error })
   plan.ranges.pieces.size + plan.entries.count(entry => entry.outcome is :exception(_))
 }
 
@@ -84,13 +75,13 @@ test "a building on a short street takes one row, and one more if its ends are a
   drawn: Building,
 ) {
   building = Building { ..drawn, setback: 10_000, width: drawn.width * 3 / 4 }
-  expect rows_of([40], building.flats(1000)) == 1 + Int(building.has_odd_one_out())
+  expect row_count([40], building.flats(1000)) == 1 + Int(building.has_odd_one_out())
 }
 
 test "a building on a long street takes three pieces, and one more row if its ends are alike" (
   building: Building,
 ) {
-  expect rows_of([400], building.flats(180_000)) == 3 + Int(building.has_odd_one_out())
+  expect row_count([400], building.flats(180_000)) == 3 + Int(building.has_odd_one_out())
 }
 
 test "flats that are scattered over more gaps than the search's window keep their range" {
@@ -106,7 +97,7 @@ test "flats that are scattered over more gaps than the search's window keep thei
     seed: u64(seed),
   }
 
-  expect rows_of([400], building.flats(180_000)) == 3 + Int(building.has_odd_one_out())
+  expect row_count([400], building.flats(180_000)) == 3 + Int(building.has_odd_one_out())
 }
 
 // Where a flat is misplaced to: how far from where it belongs, which way, and how far back.
@@ -159,7 +150,7 @@ test "up to three misplaced flats in a row cost their building at most two rows 
 ) {
   var flats = building.flats(180_000)
   misplaced = mishap.misplace(edit flats)
-  expect rows_of([400, 500], flats) <= 4 + Int(building.has_odd_one_out()) + 2 * misplaced
+  expect row_count([400, 500], flats) <= 4 + Int(building.has_odd_one_out()) + 2 * misplaced
 }
 
 test "flats that are entered at the next building don't cost either one its range" (
@@ -181,7 +172,7 @@ test "flats that are entered at the next building don't cost either one its rang
   }
 
   sound_rows = 5 + Int(own.has_odd_one_out()) + Int(next.has_odd_one_out())
-  expect rows_of([600], flats + others) <= sound_rows + 2 * misplaced
+  expect row_count([600], flats + others) <= sound_rows + 2 * misplaced
 }
 
 test "the top floor keeps its range when the three flats before it are in the next building" {
@@ -193,7 +184,7 @@ test "the top floor keeps its range when the three flats before it are in the ne
   }
 
   for number in 1401..=1408 { flats.push(flat(number, 400_000, 2000)) }
-  expect rows_of([600], flats) == 5 + 3
+  expect row_count([600], flats) == 5 + 3
 }
 
 test "a range isn't stretched to the next building when one of its lowest flats is there" {
@@ -212,7 +203,7 @@ test "a range isn't stretched to the next building when one of its lowest flats 
   }
 
   for number in [1401, 1402, 1403, 1501, 1502, 1503] { flats.push(flat(number, 400_000, 2000)) }
-  expect rows_of([600], flats) == 5 + 2
+  expect row_count([600], flats) == 5 + 2
 }
 
 test "six flats aren't taken for two runs when the two before them are in the next building" {
@@ -222,7 +213,7 @@ test "six flats aren't taken for two runs when the two before them are in the ne
     flats.push(flat(number, 400_000 + 100 * index, 2000))
   }
 
-  expect rows_of([600], flats) == 5 + 2
+  expect row_count([600], flats) == 5 + 2
 }
 
 test "a small building is searched again when it's a flat at its edge that's cut off" {
@@ -231,7 +222,7 @@ test "a small building is searched again when it's a flat at its edge that's cut
     flats.push(flat(101 + 2 * index, 100 * x, 23_452))
   }
 
-  expect rows_of([400], flats) == 3 + 1
+  expect row_count([400], flats) == 3 + 1
 }
 
 test "a small building keeps its even flats when the first of them is in the next building" {
@@ -241,7 +232,7 @@ test "a small building keeps its even flats when the first of them is in the nex
   }
 
   for number in 1401..=1406 { flats.push(flat(number, 400_000, 2000)) }
-  expect rows_of([600], flats) == 5 + 1
+  expect row_count([600], flats) == 5 + 1
 }
 
 test "two buildings that share a range over 100 m keep it when a run is misplaced" {
@@ -254,11 +245,11 @@ test "two buildings that share a range over 100 m keep it when a run is misplace
     flats.push(flat(number, 193_000 + rng.below(38_000), 10_000))
   }
 
-  sound_rows = rows_of([400], flats)
+  sound_rows = row_count([400], flats)
   flats[41].position = Point { x: 123_000, y: -10_000 }
   flats[42].position = Point { x: 211_000, y: 10_000 }
   flats[43].position = Point { x: 370_000, y: 10_000 }
-  expect rows_of([400], flats) <= sound_rows + 2 * 3
+  expect row_count([400], flats) <= sound_rows + 2 * 3
 }
 
 test "among houses too, any one flat costs two rows at most, wherever it's misplaced to" {
@@ -274,16 +265,16 @@ test "among houses too, any one flat costs two rows at most, wherever it's mispl
     }
   }
 
-  sound_rows = rows_of([400], addresses)
+  sound_rows = row_count([400], addresses)
   addresses[each(20..36)].position = Point { x: 20_000 * each(1..20), y: each(45_000, -45_000) }
-  expect rows_of([400], addresses) <= sound_rows + 2
+  expect row_count([400], addresses) <= sound_rows + 2
 }
 
 test "a mistyped number costs its building two rows at most" (building: Building, index: u8) {
   var flats = building.flats(180_000)
   edit mistyped = flats[Int(index) % flats.size]
   mistyped = flat(each(90_210, 90_211), mistyped.position.x, mistyped.position.y)
-  expect rows_of([400], flats) <= 3 + Int(building.has_odd_one_out()) + 2
+  expect row_count([400], flats) <= 3 + Int(building.has_odd_one_out()) + 2
 }
 
 // Ten floors of six flats, with those numbers at one place far along the street.
@@ -295,6 +286,6 @@ fn tower_without(misplaced: [Int]) -> List<Address> {
 }
 
 test "a building keeps its range around several misplaced runs, but not one of four" {
-  expect rows_of([400], tower_without([202, 401, 402, 403, 605, 606, 802, 804, 806])) == 3 + 9
-  expect rows_of([400], tower_without([502, 504, 506, 602])) > 3 + 2 * 4
+  expect row_count([400], tower_without([202, 401, 402, 403, 605, 606, 802, 804, 806])) == 3 + 9
+  expect row_count([400], tower_without([502, 504, 506, 602])) > 3 + 2 * 4
 }

@@ -3,7 +3,7 @@
 import csv
 import ../geometry { Side }
 import ./survey {
-  Spot, can_walk, distance_to, is_in_line, length_of, nearest_places, span, spot_at,
+  Spot, can_walk, distance_between, distance_to, is_in_line, length_of, nearest_places, spot_at,
 }
 import ./towns { Town, TrueHouse, TrueStreet }
 
@@ -151,7 +151,8 @@ fn audit_line(row: Row, segment: [Spot]) {
   (line, start, end) = (line_in(row), millimetres(row["start"]), millimetres(row["end"]))
   expect (length_of(line) - (end - start)).abs() <= 2.0 * rounding
   for index, spot in line {
-    expect span(spot, spot_at(segment, start + length_of(line[..index + 1]))) <= 2.0 * rounding
+    expect distance_between(spot, spot_at(segment, start + length_of(line[..index + 1])))
+      <= 2.0 * rounding
   }
 }
 
@@ -232,8 +233,8 @@ fn audit_error(
   edit totals: Totals,
 ) {
   expect (row["segment"], row["part"], row["side"]) == (stop.segment, stop.part, stop.side.name)
-  expect span(spot_in(row), stop.spot) <= rounding
-  straight = span(stop.spot, house.target())
+  expect distance_between(spot_in(row), stop.spot) <= rounding
+  straight = distance_between(stop.spot, house.target())
   expect (millimetres(row["error"]) - straight).abs() <= rounding
 
   // Several places may be equally near the house, and any of them will do.
@@ -273,7 +274,8 @@ fn audit_exception(
 
   // It isn't an exception for nothing.
   if stop is some(near) and near.segment == row["segment"] and near.side == side {
-    expect allowed.excess(span(near.spot, house.target()), (near.along - along).abs()) > -rounding
+    expect allowed.excess(distance_between(near.spot, house.target()), (near.along - along).abs())
+        > -rounding
       or (is_far and allowed.setback is not none)
   }
 

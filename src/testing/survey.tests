@@ -12,35 +12,35 @@ pub fn spots_of(line: Line) -> List<Spot> {
   spots
 }
 
-pub fn span(a: Spot, b: Spot) -> F64 { (a.x - b.x).hypot(a.y - b.y) }
+pub fn distance_between(a: Spot, b: Spot) -> F64 { (a.x - b.x).hypot(a.y - b.y) }
 
 pub fn length_of(line: [Spot]) -> F64 {
   var length = 0.0
-  for index in 1..line.size { length += span(line[index - 1], line[index]) }
+  for index in 1..line.size { length += distance_between(line[index - 1], line[index]) }
   length
 }
 
 // The spot that's `along` the line, and then `aside` to its left.
 pub fn spot_at(line: [Spot], along: F64, aside: F64 = 0.0) -> Spot {
   var remaining = along, index = 1
-  while index < line.size - 1 and remaining > span(line[index - 1], line[index]) {
-    remaining -= span(line[index - 1], line[index])
+  while index < line.size - 1 and remaining > distance_between(line[index - 1], line[index]) {
+    remaining -= distance_between(line[index - 1], line[index])
     index += 1
   }
 
   (a, b) = (line[index - 1], line[index])
-  (east, north) = ((b.x - a.x) / span(a, b), (b.y - a.y) / span(a, b))
+  (east, north) = ((b.x - a.x) / distance_between(a, b), (b.y - a.y) / distance_between(a, b))
   Spot { x: a.x + east * remaining - north * aside, y: a.y + north * remaining + east * aside }
 }
 
 // How far from `a` the leg comes nearest to the house.
 fn foot(a: Spot, b: Spot, house: Spot) -> F64 {
-  ahead = ((house.x - a.x) * (b.x - a.x) + (house.y - a.y) * (b.y - a.y)) / span(a, b)
-  ahead.clamp(0.0, span(a, b))
+  ahead = ((house.x - a.x) * (b.x - a.x) + (house.y - a.y) * (b.y - a.y)) / distance_between(a, b)
+  ahead.clamp(0.0, distance_between(a, b))
 }
 
 fn distance_to_leg(a: Spot, b: Spot, house: Spot) -> F64 {
-  span(house, spot_at([a, b], foot(a, b, house)))
+  distance_between(house, spot_at([a, b], foot(a, b, house)))
 }
 
 pub fn distance_to(lines: [List<Spot>], house: Spot) -> F64 {

@@ -1,43 +1,7 @@
 import random
 import ./geometry { Distance }
-import ./numbering { Number, Range }
-import ./testing/samples { at, segment }
-
-// A house's number, x and y.
-type Sample = (Number, Int, Int)
-
-// `count` houses, with `step` from one number to the next and `spacing` metres between them.
-fn row(first: Int, step: Int, count: Int, x: Int, spacing: Int, y: Int) -> List<Sample> {
-  List.filled_by(count, index => (Number(first + step * index), x + spacing * index, y))
-}
-
-fn shown(range: Range?) -> Text {
-  if range is some(ends) { "{ends.first}-{ends.last}" } else { "none" }
-}
-
-// The street runs east from 0, with a segment ending at each of `junctions`, and an error of 20 m
-// is allowed. Returns each piece's left and right ranges, and then the exceptions.
-fn condensed(junctions: [Int], samples: [Sample], setback: Distance? = none) -> List<Text> {
-  addresses =
-    samples.map(((number, x, y)) => Address { label: "{number}", number, position: at(x, y) })
-  condensed_addresses(junctions, addresses, setback)
-}
-
-fn condensed_addresses(junctions: [Int], addresses: [Address], setback: Distance?) -> List<Text> {
-  var street = Street { locality: "", name: "High Street", addresses }, start = 0
-  for end in junctions {
-    street.segments.push(segment([(start, 0), (end, 0)]))
-    start = end
-  }
-
-  plan = condense(street, Allowed { error: 20_000, setback })
-  var lines = plan.ranges.pieces.map(piece => "{shown(piece.left)} | {shown(piece.right)}")
-  for entry in plan.entries {
-    if entry.outcome is :exception(reason) { lines.push("{entry.address.label} {reason.name}") }
-  }
-
-  lines
-}
+import ./numbering { Number }
+import ./testing/samples { Sample, at, condensed, condensed_addresses, plain_address, row }
 
 test "each side has its own direction and pattern" {
   odd_up = row(1, 2, 10, 5, 10, 8)
@@ -284,7 +248,7 @@ test "gates get the ranges that houses in their places would, wherever their own
   var rng = random.new(seed)
   farms = houses.map(((number, x, y)) => {
     position = at(rng.below(9000) - 1000, rng.below(2000) - 1000)
-    Address { label: "{number}", number, position, gate: at(x, y) }
+    plain_address(number, position, gate: at(x, y))
   })
 
   setback: Distance? = if has_setback { 8000 } else { none }
@@ -297,9 +261,7 @@ test "a house or gate exactly at the limit along the street is within it, anywhe
   for edit house in houses[1..count - 1] { house.1 += offset }
   expect condensed([100 * (count - 1)], houses, setback: 90_000) == ["1-{2 * count - 1} | none"]
 
-  farms = houses.map(((number, x, y)) => {
-    Address { label: "{number}", number, position: at(x, y), gate: at(x, 0) }
-  })
+  farms = houses.map(((number, x, y)) => plain_address(number, at(x, y), gate: at(x, 0)))
 
   expect condensed_addresses([100 * (count - 1)], farms, none) == ["1-{2 * count - 1} | none"]
 }
