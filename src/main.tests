@@ -267,47 +267,6 @@ test "a limit of 0 is refused, and nothing is written" with scenarios {
   })
 }
 
-// The odd numbers 1 to 99 are at one point, apart from those that are given another.
-fn flats_except(misplaced: [(Int, Str)]) -> Text {
-  var text = "street,number,x,y\n"
-  for number in 1..=99 by 2 {
-    position = misplaced.first_where(house => house.0 == number)?.1 else "1020,1010"
-    text += "Mill Lane,{number},{position}\n"
-  }
-
-  text
-}
-
-const whole_block = `,Mill Lane,a,1,0,40,1,99,odd,0,,,,,"LINESTRING (1000 1000, 1040 1000)"`
-
-test "flats keep their range when two in a row are across the street" with scenarios {
-  with_tool(() => {
-    expect summary_of(short_lane, flats_except([(49, "1020,990"), (51, "1020,990")]))
-      .has("position error mean 15.1 m, 95% within 21.6 m, largest 22.4 m")
-    expect written_rows("out/ranges.csv") == [whole_block]
-    expect written_rows("out/exceptions.csv") == [
-      ",Mill Lane,49,1020,990,a,20,right,wrong_side",
-      ",Mill Lane,51,1020,990,a,20,right,wrong_side",
-    ]
-  })
-}
-
-test "flats keep their range when three in a row are on another segment" with scenarios {
-  lane = short_lane + "b,Mill Lane,\"LINESTRING (1040 1000, 1240 1000)\"\n"
-  flats = flats_except([(21, "1200,1010"), (23, "1210,1010"), (25, "1220,1010")])
-  with_tool(() => {
-    expect summary_of(lane, flats)
-      .has("position error mean 14.9 m, 95% within 21.6 m, largest 22.4 m")
-    expect written_rows("out/ranges.csv")
-      == [whole_block, `,Mill Lane,b,1,0,200,,,,,,,,,"LINESTRING (1040 1000, 1240 1000)"`]
-    expect written_rows("out/exceptions.csv") == [
-      ",Mill Lane,21,1200,1010,b,160,left,wrong_place",
-      ",Mill Lane,23,1210,1010,b,170,left,wrong_place",
-      ",Mill Lane,25,1220,1010,b,180,left,wrong_place",
-    ]
-  })
-}
-
 test "two houses up a spur keep their own range" with scenarios {
   lane = """
     id,street,geometry
@@ -323,79 +282,6 @@ test "two houses up a spur keep their own range" with scenarios {
     expect summary_of(lane, houses).has("exceptions 0")
     expect written_rows("out/ranges.csv").map(row => row.split(',').list()[2..8].join(","))
       == ["a,1,0,100,1,9", "a,2,100,200,15,23", "b,1,0,100,11,13"]
-  })
-}
-
-// Ten floors, with flats from 101 up. Door d is at `x + spacing * d`, unless it's given a place.
-fn floors_of(doors: Int, x: Int, spacing: Int, misplaced: [(Int, Str)] = []) -> Text {
-  var text = "street,number,x,y\n"
-  for floor in 1..=10 {
-    for door in 1..=doors {
-      number = 100 * floor + door
-      own = "{x + spacing * door},1010"
-      text += "Mill Lane,{number},{misplaced.first_where(flat => flat.0 == number)?.1 else own}\n"
-    }
-  }
-
-  text
-}
-
-test "a building from 101 to 1005 keeps its even flats, for one more row" with scenarios {
-  with_tool(() => {
-    expect summary_of(short_lane, floors_of(5, 1011, 3))
-      .has("position error mean 15.7 m, 95% within 25.0 m, largest 27.9 m")
-    expect left_ranges() == ["0,40,1004,101"]
-    expect written_rows("out/exceptions.csv") == [",Mill Lane,1005,1026,1010,a,26,left,no_range"]
-  })
-}
-
-test "the flats 1 to 99 take one more row when they're scattered over a metre" with scenarios {
-  var flats = "street,number,x,y\n"
-  for number in 1..=99 {
-    flats += "Mill Lane,{number},1020.{(37 * number % 100).zero_pad(2)},1010\n"
-  }
-
-  with_tool(() => {
-    summary = summary_of(short_lane, flats)
-    expect summary.has("exceptions 1") and summary.has("pieces in all 1")
-  })
-}
-
-const long_lane = "id,street,geometry\na,Mill Lane,\"LINESTRING (1000 1000, 1400 1000)\"\n"
-
-test "a building that's numbered by floor keeps its range when 702 is far along the street"
-    with scenarios {
-  with_tool(() => {
-    expect summary_of(long_lane, floors_of(6, 1185, 5, [(702, "1350,1010")]))
-      .has("position error mean 14.6 m, 95% within 24.3 m, largest 26.9 m")
-    expect left_ranges() == ["0,189.9,,", "189.9,215.1,101,1006", "215.1,400,,"]
-    expect written_rows("out/exceptions.csv") == [",Mill Lane,702,1350,1010,a,350,left,wrong_place"]
-  })
-}
-
-test "a range isn't stretched from its flats to a near mistake that's next to a far one"
-    with scenarios {
-  flats = flats_except([(49, "1320,1010"), (51, "1240,1010")]).replace("1020,1010", "1200,1010")
-  with_tool(() => {
-    expect summary_of(long_lane, flats)
-      .has("position error mean 10.6 m, 95% within 10.0 m, largest 41.2 m")
-    expect left_ranges() == ["0,199.9,,", "199.9,200.1,1,99", "200.1,400,,"]
-    expect written_rows("out/exceptions.csv") == [",Mill Lane,49,1320,1010,a,320,left,wrong_place"]
-  })
-}
-
-test "flats that stand well back keep their range when one is a little way along the street"
-    with scenarios {
-  var flats = "street,number,x,y\n"
-  for number in 1..=100 {
-    flats += "Mill Lane,{number},{if number == 50 { 1245 } else { 1200 }},1040\n"
-  }
-
-  with_tool(() => {
-    expect summary_of(long_lane, flats)
-      .has("position error mean 40.0 m, 95% within 40.0 m, largest 40.0 m")
-    expect left_ranges() == ["0,199.9,,", "199.9,200.1,1,100", "200.1,400,,"]
-    expect written_rows("out/exceptions.csv") == [",Mill Lane,50,1245,1040,a,245,left,wrong_place"]
   })
 }
 

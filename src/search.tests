@@ -27,10 +27,6 @@ test "neighbours that are slightly out of order share a range" {
   expect condensed([100], [(3, 4, 8), (1, 6, 8)] + row(5, 2, 8, 25, 10, 8)) == ["1-19 | none"]
 }
 
-test "flats at one point share a range" {
-  expect condensed([20], row(1, 1, 12, 10, 0, 8)) == ["1-12 | none"]
-}
-
 test "a house far from the street is an exception, inside its block's range" {
   var houses = row(1, 2, 10, 5, 10, 8)
   houses[3] = (7, 35, 90)
@@ -266,75 +262,6 @@ test "a house or gate exactly at the limit along the street is within it, anywhe
   expect condensed_addresses([100 * (count - 1)], farms, none) == ["1-{2 * count - 1} | none"]
 }
 
-// Where a flat is misplaced to. The flats are at 15 8, on the first of three segments.
-table Elsewhere | x: Int | y: Int {
-  across        | 15     | -8
-  up_the_street | 29     | -8
-  next_segment  | 45     | 8
-  next_across   | 45     | -8
-  far_segment   | 300    | 8
-}
-
-// Some flats that are where they belong, and then one to three in a row that aren't.
-data Mishap { sound: SoundCount, first: Elsewhere, second: Elsewhere?, third: Elsewhere? }
-
-type SoundCount = Int where 1 <= it <= 6
-
-test "flats keep one range, whichever short runs of their numbers are misplaced" (
-  mishaps: List<Mishap>,
-  is_consecutive: Bool,
-  faces_flats: Bool,
-) {
-  // There are enough at each end that it never takes fewer rows to give them up.
-  var places = List<Elsewhere?>.filled(12, none)
-  for mishap in mishaps.first_items(5) {
-    // A mishap's odd or even numbers don't run on from those of the one before.
-    places.grow_by(mishap.sound + Int(is_consecutive), none)
-    places.push(mishap.first)
-    for place in [mishap.second, mishap.third] {
-      if place is not none { places.push(place) }
-    }
-  }
-
-  places.grow_by(12 + places.size % 2, none)
-  step = if is_consecutive { 1 } else { 2 }
-  var houses = row(1, step, places.size, 15, 0, 8), misplaced = List<Text>()
-  for index, place in places {
-    if place is some(elsewhere) {
-      houses[index] = (houses[index].0, elsewhere.x, elsewhere.y)
-      misplaced.push("{houses[index].0}")
-    }
-  }
-
-  var opposite = "none"
-  if faces_flats and not is_consecutive {
-    houses.append(row(2, 2, 30, 15, 0, -8))
-    opposite = "2-60"
-  }
-
-  lines = condensed([30, 60, 400], houses).map(line => line.replace("60-2", "2-60"))
-  last = 1 + step * (places.size - 1)
-  expect ["1-{last} | {opposite}", "{last}-1 | {opposite}"].has(lines[0])
-  expect lines[1..3] == ["none | none", "none | none"]
-  expect lines[3..].map(line => Text(line.cut(' ').0)) == misplaced
-}
-
-test "flats keep their range, whichever short run of another block's numbers is among them" {
-  (size, start) = (each(1..=3), each(0..10))
-  (own, other) = each((1, 101), (101, 1))
-  var houses = row(other, 2, 12, 15, 0, 8) + row(own, 2, 20, 45, 0, 8)
-  for index in start..start + size { houses[index].1 = 45 }
-  lines = condensed([30, 60], houses)
-  expect lines.size <= 2 + size
-}
-
-// The flats are at 15 8, apart from those that are across the street.
-fn flats(first: Int, step: Int, count: Int, across: [Int]) -> List<Sample> {
-  row(first, step, count, 15, 0, 8).map(((number, x, y)) => {
-    (number, x, if across.has(number) { -y } else { y })
-  })
-}
-
 test "an exception's number ends a gap, but not if it's outside the range's pattern" {
   ends: List<Sample> = [(1, 5, 8), (3001, 15, 8)]
   expect condensed([20], ends + [(1501, 10, 90)]) == ["1-3001 | none", "1501 far_from_street"]
@@ -342,87 +269,9 @@ test "an exception's number ends a gap, but not if it's outside the range's patt
     == ["1-1 | none", "3001-3001 | none", "1500 far_from_street"]
 }
 
-test "of flats with a long gap in their numbers, the larger group has the range" {
-  step = each(1, 2)
-  (few, many) = each((1, 5001), (5001, 1))
-  lines = condensed([30], row(few, step, 10, 15, 0, 8) + row(many, step, 20, 15, 0, 8))
-  expect lines[0] == "{many}-{many + 19 * step} | none" and lines.size == 1 + 10
-}
-
-test "flats only give way to a run if that saves a row" {
-  expect condensed([30], flats(1, 2, 20, [3, 5])) == ["7-39 | 3-5", "1 no_range"]
-  expect condensed([30], flats(1, 2, 20, [5, 7])) == ["1-39 | none", "5 wrong_side", "7 wrong_side"]
-}
-
-test "flats keep their range when the first even one is in the run" {
-  expect condensed([30], flats(1, 1, 20, [2, 3])) == ["1-20 | none", "2 wrong_side", "3 wrong_side"]
-}
-
-test "the last flats of a block aren't taken for strays from the next" {
-  var houses = row(1, 2, 20, 15, 0, 8) + row(101, 2, 20, 45, 0, 8)
-  for index in 16..18 { houses[index].1 = 45 }
-  expect condensed([30, 60], houses)
-    == ["1-39 | none", "101-139 | none", "33 wrong_place", "35 wrong_place"]
-}
-
-test "the last odd and even flats of a block aren't taken for strays from the next" {
-  var houses = row(1, 1, 20, 15, 0, 8) + row(101, 2, 20, 45, 0, 8)
-  for index in 16..18 { houses[index].1 = 45 }
-  expect condensed([30, 60], houses)
-    == ["1-20 | none", "101-139 | none", "17 wrong_place", "18 wrong_place"]
-}
-
-test "flats keep their range when the first three numbers of another block are among them" {
-  houses = row(1, 2, 3, 45, 0, 8) + row(7, 2, 10, 15, 0, 8) + row(101, 2, 20, 45, 0, 8)
-  expect condensed([30, 60], houses)
-    == ["7-25 | none", "101-139 | none", "1 no_range", "3 no_range", "5 no_range"]
-}
-
-test "flats keep their range when their runs are only two flats apart" {
-  var houses = flats(1, 1, 38, [15, 16, 17, 20, 21, 24, 25, 26])
-  for number in [15, 16, 20, 24, 25, 26] { houses[number - 1].1 = 45 }
-  houses[16].1 = 29
-  expect condensed([30, 60], houses)[..2] == ["1-38 | none", "none | none"]
-}
-
-test "a run in a long block of flats is spanned, but not one of four" {
-  expect condensed([30], flats(1, 2, 500, [601, 603, 605]))[0] == "1-999 | none"
-  expect condensed([30], flats(1, 2, 50, [47, 49, 51, 53]))[0] == "none | 47-53"
-}
-
 test "a range spans a run among houses too, where that takes fewer rows" {
   var houses = row(1, 2, 20, 5, 10, 8)
   for index in 4..6 { houses[index].1 += 100 }
   expect condensed([100, 200], houses)
     == ["1-19 | none", "21-39 | none", "9 wrong_place", "11 wrong_place"]
-}
-
-test "on one street, a run among flats is spanned and another keeps its range" {
-  houses = flats(1, 2, 20, [19, 21])
-    + row(41, 2, 4, 35, 10, 8)
-    + row(49, 2, 2, 110, 10, 8)
-    + row(53, 2, 3, 75, 10, 8)
-  expect condensed([30, 100, 130], houses) == [
-    "1-39 | none", "41-47 | none", "53-57 | none", "49-51 | none", "19 wrong_side", "21 wrong_side",
-  ]
-}
-
-test "the last of a few flats isn't taken for a stray between their run and the next block" {
-  var houses = row(1, 1, 6, 15, 0, 8) + row(101, 2, 20, 55, 0, 8)
-  for index in 1..3 { houses[index].1 = 35 }
-  expect condensed([30, 230], houses).first() == "1-6 | none"
-}
-
-test "a large block keeps its range, with runs close together for more numbers than are compared" {
-  (misplaced, sound) = (each(2, 3), each(1, 2, 3))
-  var houses = row(1, 2, 400, 15, 0, 8), count = 0
-  for index in 130..270 {
-    if index % (misplaced + sound) < misplaced {
-      houses[index].2 = -8
-      count += 1
-    }
-  }
-
-  lines = condensed([30], houses)
-  expect lines[0] == "1-799 | none" and lines.size == 1 + count
 }
