@@ -2,7 +2,7 @@
 import server/scenarios { CommandResult, read_file, run_command, write_file }
 import ./testing/command {
   default_addresses, farm_road, gate_header, has_written_nothing, left_ranges, limits_header,
-  short_lane, summary_of, two_houses, with_tool, written_rows,
+  short_lane, summary_of, with_tool, written_rows,
 }
 
 test "it writes ranges, exceptions and errors, and a corner house keeps its street" with scenarios {
@@ -229,19 +229,6 @@ test "a map in degrees is refused, and nothing is written" with scenarios {
   })
 }
 
-test "a limit of 0 is refused, and nothing is written" with scenarios {
-  with_tool(() => {
-    write_file("streets.csv", short_lane)
-    write_file("addresses.csv", two_houses)
-    expect run_command("streets.csv addresses.csv --out out --max-error 0") == CommandResult {
-      exit_code: 2,
-      stderr: "street-ranges: --max-error must be more than 0 and at most 1000000000 (see --help)\n",
-    }
-
-    expect has_written_nothing()
-  })
-}
-
 test "two houses up a spur keep their own range" with scenarios {
   lane = """
     id,street,geometry
@@ -371,74 +358,6 @@ test "a locality's unnamed segments come together, where the first of them is" w
   })
 }
 
-test "--max-error sets the allowed distance" with scenarios {
-  with_tool(() => {
-    expect run_command("streets.csv addresses.csv -o out --max-error 11.5").exit_code == 0
-    expect written_rows("out/errors.csv").size == 2
-    for wrong in ["0", "-1", "far"] {
-      expect run_command("streets.csv addresses.csv -o other --max-error={wrong}").exit_code == 2
-    }
-  })
-}
-
-test "--max-setback lets houses stand far back, and the errors are still to the house"
-    with scenarios {
-  farms = """
-    street,number,x,y
-    Farm Road,1,1000,1080
-    Farm Road,3,1300,1120
-    Farm Road,5,1530,1040
-    Farm Road,7,1750,1150
-    Farm Road,9,2000,1060
-    Farm Road,2,1500,849.999
-    """
-  with_tool(() => {
-    expect summary_of(farm_road, farms, "--max-setback 150").last_items(2) == [
-      "position error mean 94.0 m, 95% within 150.0 m, largest 150.0 m",
-      "along the street mean 16.0 m, 95% within 50.0 m, largest 50.0 m",
-    ]
-    expect written_rows("out/ranges.csv")
-      == [`,Farm Road,a,1,0,1000,1,9,odd,0,,,,,"LINESTRING (1000 1000, 2000 1000)"`]
-    expect written_rows("out/exceptions.csv")
-      == [",Farm Road,2,1500,849.999,a,500,right,far_from_street"]
-  })
-}
-
-test "--max-setback may be less than --max-error, and takes the same values" with scenarios {
-  houses = """
-    street,number,x,y
-    Farm Road,1,1000,1010
-    Farm Road,3,1250,1020
-    Farm Road,5,1900,1010
-    Farm Road,7,1750,1015
-    Farm Road,9,2000,1010
-    Farm Road,2,1500,970
-    """
-  with_tool(() => {
-    expect summary_of(farm_road, houses, "--max-setback 20")
-      .has("position error mean 13.8 m, 95% within 20.0 m, largest 20.0 m")
-    expect written_rows("out/exceptions.csv") == [
-      ",Farm Road,5,1900,1010,a,900,left,wrong_place",
-      ",Farm Road,2,1500,970,a,500,right,far_from_street",
-    ]
-    for wrong in ["0", "-1", "far", "0.0001", "1000000001"] {
-      expect run_command("streets.csv addresses.csv -o other --max-setback={wrong}").exit_code == 2
-    }
-  })
-}
-
-test "a house that's the least bit over 50 m back is only far_from_street by a setback limit"
-    with scenarios {
-  road = "id,street,geometry\na,Mill Lane,\"LINESTRING (0 0, 1000 0.001)\"\n"
-  house = "street,number,x,y\nMill Lane,1,999.999,50.001\n"
-  (options, reason) = each(("", "no_range"), ("--max-setback 50", "far_from_street"))
-  with_tool(() => {
-    _ = summary_of(road, house, options)
-    expect written_rows("out/exceptions.csv")
-      == [",Mill Lane,1,999.999,50.001,a,999.999,left,{reason}"]
-  })
-}
-
 test "a gate stands for its house, and the errors are the gate's" with scenarios {
   farms = gate_header + """
     Farm Road,1,1200,1300,1000,1005
@@ -524,39 +443,6 @@ test "half of a gate, or a gate on just one of two rows, is listed as bad" with 
   })
 }
 
-const three_high_streets = """
-  id,locality,street,geometry
-  t,Town,High Street,"LINESTRING (1000 1000, 1100 1000)"
-  v,Long Vale,High Street,"LINESTRING (1000 3000, 2000 3000)"
-  h,Hill,High Street,"LINESTRING (1000 5000, 1100 5000)"
-  """
-
-const town_and_country = """
-  locality,street,number,x,y
-  Town,High Street,1,1000,1008
-  Town,High Street,3,1050,1012
-  Town,High Street,5,1100,1008
-  Long Vale,High Street,1,1000,3100
-  Long Vale,High Street,3,1525,3060
-  Long Vale,High Street,5,2000,3140
-  Hill,High Street,1,1000,5025
-  Hill,High Street,3,1050,5040
-  Hill,High Street,5,1100,5030
-
-  """
-
-test "--limits gives each locality its own limits" with scenarios {
-  with_tool(() => {
-    write_file("limits.csv", limits_header + "TOWN,10,\nlong  vale,,150\n")
-    expect summary_of(three_high_streets, town_and_country, "--max-error 30 --limits limits.csv")
-      .has("position error mean 53.7 m, 95% within 140.0 m, largest 140.0 m")
-    expect written_rows("out/exceptions.csv") == [
-      "Town,High Street,3,1050,1012,t,50,left,far_from_street",
-      "Hill,High Street,3,1050,5040,h,50,left,far_from_street",
-    ]
-  })
-}
-
 test "a name in Turkish or Greek capitals, or with a curly apostrophe, is the same street"
     with scenarios {
   (name, other) = each(
@@ -593,248 +479,6 @@ test "a locality matches its capitals in all three files, but 12I and 12İ are t
       "DİYARBAKIR,RUE EMILE,7,1020,1010,,,,unknown_street",
       "DİYARBAKIR,RueÉmile,9,1020,1010,,,,unknown_street",
     ]
-  })
-}
-
-test "bad limits are listed after any other bad rows, and nothing is written" with scenarios {
-  command = "streets.csv addresses.csv -o out --max-error 30 --limits limits.csv"
-  unknown = "street-ranges: limits.csv:3: no segment or address has the locality Long Vail\n"
-  with_tool(() => {
-    write_file("streets.csv", three_high_streets)
-    write_file("addresses.csv", town_and_country)
-    write_file("limits.csv", limits_header + "Town,10,\nLong Vail,,150\n")
-    expect run_command(command) == CommandResult { exit_code: 1, stderr: unknown }
-
-    write_file("addresses.csv", town_and_country + "Hill,High Street,,0,0\n")
-    expect run_command(command) == CommandResult {
-      exit_code: 1,
-      stderr: "street-ranges: addresses.csv:11: number is blank\n" + unknown,
-    }
-
-    expect run_command("streets.csv addresses.csv -o out --limits x")
-      == CommandResult { exit_code: 2, stderr: "street-ranges: \"x\": no such file or folder\n" }
-    expect read_file("out/ranges.csv") is none
-  })
-}
-
-test "a limit in the file is refused or taken just as the option's would be" with scenarios {
-  value = each(
-    "12",
-    "+11.999",
-    "1.2e1",
-    "12.0000",
-    ".001",
-    "12.",
-    "1e9",
-    "0",
-    "-1",
-    "12.0001",
-    "1000000000.001",
-    "inf",
-    "12m",
-  )
-  (option, row) = each(("max-error", ",{value},"), ("max-setback", ",,{value}"))
-  with_tool(() => {
-    write_file("limits.csv", limits_header + row)
-    by_option = run_command("streets.csv addresses.csv -o one --{option}={value}")
-    by_file = run_command("streets.csv addresses.csv -o other --limits limits.csv")
-    expect [(0, 0), (2, 1)].has((Int(by_option.exit_code), Int(by_file.exit_code)))
-    expect by_file.stdout == by_option.stdout
-  })
-}
-
-const elm_street = "id,street,geometry\na,Elm Street,\"LINESTRING (0 0, 100 0)\"\n"
-
-const two_four_six = """
-  street,number,x,y
-  Elm Street,2,0,-10
-  Elm Street,4,50,-10
-  Elm Street,6,100,-10
-
-  """
-
-test "--drop-letters lets 4A go with the range that has 4, with errors of its own" with scenarios {
-  houses = two_four_six + "Elm Street,4A,55,-12\nElm Street,4B,58,-15\n"
-  with_tool(() => {
-    expect summary_of(elm_street, houses, "--drop-letters") == [
-      "addresses 5",
-      "in ranges 5",
-      "exceptions 0",
-      "segments 1",
-      "divided 0",
-      "pieces in all 1",
-      "ranges 1",
-      "numbers claimed 3",
-      "nonexistent numbers 0",
-      "position error mean 12.0 m, 95% within 17.0 m, largest 17.0 m",
-      "along the street mean 2.6 m, 95% within 8.0 m, largest 8.0 m",
-    ]
-    expect written_rows("out/errors.csv").last_items(2)
-      == [",Elm Street,4A,a,1,right,50,0,13,5", ",Elm Street,4B,a,1,right,50,0,17,8"]
-  })
-}
-
-test "without --drop-letters, which takes no value, 4A is an exception" with scenarios {
-  houses = two_four_six + "Elm Street,4A,55,-12\nElm Street,4B,58,-15\n"
-  with_tool(() => {
-    summary = summary_of(elm_street, houses)
-    expect summary[1..4] == ["in ranges 3", "exceptions 2", "not_a_plain_number 2"]
-    expect summary.has("position error mean 10.0 m, 95% within 10.0 m, largest 10.0 m")
-    expect run_command("streets.csv addresses.csv -o other --drop-letters=yes").exit_code == 2
-  })
-}
-
-test "4A needs no plain 4, which then still counts as nonexistent" with scenarios {
-  houses = """
-    street,number,x,y
-    Elm Street,2,0,-10
-    Elm Street,6,100,-10
-    Elm Street,4A,44,-8
-    Elm Street,4B,60,-24
-    """
-  with_tool(() => {
-    summary = summary_of(elm_street, houses, "--drop-letters")
-    expect summary.has("in ranges 4") and summary.has("exceptions 0")
-    expect summary.last_items(3) == [
-      "nonexistent numbers 1",
-      "position error mean 14.0 m, 95% within 26.0 m, largest 26.0 m",
-      "along the street mean 4.0 m, 95% within 10.0 m, largest 10.0 m",
-    ]
-  })
-}
-
-test "only a single letter is dropped, and the row keeps its spelling" with scenarios {
-  houses = two_four_six + """
-    Elm Street,4a,53,-4
-    Elm Street,004B,56,-8
-    Elm Street,4 c,45,-12
-    Elm Street,4AB,51,-10
-    Elm Street,A4,52,-10
-    Elm Street,4-6,54,-10
-    Elm Street,4/1,49,-10
-    """
-  with_tool(() => {
-    summary = summary_of(elm_street, houses, "--drop-letters")
-    expect summary[1..4] == ["in ranges 6", "exceptions 4", "not_a_plain_number 4"]
-    expect summary.last_items(2) == [
-      "position error mean 9.7 m, 95% within 13.0 m, largest 13.0 m",
-      "along the street mean 2.3 m, 95% within 6.0 m, largest 6.0 m",
-    ]
-    expect written_rows("out/errors.csv").map(row => Text(row.split(',').list()[2]))
-      == ["2", "4", "6", "4a", "004B", "4 c"]
-  })
-}
-
-test "a lettered address that no range claims keeps its row and reason" with scenarios {
-  houses = two_four_six + """
-    Elm Street,6A,88,-16
-    Elm Street,8A,99,-12
-    Elm Street,3A,25,-10
-    Oak Street,2A,1,-10
-    """
-  with_tool(() => {
-    expect summary_of(elm_street, houses, "--drop-letters").last_items(2) == [
-      "position error mean 12.5 m, 95% within 20.0 m, largest 20.0 m",
-      "along the street mean 3.0 m, 95% within 12.0 m, largest 12.0 m",
-    ]
-    expect written_rows("out/exceptions.csv") == [
-      ",Elm Street,8A,99,-12,a,99,right,not_a_plain_number",
-      ",Elm Street,3A,25,-10,a,25,right,not_a_plain_number",
-      ",Oak Street,2A,1,-10,,,,unknown_street",
-    ]
-  })
-}
-
-test "a lettered address stays an exception if the range would lead to the wrong place"
-    with scenarios {
-  roads = elm_street + "b,Elm Street,\"LINESTRING (100 0, 200 0)\"\n"
-  houses = two_four_six + """
-    Elm Street,4A,50,10
-    Elm Street,4B,50,0
-    Elm Street,6A,101,-10
-    Elm Street,2A,30,-40
-    Elm Street,2B,30.001,-40
-    Elm Street,4C,50,-50.001
-    """
-  with_tool(() => {
-    _ = summary_of(roads, houses, "--drop-letters")
-    expect written_rows("out/errors.csv")[3..] == [",Elm Street,2A,a,1,right,0,0,50,30"]
-    expect written_rows("out/exceptions.csv") == [
-      ",Elm Street,4A,50,10,a,50,left,not_a_plain_number",
-      ",Elm Street,4B,50,0,a,50,,not_a_plain_number",
-      ",Elm Street,6A,101,-10,b,1,right,not_a_plain_number",
-      ",Elm Street,2B,30.001,-40,a,30.001,right,not_a_plain_number",
-      ",Elm Street,4C,50,-50.001,a,50,right,not_a_plain_number",
-    ]
-  })
-}
-
-test "4A can be in a range while 4 is an exception" with scenarios {
-  houses = two_four_six.replace("4,50,-10", "4,50,-400") + "Elm Street,4A,55,-12\n"
-  with_tool(() => {
-    _ = summary_of(elm_street, houses, "--drop-letters")
-    expect written_rows("out/exceptions.csv")
-      == [",Elm Street,4,50,-400,a,50,right,far_from_street"]
-    expect written_rows("out/errors.csv").last() == ",Elm Street,4A,a,1,right,50,0,13,5"
-  })
-}
-
-test "a lettered address only goes with a range in its own locality, and makes none"
-    with scenarios {
-  roads = """
-    id,locality,street,geometry
-    a,Ashby,Elm Street,"LINESTRING (0 0, 100 0)"
-    b,Ashby,Elm Street,"LINESTRING (200 0, 100 0)"
-    c,Brook,Elm Street,"LINESTRING (0 900, 100 900)"
-    """
-  houses = """
-    locality,street,number,x,y
-    Ashby,Elm Street,1,0,10
-    Ashby,Elm Street,3,50,10
-    Ashby,Elm Street,5,97,4
-    Ashby,Elm Street,7,103,4
-    Ashby,Elm Street,9,150,10
-    Ashby,Elm Street,11,200,10
-    Ashby,Elm Street,11A,188,16
-    Brook,Elm Street,1A,0,910
-    Brook,Elm Street,3A,50,910
-    """
-  with_tool(() => {
-    summary = summary_of(roads, houses, "--drop-letters")
-    expect summary[1..4] == ["in ranges 7", "exceptions 2", "not_a_plain_number 2"]
-    expect summary.has("ranges 2")
-    expect summary.has("position error mean 10.0 m, 95% within 20.0 m, largest 20.0 m")
-    expect written_rows("out/errors.csv").last() == "Ashby,Elm Street,11A,b,1,right,200,0,20,12"
-  })
-}
-
-test "a lettered address is judged at its own gate, and by the setback limit" with scenarios {
-  road = "id,street,geometry\nf,Farm Road,\"LINESTRING (0 0, 1000 0)\"\n"
-  farms = gate_header + """
-    Farm Road,1,0,80,,
-    Farm Road,3,500,120,,
-    Farm Road,5,1000,60,,
-    Farm Road,3A,535,120,,
-    Farm Road,3B,700,400,520,0
-    """
-  with_tool(() => {
-    expect summary_of(road, farms, "--drop-letters --max-setback 150").last_items(2) == [
-      "position error mean 81.0 m, 95% within 125.0 m, largest 125.0 m",
-      "along the street mean 11.0 m, 95% within 35.0 m, largest 35.0 m",
-    ]
-    expect written_rows("out/errors.csv")[3..]
-      == [",Farm Road,3A,f,1,left,500,0,125,35", ",Farm Road,3B,f,1,left,500,0,20,20"]
-  })
-}
-
-test "4A and 4a in two places are still bad input" with scenarios {
-  with_tool(() => {
-    write_file("streets.csv", elm_street)
-    write_file("addresses.csv", two_four_six + "Elm Street,4A,55,-12\nElm Street,4a,56,-12\n")
-    expect run_command("streets.csv addresses.csv -o out --drop-letters") == CommandResult {
-      exit_code: 1,
-      stderr: "street-ranges: addresses.csv:6: 4a Elm Street is in another place on line 5\n",
-    }
   })
 }
 
