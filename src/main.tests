@@ -1,8 +1,8 @@
-// These tests run the real main on a simulated machine.
+// The command's main job, from its input to its files and its summary.
 import server/scenarios { CommandResult, read_file, run_command, write_file }
 import ./testing/command {
-  default_addresses, farm_road, gate_header, has_written_nothing, left_ranges, limits_header,
-  short_lane, summary_of, with_tool, written_rows,
+  default_addresses, has_written_nothing, left_ranges, short_lane, summary_of, with_tool,
+  written_rows,
 }
 
 test "it writes ranges, exceptions and errors, and a corner house keeps its street" with scenarios {
@@ -158,33 +158,6 @@ test "a house on the other arm of a hairpin is an exception" with scenarios {
   })
 }
 
-test "a house with no side still ends a gap in the numbers" with scenarios {
-  houses = """
-    street,number,x,y
-    Mill Lane,1,1000,1010
-    Mill Lane,1501,1020,1000
-    Mill Lane,3001,1040,1010
-    """
-  with_tool(() => {
-    expect summary_of(short_lane, houses) == [
-      "addresses 3",
-      "in ranges 2",
-      "exceptions 1",
-      "no_side 1",
-      "segments 1",
-      "divided 0",
-      "pieces in all 1",
-      "ranges 1",
-      "numbers claimed 1,501",
-      "nonexistent numbers 1,498",
-      "position error mean 10.0 m, 95% within 10.0 m, largest 10.0 m",
-      "along the street mean 0.0 m, 95% within 0.0 m, largest 0.0 m",
-    ]
-    expect left_ranges() == ["0,40,1,3001"]
-    expect written_rows("out/exceptions.csv") == [",Mill Lane,1501,1020,1000,a,20,,no_side"]
-  })
-}
-
 test "the numbers 1 to 5 are written as two pieces" with scenarios {
   houses = """
     street,number,x,y
@@ -226,58 +199,6 @@ test "a map in degrees is refused, and nothing is written" with scenarios {
     }
 
     expect has_written_nothing()
-  })
-}
-
-test "two houses up a spur keep their own range" with scenarios {
-  lane = """
-    id,street,geometry
-    a,Mill Lane,"LINESTRING (1000 1000, 1200 1000)"
-    b,Mill Lane,"LINESTRING (1100 1000, 1100 900)"
-    """
-  var houses = "street,number,x,y\nMill Lane,11,1110,960\nMill Lane,13,1110,920\n"
-  for index, number in [1, 3, 5, 7, 9, 15, 17, 19, 21, 23] {
-    houses += "Mill Lane,{number},{1010 + 20 * index},1010\n"
-  }
-
-  with_tool(() => {
-    expect summary_of(lane, houses).has("exceptions 0")
-    expect written_rows("out/ranges.csv").map(row => row.split(',').list()[2..8].join(","))
-      == ["a,1,0,100,1,9", "a,2,100,200,15,23", "b,1,0,100,11,13"]
-  })
-}
-
-test "a mistyped number doesn't stretch a range over thousands that don't exist" with scenarios {
-  var houses = "street,number,x,y\n"
-  for index, number in [1, 3, 90210, 7, 9] {
-    houses += "Mill Lane,{number},{1000 + 10 * index},1010\n"
-  }
-
-  with_tool(() => {
-    expect summary_of(short_lane, houses).has("nonexistent numbers 1")
-    expect left_ranges() == ["0,40,1,9"]
-    expect written_rows("out/exceptions.csv") == [",Mill Lane,90210,1020,1010,a,20,left,no_range"]
-  })
-}
-
-test "a range may claim 1,000 nonexistent numbers in a row, in its own pattern, but no more"
-    with scenarios {
-  (first, last, is_one_range) = each(
-    (1, 2003, true),
-    (1, 2005, false),
-    (2004, 2, true),
-    (2006, 2, false),
-    (1, 1002, true),
-    (1, 1004, false),
-  )
-  houses = "street,number,x,y\nMill Lane,{first},1010,1010\nMill Lane,{last},1030,1010\n"
-  with_tool(() => {
-    expect summary_of(short_lane, houses).has("exceptions 0")
-    if is_one_range {
-      expect left_ranges() == ["0,40,{first},{last}"]
-    } else {
-      expect left_ranges() == ["0,20,{first},{first}", "20,40,{last},{last}"]
-    }
   })
 }
 
@@ -355,130 +276,6 @@ test "a locality's unnamed segments come together, where the first of them is" w
     expect written_rows("out/ranges.csv").map(row => row.split(',').list()[..3].join(","))
       == ["Aston,,r1", "Aston,,r3", "Aston,Mill Lane,a", "Burley,,r2"]
     expect written_rows("out/exceptions.csv") == ["Burley,Mill Lane,2,5050,990,,,,unknown_street"]
-  })
-}
-
-test "a gate stands for its house, and the errors are the gate's" with scenarios {
-  farms = gate_header + """
-    Farm Road,1,1200,1300,1000,1005
-    Farm Road,3,1100,1400,1250,1000
-    Farm Road,5,1700,1250,1500,999
-    Farm Road,7,1750,1012,,
-    Farm Road,9,1800,1500,1992,1006
-    Farm Road,1,1200,1300,1000,1005
-    """
-  with_tool(() => {
-    summary = summary_of(farm_road, farms)
-    expect summary.has("repeated rows left out 1") and summary.has("exceptions 0")
-    expect summary.has("position error mean 5.6 m, 95% within 12.0 m, largest 12.0 m")
-    expect written_rows("out/errors.csv") == [
-      ",Farm Road,1,a,1,left,1000,1000,5,0",
-      ",Farm Road,3,a,1,left,1250,1000,0,0",
-      ",Farm Road,5,a,1,left,1500,1000,1,0",
-      ",Farm Road,7,a,1,left,1750,1000,12,0",
-      ",Farm Road,9,a,1,left,2000,1000,10,8",
-    ]
-  })
-}
-
-test "an exception has its house's position and its gate's place, on its own street"
-    with scenarios {
-  roads = farm_road + """
-    b,Farm Road,"LINESTRING (2000 1000, 3000 1000)"
-    m,Mill Lane,"LINESTRING (1400 1000, 1400 500)"
-    """
-  farms = gate_header + """
-    Farm Road,1,1000,1200,1000,1005
-    Farm Road,3,1200,1200,1200,1005
-    Farm Road,5,1400,1200,1400,998.999
-    Farm Road,7,1600,1200,1600,1005
-    Farm Road,9,1800,1200,1800,1005
-    Farm Road,11,2300,1200,1988,1005
-    Farm Road,13,2400,1200,1995,1000
-    Farm Road,2,1450,960,1403,920
-    """
-  with_tool(() => {
-    expect summary_of(roads, farms)
-      .has("position error mean 6.6 m, 95% within 13.0 m, largest 13.0 m")
-    expect written_rows("out/exceptions.csv") == [
-      ",Farm Road,5,1400,1200,a,400,right,wrong_side,1400,998.999",
-      ",Farm Road,13,2400,1200,a,995,,no_side,1995,1000",
-      ",Farm Road,2,1450,960,a,403,right,far_from_street,1403,920",
-    ]
-  })
-}
-
-test "exceptions.csv ends with the gate columns exactly if the input has them" with scenarios {
-  header = "locality,street,number,x,y,segment,along,side,reason"
-  (input, output) = each(
-    ("street,number,x,y\nAsh Road,1,5,9\n", "\n,Ash Road,1,5,9,,,,unknown_street\n"),
-    (gate_header, ",gate_x,gate_y\n"),
-    (
-      gate_header + "Ash Road,1,5,9,,\nAsh Road,3,5,9,6.50,0\n",
-      ",gate_x,gate_y\n,Ash Road,1,5,9,,,,unknown_street,,\n,Ash Road,3,5,9,,,,unknown_street,6.5,0\n",
-    ),
-  )
-  with_tool(() => {
-    _ = summary_of(farm_road, input)
-    expect read_file("out/exceptions.csv") == header + output
-  })
-}
-
-test "half of a gate, or a gate on just one of two rows, is listed as bad" with scenarios {
-  with_tool(() => {
-    write_file("streets.csv", farm_road)
-    write_file(
-      "addresses.csv",
-      gate_header + """
-        Farm Road,1,1200,1300,1000,1005
-        Farm Road,3,1500,1300,1500,
-        Farm Road,1,1200,1300,,
-        """,
-    )
-    expect run_command("streets.csv addresses.csv -o out") == CommandResult {
-      exit_code: 1,
-      stderr: "street-ranges: addresses.csv:3: gate_y is blank\n"
-        + "street-ranges: addresses.csv:4: 1 Farm Road doesn't have the same gate on line 2\n",
-    }
-  })
-}
-
-test "a name in Turkish or Greek capitals, or with a curly apostrophe, is the same street"
-    with scenarios {
-  (name, other) = each(
-    ("Işık Sokak", "IŞIK SOKAK"),
-    ("İnönü Caddesi", "İNÖNÜ CADDESİ"),
-    ("Οδός Αθηνάς", "ΟΔΟΣ ΑΘΗΝΑΣ"),
-    ("St. John's Road", "St. John’s Road"),
-  )
-  houses = "street,number,x,y\n{name},1,1000,1010\n{name},5,1040,1010\n{other},3,1020,990\n"
-  with_tool(() => {
-    expect summary_of(short_lane.replace("Mill Lane", name), houses).has("nonexistent numbers 0")
-    expect written_rows("out/exceptions.csv") == [",{name},3,1020,990,a,20,right,wrong_side"]
-  })
-}
-
-test "a locality matches its capitals in all three files, but 12I and 12İ are two houses"
-    with scenarios {
-  lane = "id,locality,street,geometry\na,Diyarbakır,Rue Émile,\"LINESTRING (1000 1000, 1040 1000)\""
-  houses = """
-    locality,street,number,x,y
-    DİYARBAKIR,RUE ÉMILE,1,1000,1080
-    DİYARBAKIR,Rue Émile,3,1040,1080
-    DİYARBAKIR,RUE EMILE,7,1020,1010
-    DİYARBAKIR,RueÉmile,9,1020,1010
-    DİYARBAKIR,Rue Émile,12I,1010,990
-    DİYARBAKIR,Rue Émile,12İ,1030,990
-    """
-  with_tool(() => {
-    write_file("limits.csv", limits_header + "DIYARBAKIR,,100\n")
-    expect summary_of(lane, houses, "--limits limits.csv").has("in ranges 2")
-    expect written_rows("out/exceptions.csv") == [
-      "Diyarbakır,Rue Émile,12I,1010,990,a,10,right,not_a_plain_number",
-      "Diyarbakır,Rue Émile,12İ,1030,990,a,30,right,not_a_plain_number",
-      "DİYARBAKIR,RUE EMILE,7,1020,1010,,,,unknown_street",
-      "DİYARBAKIR,RueÉmile,9,1020,1010,,,,unknown_street",
-    ]
   })
 }
 

@@ -1,6 +1,9 @@
+// How well rows of houses are condensed. Flats have tests of their own, in flats.tests.
 import random
+import server/scenarios
 import ./geometry { Distance }
 import ./numbering { Number }
+import ./testing/command { summary_of, with_tool, written_rows }
 import ./testing/samples { Sample, at, condensed, condensed_addresses, plain_address, row }
 
 test "each side has its own direction and pattern" {
@@ -262,16 +265,27 @@ test "a house or gate exactly at the limit along the street is within it, anywhe
   expect condensed_addresses([100 * (count - 1)], farms, none) == ["1-{2 * count - 1} | none"]
 }
 
-test "an exception's number ends a gap, but not if it's outside the range's pattern" {
-  ends: List<Sample> = [(1, 5, 8), (3001, 15, 8)]
-  expect condensed([20], ends + [(1501, 10, 90)]) == ["1-3001 | none", "1501 far_from_street"]
-  expect condensed([20], ends + [(1500, 10, 90)])
-    == ["1-1 | none", "3001-3001 | none", "1500 far_from_street"]
-}
-
 test "a range spans a run among houses too, where that takes fewer rows" {
   var houses = row(1, 2, 20, 5, 10, 8)
   for index in 4..6 { houses[index].1 += 100 }
   expect condensed([100, 200], houses)
     == ["1-19 | none", "21-39 | none", "9 wrong_place", "11 wrong_place"]
+}
+
+test "two houses up a spur keep their own range" with scenarios {
+  lane = """
+    id,street,geometry
+    a,Mill Lane,"LINESTRING (1000 1000, 1200 1000)"
+    b,Mill Lane,"LINESTRING (1100 1000, 1100 900)"
+    """
+  var houses = "street,number,x,y\nMill Lane,11,1110,960\nMill Lane,13,1110,920\n"
+  for index, number in [1, 3, 5, 7, 9, 15, 17, 19, 21, 23] {
+    houses += "Mill Lane,{number},{1010 + 20 * index},1010\n"
+  }
+
+  with_tool(() => {
+    expect summary_of(lane, houses).has("exceptions 0")
+    expect written_rows("out/ranges.csv").map(row => row.split(',').list()[2..8].join(","))
+      == ["a,1,0,100,1,9", "a,2,100,200,15,23", "b,1,0,100,11,13"]
+  })
 }

@@ -1,4 +1,6 @@
 import random { Rng }
+import server/scenarios { write_file }
+import ../testing/command { limits_header, short_lane, summary_of, with_tool, written_rows }
 
 // Each list has the ways to write one letter. Some differ from another's only by an accent.
 const letters: List<List<Text>> = [
@@ -53,4 +55,43 @@ test "in every alphabet, a name is the same in capitals and in small letters" {
       expect (name, name_key(other)) == (name, name_key(name))
     }
   }
+}
+
+test "a name in Turkish or Greek capitals, or with a curly apostrophe, is the same street"
+    with scenarios {
+  (name, other) = each(
+    ("Işık Sokak", "IŞIK SOKAK"),
+    ("İnönü Caddesi", "İNÖNÜ CADDESİ"),
+    ("Οδός Αθηνάς", "ΟΔΟΣ ΑΘΗΝΑΣ"),
+    ("St. John's Road", "St. John’s Road"),
+  )
+  houses = "street,number,x,y\n{name},1,1000,1010\n{name},5,1040,1010\n{other},3,1020,990\n"
+  with_tool(() => {
+    expect summary_of(short_lane.replace("Mill Lane", name), houses).has("nonexistent numbers 0")
+    expect written_rows("out/exceptions.csv") == [",{name},3,1020,990,a,20,right,wrong_side"]
+  })
+}
+
+test "a locality matches its capitals in all three files, but 12I and 12İ are two houses"
+    with scenarios {
+  lane = "id,locality,street,geometry\na,Diyarbakır,Rue Émile,\"LINESTRING (1000 1000, 1040 1000)\""
+  houses = """
+    locality,street,number,x,y
+    DİYARBAKIR,RUE ÉMILE,1,1000,1080
+    DİYARBAKIR,Rue Émile,3,1040,1080
+    DİYARBAKIR,RUE EMILE,7,1020,1010
+    DİYARBAKIR,RueÉmile,9,1020,1010
+    DİYARBAKIR,Rue Émile,12I,1010,990
+    DİYARBAKIR,Rue Émile,12İ,1030,990
+    """
+  with_tool(() => {
+    write_file("limits.csv", limits_header + "DIYARBAKIR,,100\n")
+    expect summary_of(lane, houses, "--limits limits.csv").has("in ranges 2")
+    expect written_rows("out/exceptions.csv") == [
+      "Diyarbakır,Rue Émile,12I,1010,990,a,10,right,not_a_plain_number",
+      "Diyarbakır,Rue Émile,12İ,1030,990,a,30,right,not_a_plain_number",
+      "DİYARBAKIR,RUE EMILE,7,1020,1010,,,,unknown_street",
+      "DİYARBAKIR,RueÉmile,9,1020,1010,,,,unknown_street",
+    ]
+  })
 }
