@@ -1,13 +1,54 @@
 # street-ranges
 
-Condenses address points into a first and last house number for each side of each street segment.
-It divides a segment where its houses are unevenly spaced, and keeps an exception wherever a range
-would send someone to the wrong place.
+A regional registry knows where every address is, but a routing system may store only a first and a
+last house number for each side of each street segment. This command turns the registry's points
+into those ranges. It divides a segment where its houses are unevenly spaced, and it keeps an
+address as an exception wherever a range would send someone to the wrong place.
 
-    stet release -o out/street-ranges
-    out/street-ranges example/streets.csv example/addresses.csv --out /tmp/ranges --max-error 30
+## An example
+The command reads a street network and a list of addresses, both in metres on a map grid.
+example/streets.csv has three segments:
 
-That prints:
+    id,street,geometry
+    h1,High Street,"LINESTRING (0 0, 100 0)"
+    h2,High Street,"LINESTRING (100 0, 300 0, 500 150)"
+    m1,Mill Lane,"LINESTRING (100 0, 100 80)"
+
+example/addresses.csv has 29 addresses, and begins like this:
+
+    street,number,x,y
+    High Street,1,5,12
+    High Street,3,20,12
+    High Street,5,35,-10
+    High Street,7,50,12
+
+Build the command and run it from the project's top folder. This run lets a range lead up to 30 m
+from a house:
+
+    stet build -o out/street-ranges
+    out/street-ranges example/streets.csv example/addresses.csv --out out/example --max-error 30
+
+It writes three files. **ranges.csv** is the new street network:
+
+    locality,street,segment,part,start,end,left_first,left_last,left_pattern,left_nonexistent,right_first,right_last,right_pattern,right_nonexistent,geometry
+    ,High Street,h1,1,0,100,1,13,odd,1,2,10,even,0,"LINESTRING (0 0, 100 0)"
+    ,High Street,h2,1,0,64,15,27,odd,0,,,,,"LINESTRING (100 0, 164 0)"
+    ,High Street,h2,2,64,450,29,37,odd,0,,,,,"LINESTRING (164 0, 300 0, 500 150)"
+    ,Mill Lane,m1,1,0,80,,,,,8,2,even,0,"LINESTRING (100 0, 100 80)"
+
+Segment h1 has the odd numbers 1 to 13 on its left, one of which doesn't exist, and the even numbers
+2 to 10 on its right. Segment h2 is divided into two pieces, since its houses thin out.
+
+**exceptions.csv** has the addresses that no range serves. Number 5 is across the street from the
+other odd numbers, so the routing system has to **look here first**:
+
+    locality,street,number,x,y,segment,along,side,reason
+    ,High Street,5,35,-10,h1,35,right,wrong_side
+    ,High Street,6A,58,-25,h1,58,right,not_a_plain_number
+    ,Mill Lane,10,260,90,m1,80,right,far_from_street
+
+**errors.csv** says how far from each other address its range leads. The command also prints a
+summary:
 
     addresses                       29
       in ranges                     26
@@ -24,31 +65,63 @@ That prints:
     position error          mean 13.0 m, 95% within 18.3 m, largest 21.9 m
       along the street      mean 6.0 m, 95% within 12.0 m, largest 20.0 m
 
-`--max-error` is the allowed distance in metres, 50 by default. It's measured from the place on the
-street that a range gives to the house itself, so a house that's set back farther is an exception.
+## What's proved, and what's tested
+These are **proved** for every run that finishes. The proofs don't rule out a panic.
+- Every segment and address is kept under its own named street, and an address is left out only if
+  it repeats another. Each street is condensed with its own locality's limits.
+- A house, or its gate, is attached to the nearest segment of that street, on the side where it is.
+  A gate within 1 m of the street has its house's side, or none.
+- Each address gets one row, in errors.csv or in exceptions.csv. A plain number is in a range
+  exactly when that range leads to its own segment and side, within the limits.
+- Each segment's pieces cover it with no gap or overlap, and each piece gets one row with its
+  ranges.
+- `--drop-letters` changes no range, and can only put a lettered address in one, by the same rules.
 
-`--max-setback` splits that distance in two. A range then has to lead to the house's own segment and
-side, within `--max-error` along the street, and the house has to be within `--max-setback` of its
-street. Exactly at a limit is within it, and either may be the larger. The straight line to the
-house is no longer limited, but is still reported.
+Two rules are **checked on every run**, by checks that are proved to miss no breach, and the command
+would stop without writing if either failed. No two ranges on a street claim the same number, and no
+range claims more than 1,000 nonexistent numbers in a row.
 
-The exit code is 1 for bad input, whose rows are listed, 2 for a wrong option or a file that can't
-be read, and 3 for output that can't be written. A file's list of bad rows ends at a broken quote.
+The rest is **only tested**, and the proved rules rely on the first four of these:
+- The options and cells are read and handed on correctly, and good input is accepted.
+- The right spellings are taken for the same street, locality or address.
+- A house gets the right distance along its segment, from which the error along the street is
+  measured. It gets the better of two equally near segments, and the correct side at a T junction.
+- The files are saved whole, also through a kill, a power cut or a second run.
+- The summary, the order of the rows, and every cell but the names and house numbers are correct.
+- Lettered addresses have no say in choosing the ranges.
+- The result takes few rows. The proofs would allow every address to be an exception.
 
-## Town and country
-`--limits` gives each locality its own limits. Here the town's houses have to be within 20 m of
-where they're placed. The farms may stand 150 m back, and keep the default of 50 m along the road.
-Two that are farther back have gates. example/valley/limits.csv has:
+## Options
+`--max-error` is the allowed distance in metres, 50 by default. It's measured from the place that a
+range gives to the house itself, and it also holds along the street, so the other arm of a hairpin
+won't do. Exactly at a limit is within it.
+
+`--max-setback` splits that distance in two, and either may be the larger. A house then has to be
+within `--max-setback` of its street, and its range has to lead within `--max-error` along the
+street. Up to a nanometre more is allowed along the street, for rounding.
+
+`--drop-letters` is for a routing system that looks for 12 in the ranges if 12A has no exception.
+12A then goes with the range that claims 12, if that leads to 12A's own segment and side within the
+limits, and otherwise stays the exception that it was. There needn't be a plain 12, which then still
+counts as nonexistent. A lettered number is a plain number, perhaps one space, and one letter from A
+to Z in either case, so 12AB, A12 and 12-14 aren't lettered. In the example, the option puts 6A in
+the range from 2 to 10.
+
+`--limits` names a file that gives each locality its own limits. example/valley/limits.csv holds the
+town to 20 m, and lets the farms stand 150 m back:
 
     locality,max_error,max_setback
     Ashby,20,
     Long Vale,,150
 
-Run it in that folder:
+A blank limit, or a locality that isn't listed, takes the command line's value or its default. A
+blank locality means the streets that have none. A row is bad if it has a value that the option
+would refuse, repeats a locality, or names one that's in neither of the other files. Run this in
+example/valley:
 
-    ../../out/street-ranges streets.csv addresses.csv --out /tmp/valley --limits limits.csv
+    ../../out/street-ranges streets.csv addresses.csv --out ../../out/valley --limits limits.csv
 
-That prints:
+Every farm is then in a range. The exception is a town house that's 45 m from its street:
 
     addresses                       15
       in ranges                     14
@@ -63,81 +136,38 @@ That prints:
     position error          mean 39.6 m, 95% within 143.2 m, largest 143.2 m
       along the street      mean 13.6 m, 95% within 30.0 m, largest 30.0 m
 
-Every farm is in a range. The exception is a town house that's 45 m from its street.
-
-## Numbers with a letter
-A number such as 12A is normally an exception. Use `--drop-letters` if your routing system, when it
-finds no exception for 12A, drops the letter and looks for 12 in the ranges alone. A lettered number
-is a plain number, perhaps one space, and one letter from A to Z in either case. So 12A, 12a, 12 A
-and 012A are lettered, but 12AB, A12 and 12-14 aren't.
-
-12A then goes with the range that claims 12, and counts under `in ranges`. Its row in errors.csv
-keeps the letter, has the place that the range gives for 12, and measures both errors to 12A's own
-house or gate. There needn't be a plain 12, and if there isn't, 12 still counts as nonexistent.
-
-**A range still never leads to the wrong place.** 12A stays an exception, with the same row and
-reason as without the option, if no range claims 12, or if the place for 12 is across the street
-from it, on another segment or beyond the limits. Lettered addresses have no say in choosing ranges
-and cuts, so ranges.csv and the rows of all other addresses don't change.
-
-In the first example, the option puts 6A in the range from 2 to 10, which leaves two exceptions.
+The exit code is 1 for bad input, whose rows are listed, 2 for a wrong option or a file that can't
+be read, and 3 for output that can't be written.
 
 ## Input
-Two or three UTF-8 CSV files with headers. Coordinates are metres on a map grid such as UTM, not
-degrees, with x to the east and y to the north. Other columns are ignored.
+The files are UTF-8 CSV with headers, and other columns are ignored. Coordinates are metres on a
+grid such as UTM, not degrees, with x to the east and y to the north. If a street's name is used in
+several towns, give both files a `locality` column. A segment's `street` may be blank, as for a
+ramp, and it's then written whole, with no numbers.
 
-| File | Columns |
-|-|-|
-| streets | `id`, `street`, and `geometry` such as `"LINESTRING (0 0, 100 0)"` |
-| addresses | `street`, `number`, `x`, `y`, and perhaps `gate_x` and `gate_y` |
-| limits | `locality`, `max_error`, `max_setback` |
+Names of streets and localities match whatever their case, and however many spaces are between their
+words. I, İ, ı and i count as one letter, accents on Greek letters are ignored, and ’ counts as '.
 
-If a name is used in several towns, give the streets and the addresses a `locality` column too. A
-segment's `street` may be blank, as for a ramp. It's then written whole, with no numbers, and no
-address is attached to it.
-
-**Names** of streets and localities match in all three files whatever their case, and however many
-spaces are between their words. I, İ, ı and i count as one letter, accents on Greek letters are
-ignored, the diaeresis too, and ’ counts as '. **Any other accent, other punctuation or a missing
-space makes a different name,** so Rue Emile isn't Rue Émile, and St John's Road and St.John's Road
-aren't St. John's Road. An address under such a name is an `unknown_street` exception, and a range
-on the street that was meant may still claim its number.
-
-**A gate** is where a house's drive meets the road, and two blank cells mean that there's none. It
-stands for its house: the segment, the side, the distance along, the setback, both limits and both
-errors are the gate's. But a gate that's 1 m or less from its street takes the side that the house
-alone would have, if the house alone would be attached to the same segment, and otherwise has no
-side. A gate exactly at a junction gets its segment without regard to its house, so move it a little
-way along the right one. Rows that repeat an address have to agree on its gate.
-
-**A row of the limits file** holds for every street in its locality, and a blank locality means the
-streets that have none. A blank limit, or a locality that isn't listed, takes the command line's
-value or its default. If neither gives a setback limit, the single allowed distance applies. A row
-is bad if it has a value that the option would refuse, repeats a locality, or names one that's in
-neither of the other files.
-
-Segments meet only where they share a point, to the millimetre, and ends that are only close aren't
-joined. If two miss each other at a turn that's sharper than a right angle, a house beyond the tip
-takes its side from the nearer end alone. That can put it on the inside of the turn, which is the
-wrong side, and nothing reports it. So snap such ends together first.
+The addresses may have `gate_x` and `gate_y` columns, for where a house's drive meets the road. Two
+blank cells mean that there's no gate. A gate stands for its house in the segment, the side, the
+limits and the errors. But one that's 1 m or less from its street takes its house's side, or has no
+side if the house alone would go to another segment.
 
 ## Output
-The `--out` folder has to be new or empty. It gets all three files or none. All three write a plain
+The `--out` folder has to be new or empty, and it gets all three files or none. They write a plain
 number without leading zeros, so `007` is `7`, while `007A` stays as it is.
 
-**ranges.csv** is the new street network, with a row for each piece: a whole segment, or a `part`
-of one, from `start` to `end` metres along it. Left and right are as seen along its `geometry`. Each
-side has a `first` number at the start and a `last` at the end, so numbers that count down have the
-larger one first. Its `pattern` is `odd`, `even` or `all`, which also follows from those two
-numbers, and `nonexistent` counts the numbers in it that no address has.
+A row of **ranges.csv** is a piece: a `part` of a segment, from `start` to `end` metres along it.
+Left and right are as seen along its `geometry`. A side's `first` number is placed at the start, its
+`last` at the end, the others evenly between, and a lone number halfway. Its `pattern` is `odd`,
+`even` or `all`. The limit of 1,000 nonexistent numbers in a row is counted in that pattern, so 1 to
+2003 may have just two houses, but 1 to 2005 may not.
 
-A range claims at most 1,000 nonexistent numbers in a row, counted in its own pattern, even if that
-takes more rows. So 1 to 2003 may have just two houses, but 1 to 2005 may not, and a 90210 that was
-typed for 5 gets a row of its own.
+A row of **errors.csv** has the `x` and `y` that an address's range gives, and how far that is from
+the house or gate in a straight line (`error`) and along the street (`error_along`).
 
-**exceptions.csv** has each address that no range serves, with its own position, and its segment and
-side where it has them. **Look here first,** since a range may span an exception's number. If the
-input has the gate columns, this file ends with them too, and its `x` and `y` are still the house's.
+A row of **exceptions.csv** has the house's own position and one of these reasons. If the input has
+the gate columns, the row ends with them too.
 
 | Reason | Meaning |
 |-|-|
@@ -149,125 +179,59 @@ input has the gate columns, this file ends with them too, and its `x` and `y` ar
 | `wrong_side` | The range with its number is across the street. |
 | `wrong_place` | The range with its number is on another segment, or puts it too far away. |
 
-A range can span up to three misplaced numbers in a row, such as 21, 23 and 25, which become
-exceptions. A run keeps a range of its own if that takes fewer rows, as two houses up a spur do.
-**Three is the limit:** a run of four or more odd numbers, or even ones, that's across the street or
-on another segment isn't spanned. The range is divided around it, and flats at one point, which no
-cut can part, may then all be exceptions. Their positions are still right, but it takes more rows.
+A range can span up to three misplaced numbers in a row, which become exceptions, unless a range of
+their own takes fewer rows. A building that one range would serve keeps it, and each such misplaced
+flat costs it at most two more rows. If it has both odd and even flats, but two odd ends or two even
+ones, that takes one more row.
 
-**A building** that one range would serve keeps it, whether its flats are at one point or each have
-their own. If it has both odd and even flats, but two odd ends or two even ones, that takes one more
-row. Up to three misplaced numbers in a row take at most two more rows each, whichever flats they
-are, however near or far they're misplaced, and however far back the building stands. Besides the
-limit of three, these remain:
-- If the range only just serves the building, or its piece is shared with neighbours, a misplaced
-  run can take a row or two more than that. About one in 3,000 made-up buildings did.
+## Known limits
+**Some input can lead to the wrong place, so mend it first.**
+- Segments meet only where they share a point, to the millimetre. If two miss each other at a turn
+  that's sharper than a right angle, a house beyond the tip can get the wrong side, and nothing
+  reports it. Snap such ends together.
+- Apart from what's listed under Input, an accent, punctuation or a missing space makes a different
+  name. So Rue Emile isn't Rue Émile, and St John's Road isn't St. John's Road. Such an address is
+  an `unknown_street` exception, and a range on the street that was meant may still claim its
+  number.
+- A gate exactly at a junction gets its segment without regard to its house. Move it a little way
+  along the right one.
+
+**The fewest rows possible aren't promised.** In these cases every position is still right.
+- A run of four or more misplaced odd numbers, or even ones, that's across the street or on another
+  segment isn't spanned. The range is divided around it, and flats at one point, which no cut can
+  part, may then all be exceptions.
+- If a range only just serves a building, or its piece is shared with neighbours, a misplaced run
+  can take a row or two more than two for each flat. About one in 3,000 made-up buildings did.
 - A cut goes through both sides, so two buildings that face each other may not both get the piece
   that they need. That can cost one of them many flats, with or without a misplaced run.
-- A building may lose its range if several runs make up over a quarter of its flats, or if its
-  flats are in no order over more than 100 m of the street.
+- A building may lose its range if several runs make up over a quarter of its flats, or if its flats
+  are in no order over more than 100 m of the street.
 - Flats that no cut can part have one range. If their numbers have a gap of over 1,000, those on one
   side of it are exceptions.
 
-**errors.csv** has every other address, with the `x` and `y` that its range gives, and how far that
-is from the house or gate in a straight line (`error`) and along the street (`error_along`). The
-first number is placed at the piece's start, the last at its end, the others evenly between, and a
-lone number halfway.
+**The handling of files has these limits.**
+- An empty `--out` folder is replaced, not filled, so it loses its own permissions.
+- An empty `--out` folder is refused, with exit code 3, if it's given as `.` or through a link.
+- A file's list of bad rows ends at a broken quote.
 
-## What's proved, and what's tested
-The proofs cover runs that finish. They don't show that the program never stops with a panic.
+**Some input is slow.** Time grows with the square of the houses on one street. A street is searched
+twice, which takes about three times as long, if its flats lose their range, its houses crowd at a
+hairpin bend, or they're numbered at random. A `--max-error` that few houses can meet, such as 1 m
+with a setback limit, takes about four times as long. These times are for made-up input at the
+default limits, and they depend on the machine:
 
-**Every rule below relies on these steps, which are only tested:**
-- Reading the options and the cells, and handing them on to the run. That includes names, numbers,
-  positions, gates, limits, and each segment's line with its bends.
-- Deciding which spellings are the same street, locality or address. Two spellings that aren't
-  matched are two streets, and no proof would notice. src/gathering.tests tries every letter that
-  has a capital, and generated spellings.
-- Saving the files, also through a kill, a power cut or a second run.
+| Input | Time |
+|-|-|
+| The region of test/region.py, at two million addresses on 16,000 streets, with 4% of them made to be exceptions | 40 to 120 s, in about 560 MB |
+| 20,000 houses on a single segment | up to 30 s |
+| 20,000 flats on a single segment, with 2,000 misplaced runs | up to 45 s |
+| One street whose numbers change sides at random | about 0.5 s for each 1,000 houses |
+| Half a million unnamed segments, and no addresses | about 1 s |
 
-**From rows to streets.** Proved, if the input is accepted:
-- Every segment and address is kept under the one street with its name and locality. A street has
-  no other addresses, so a corner house can't move to a nearer street.
-- No address is kept twice. A row is left out only if it repeats an address, with the same position
-  and gate.
-- An unnamed segment gets no address.
-- Each street is condensed with its own locality's limits, or the general ones where it has none.
-  No row of the limits file is skipped, and no locality has two.
+## Working on it
+src/main.stet is the command, and src/input reads the files. src/plan.stet condenses one street, and
+src/search.stet lists the steps that choose its ranges. NOTES.md has the remaining rules.
 
-Only tested: that good input is accepted, and that a limit for an unknown locality is refused.
-
-**A house's segment and side.** Proved, with no rounding:
-- A house is attached to the nearest segment of its own street. Its setback is its distance from
-  the nearest place on that segment.
-- Its side is the left or right of the street at that place. If that's a bend, or a point where the
-  street's segments meet, the house is on the outside of the turn, however sharp it is.
-- A gate stands for its house, here and below. But a gate within 1 m of its street has its house's
-  side or none, as described under Input.
-
-Only tested: which of two equally good segments a house gets, and its side where one segment ends
-partway along a straight stretch of another. Ends that are only close don't meet, so a house beyond
-them can get the wrong side.
-
-**Looking up a number.** Proved:
-- Each address is either in a range or an exception. One with a plain number is in a range exactly
-  when that number leads to its own segment and side, within the limits.
-- With a setback limit, the limits hold for the setback and for the error along the street. Without
-  one, the allowed distance holds both in a straight line and along the street. Up to a nanometre
-  more is allowed along the street, for rounding.
-- A number is placed as far along its piece as it is through its range, to a millimetre in x and y.
-- A segment's pieces cover it with no gap or overlap, and each piece's line begins and ends at the
-  right places on the segment.
-
-Only tested: that a piece's line has the segment's bends in between, and how far along its segment a
-house is. The error along the street is measured from there.
-
-**Lettered numbers.** Proved:
-- With `--drop-letters`, a lettered number is looked up without its letter, by the rules above. No
-  other number that isn't plain is ever in a range, and without the option, none is.
-- The option changes no range or cut, and nothing about where a plain number leads. An address that
-  stays an exception keeps its reason.
-
-Only tested: that lettered addresses have no say in choosing ranges and cuts.
-
-**From streets to files.** Proved:
-- Each piece gets one row in ranges.csv, with its locality, street and segment, and the first and
-  last numbers of each side.
-- Each address gets one row, with its locality, street and number. That's in errors.csv if a range
-  serves it, and otherwise in exceptions.csv.
-- A plain number is spelled the same way in all three files.
-
-Only tested: the summary, the headers, the order of the rows, and every other cell. Those include a
-piece's `start`, `end`, geometry, patterns and nonexistent numbers, and an address's position, gate,
-segment, side, reason and errors.
-
-**Checked on every run,** and the program would stop without writing if either check failed:
-- No two ranges on a street claim the same number. The check is proved to refuse every overlap and
-  nothing else.
-- No range claims more than 1,000 nonexistent numbers in a row. The check is proved to refuse every
-  such range. That it allows exactly 1,000 is only tested.
-
-**How well it condenses is only tested.** The proofs would allow every address to be an exception,
-and the fewest rows possible aren't promised. src/plan.tests checks that generated streets take one
-row for each evenly spaced block, and few more for a misplaced house. It checks that generated flats
-at one point keep one range around their misplaced runs, and that set-back houses and gates get just
-the ranges that houses beside the street would. src/buildings.tests checks the rows that generated
-buildings take, with their flats sound, misplaced or mistyped.
-
-Three sets of tests use geometry of their own:
-- src/frontage.tests and src/tangles.tests check that a visitor can walk from the given side to the
-  house without crossing the street, at every corner of a small grid and in generated tangles.
-- src/audit.tests checks every cell and figure of the command's output, for generated towns with
-  crossing streets, unnamed segments, localities, respelled names, repeated rows, gates and limits,
-  with and without `--drop-letters`.
-- test/region.py audits the built program's files for a region of 146,000 addresses, for 58,000 in
-  town and country, and for 33,000 with `--drop-letters`.
-
-Two million addresses take 40 to 120 seconds, depending on the machine, and 550 MB. A `--max-error`
-that few houses can meet, such as 1 m with a setback limit, takes about four times as long. Time
-grows with the square of the houses on one street: 20,000 on a single segment take up to 30 seconds,
-or 45 if they're flats with 2,000 misplaced runs. Each run takes a few milliseconds to decide, so a
-street whose numbers change sides at random takes about half a second for each thousand houses. Half
-a million unnamed segments take about a second.
-
-A street on which flats lose their range is searched a second time, which makes it take about three
-times as long. That also happens where houses crowd at a hairpin bend, or are numbered at random.
+`stet prove` checks the claims, and `stet test --scripts` runs the tests, which are grouped by
+subject and share the helpers in src/testing. The audit and the surveyor there, src/tangles.tests
+and test/region.py have geometry and rules of their own, so never merge them with the program's.
