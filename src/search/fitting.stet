@@ -44,8 +44,7 @@ pub fn StreetFacts.fitter(self, segment: Size, in_sequence: NumberSet) -> Fitter
 // What stays the same for every stretch of one segment.
 pub data Fitter {
   line: read Line,
-  // the numbers of the whole street's houses, apart from strays
-  in_sequence: read NumberSet,
+  in_sequence: read NumberSet,  // the numbers of the whole street's houses, apart from strays
   real: read RealNumbers,
   allowed: Allowed,
   is_trial: Bool = false,  // its ranges are never written, so they may overlap

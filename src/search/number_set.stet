@@ -28,6 +28,6 @@ pub fn NumberSet.count_in(self, range: Range) -> Int {
 }
 
 fn count_between(sorted: [Number], range: Range) -> Int {
-  sorted.partition_point(number => number <= range.high())
-    - sorted.partition_point(number => number < range.low())
+  start = sorted.partition_point(number => number < range.low())
+  sorted[start..].partition_point(number => number <= range.high())
 }
