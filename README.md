@@ -235,3 +235,7 @@ src/search.stet lists the steps that choose its ranges. NOTES.md has the remaini
 `stet prove` checks the claims, and `stet test --scripts` runs the tests, which are grouped by
 subject and share the helpers in src/testing. The audit and the surveyor there, src/tangles.tests
 and test/region.py have geometry and rules of their own, so never merge them with the program's.
+
+No test depends on the clock. After a change to the search, compare the two builds' times and
+answers with `bench/compare.py OLD NEW`. Don't go by a count of instructions, which can fall while
+the time rises.

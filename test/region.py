@@ -303,15 +303,20 @@ def check_run(rng, streets, out, *options):
     assert pieces < 0.08 * (served + exceptions), "too many pieces"
 
 
-def main():
-    rng = random.Random(1)
-    count = int(sys.argv[1]) if len(sys.argv) > 1 else 1000
+def make_region(rng, count):
     keys = [f"{LOCALITIES[n % 3]}/Street {n // 3}" for n in range(count)]
     streets = [make_street(rng, key, rng.randint(1, 9), 4) for key in keys]
     streets.append(make_street(rng, "Ash/Many Blocks", 400, 4))
     streets.append(make_street(rng, "Ash/Long Segments", 3, 300))
     for n in range(count // 25):
         streets.append(make_street(rng, f"Birch/Switchback {n}", 6, 4, sharpest=math.pi))
+    return streets
+
+
+def main():
+    rng = random.Random(1)
+    count = int(sys.argv[1]) if len(sys.argv) > 1 else 1000
+    streets = make_region(rng, count)
     check_run(rng, streets, "out")
 
     with open("limits.csv", "w") as file:
@@ -321,4 +326,5 @@ def main():
     check_run(rng, streets[:count // 4], "lettered", "--drop-letters")
 
 
-main()
+if __name__ == "__main__":
+    main()
