@@ -27,7 +27,9 @@ pub fn NumberSet.count_in(self, range: Range) -> Int {
   }
 }
 
+// Muddled streets spend much of their time here. Both searches cover the whole list, so that the
+// processor can overlap them. Starting one where the other ends takes fewer steps, but more time.
 fn count_between(sorted: [Number], range: Range) -> Int {
-  start = sorted.partition_point(number => number < range.low())
-  sorted[start..].partition_point(number => number <= range.high())
+  sorted.partition_point(number => number <= range.high())
+    - sorted.partition_point(number => number < range.low())
 }
