@@ -210,7 +210,9 @@ ones, that takes one more row.
   side of it are exceptions.
 
 **The handling of files has these limits.**
-- An empty `--out` folder is replaced, not filled, so it loses its own permissions.
+- An empty `--out` folder is replaced, not filled. It keeps the read, write and search permissions
+  that the umask allows, and its owner gets all three. It doesn't keep its own group, ACL, or setgid
+  or sticky bit. With a umask of 022, mode 700 stays 700, 775 becomes 755, and 2770 becomes 750.
 - An empty `--out` folder is refused, with exit code 3, if it's given as `.` or through a link.
 - A file's list of bad rows ends at a broken quote.
 

@@ -26,6 +26,24 @@ expect_text result/exceptions.csv ',High Street,5A,59,9,h1,59,left,not_a_plain_n
 
 expect_exit 3 "$PROGRAM" streets.csv addresses.csv --out result
 
+# Writes to an empty folder of the given mode, under a umask, and checks the mode that it ends with.
+expect_mode() (
+  umask "$1"
+  folder="empty-$1-$2"
+  mkdir -m "$2" "$folder"
+  expect_exit 0 "$PROGRAM" streets.csv addresses.csv --out "$folder"
+  mode=$(stat -c %a "$folder")
+  [ "$mode" = "$3" ] || { echo "$folder: expected mode $3, but got $mode"; exit 1; }
+)
+
+chmod g-s .  # Any new folder would inherit this bit.
+expect_mode 022 700 700
+expect_mode 022 775 755
+expect_mode 022 2770 750
+expect_mode 022 1777 755
+expect_mode 022 500 700
+expect_mode 002 775 775
+
 expect_exit 1 "$PROGRAM" addresses.csv streets.csv --out swapped
 expect_text err "addresses.csv:1: there's no id column"
 
